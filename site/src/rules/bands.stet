@@ -1,0 +1,159 @@
+// Shares the overall discount among the tax rates, and works out the tax at each.
+import json { Json }
+import ./line { Charge, Tax }
+import ./money { Money }
+
+// The lines that are taxed alike, with their share of the overall discount. Tax is rounded once for
+// each band, and not for each line.
+pub data Band {
+  tax: Tax,
+  discountable: Money,
+  expenses: Money,
+  discount: Money,
+  net: Money,
+  tax_amount: Money,
+}
+
+pub Band is Json
+
+pub fn Band.amount(self) -> Money { @discountable + @expenses }
+
+pub fn Band.gross(self) -> Money { @net + @tax_amount }
+
+// Tax that's included in the prices is printed, but adds nothing to the amount due.
+pub fn Band.added_tax(self) -> Money {
+  if @tax.is_included { 0 } else { @tax_amount }
+}
+
+pub fn discountable_total(charges: [Charge]) -> Money {
+  charges.sum(charge => if charge.is_expense { 0 } else { charge.amount })
+}
+
+pub spec fn expense_total(charges: [Charge]) -> Money {
+  charges.sum(charge => if charge.is_expense { charge.full } else { 0 })
+}
+
+// The band has all the lines with its tax, and keeps the expenses apart from the rest.
+pub spec fn has_its_lines(band: Band, charges: [Charge]) -> Bool {
+  band.discountable == discountable_at(band.tax, charges)
+    and band.expenses == expenses_at(band.tax, charges)
+}
+
+// The band's share is in proportion to what may be discounted, and never reaches its expenses.
+pub spec fn has_its_share(band: Band, discount: Money, discountable: Money) -> Bool {
+  0 <= band.discount <= band.discountable
+    and money.is_fair(
+      band.discount.units, discount.units, band.discountable.units, discountable.units,
+    )
+}
+
+// Tax is due on what's left after the discount. A price that includes it is paid as it stands.
+pub spec fn is_taxed(band: Band) -> Bool {
+  left = band.discountable + band.expenses - band.discount
+  rate = band.tax.rate.units
+  if band.tax.is_included {
+    band.net + band.tax_amount == left
+      and money.is_rounded(band.tax_amount.units, left.units * rate, 100_000 + rate)
+  } else {
+    band.net == left and money.is_rounded(band.tax_amount.units, left.units * rate, 100_000)
+  }
+}
+
+spec fn discountable_at(tax: Tax, charges: [Charge]) -> Money {
+  charges.sum(charge => if charge.tax == tax and not charge.is_expense { charge.amount } else { 0 })
+}
+
+spec fn expenses_at(tax: Tax, charges: [Charge]) -> Money {
+  charges.sum(charge => if charge.tax == tax and charge.is_expense { charge.full } else { 0 })
+}
+
+// The bands are in the order in which their taxes first appear.
+pub fn bands_for(charges: [Charge], discount: Money) -> List<Band> {
+  require 0 <= discount <= discountable_total(charges)
+  claim every band in result { has_its_lines(band, charges) }
+  claim every band in result { has_its_share(band, discount, discountable_total(charges)) }
+  claim every band in result { is_taxed(band) and band.tax_amount >= 0 }
+  claim result.sum(band => band.discount) == discount
+  claim result.sum(band => band.net + band.tax_amount)
+    == discountable_total(charges)
+      + expense_total(charges)
+      - discount
+      + result.sum(band => band.added_tax())
+
+  groups = group_by_tax(charges)
+  tax_each(groups, money.share(discount, groups.map(group => group.discountable)))
+}
+
+data Group { tax: Tax, discountable: Money, expenses: Money }
+  where discountable >= 0 and expenses >= 0
+
+spec fn is_group_of(group: Group, charges: [Charge]) -> Bool {
+  group.discountable == discountable_at(group.tax, charges)
+    and group.expenses == expenses_at(group.tax, charges)
+}
+
+fn group_by_tax(charges: [Charge]) -> List<Group> {
+  claim result.sum(group => group.discountable) == discountable_total(charges)
+  claim result.sum(group => group.expenses) == expense_total(charges)
+  claim every group in result { is_group_of(group, charges) }
+
+  var groups = List<Group>()
+  for at, charge in charges {
+    invariant every i in 0..groups.size {
+      every j in 0..i { groups[i].tax != groups[j].tax }
+    }
+
+    invariant every done in charges[..at] { groups.any(group => group.tax == done.tax) }
+    invariant every group in groups { is_group_of(group, charges[..at]) }
+
+    expenses: Money = if charge.is_expense { charge.amount } else { 0 }
+    discountable = charge.amount - expenses
+    if groups.find_where(group => group.tax == charge.tax) is some(found) {
+      groups[found].discountable += discountable
+      groups[found].expenses += expenses
+    } else {
+      groups.push(Group { tax: charge.tax, discountable, expenses })
+    }
+  }
+
+  groups
+}
+
+fn tax_each(groups: [Group], shares: [Money]) -> List<Band> {
+  require shares.size == groups.size
+  claim result.size == groups.size
+  claim every i in 0..groups.size { result[i] == band_for(groups[i], shares[i]) }
+  claim result.sum(band => band.discount) == shares.sum()
+  claim result.sum(band => band.net + band.tax_amount)
+    == groups.sum(group => group.discountable)
+      + groups.sum(group => group.expenses)
+      - shares.sum()
+      + result.sum(band => band.added_tax())
+
+  var bands = List<Band>()
+  for i, group in groups {
+    invariant bands.sum(band => band.net + band.tax_amount)
+        + shares[..i].sum()
+        - bands.sum(band => band.added_tax())
+      == groups[..i].sum(done => done.discountable) + groups[..i].sum(done => done.expenses)
+
+    bands.push(band_for(group, shares[i]))
+  }
+
+  bands
+}
+
+fn band_for(group: Group, discount: Money) -> Band {
+  claim is_taxed(result) and result.tax_amount >= 0
+
+  Group { tax, discountable, expenses } = group
+  left = discountable + expenses - discount
+  tax_amount = if tax.is_included {
+    money.tax_within(left, tax.rate)
+  } else {
+    money.percent_of(left, tax.rate)
+  }
+
+  net = if tax.is_included { left - tax_amount } else { left }
+  Band { tax, discountable, expenses, discount, net, tax_amount }
+}

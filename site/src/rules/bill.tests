@@ -1,0 +1,77 @@
+import ./line { Kind, Tax, Terms }
+import ./money { Percent, Price, Quantity }
+
+fn added(rate: Percent) -> Tax { Tax { rate } }
+
+fn included(rate: Percent) -> Tax { Tax { rate, is_included: true } }
+
+fn sold(
+  kind: Kind,
+  quantity: Quantity,
+  price: Price,
+  tax: Tax,
+  discount: Discount = :nothing,
+) -> Line {
+  Line { id: 0, quantity, terms: Terms { kind, price, tax }, discount }
+}
+
+test "a bill with three rates, both kinds of discount and an expense" {
+  bill = Bill(
+    [
+      sold(:hours, 10, 80.00, added(20), discount: :percent(25)),
+      sold(:goods, 3, 107.00, included(7), discount: :amount(21.00)),
+      sold(:expense, 1, 50.00, added(20), discount: :percent(50)),
+      sold(:expense, 2, 12.50, added(0)),
+    ],
+    :percent(10),
+  )
+
+  expect bill.charges.map(charge => charge.amount) == [600.00, 300.00, 50.00, 25.00]
+  expect (bill.subtotal, bill.discountable, bill.discount) == (975.00, 900.00, 90.00)
+  expect bill.bands.map(band => band.discount) == [60.00, 30.00, 0.00]
+  expect bill.bands.map(band => band.net) == [590.00, 252.34, 25.00]
+  expect bill.bands.map(band => band.tax_amount) == [118.00, 17.66, 0.00]
+  expect bill.due == 1003.00
+}
+
+test "a price that includes tax is paid as it's quoted" {
+  // No net price comes to 9.99 when 20% is added to it and rounded.
+  expect Bill([sold(:goods, 1, 9.99, included(20))], :nothing).due == 9.99
+}
+
+test "tax is rounded once for each rate" {
+  cheap = sold(:goods, 1, 0.03, added(20))
+  expect Bill([cheap, cheap, cheap, cheap], :nothing).due == 0.14
+}
+
+test "the odd cent of a discount goes to the first of equal rates" {
+  lines = [added(20), added(5), added(0)].map(tax => sold(:goods, 1, 100.00, tax))
+  expect Bill(lines, :amount(10.00)).bands.map(band => band.discount) == [3.34, 3.33, 3.33]
+}
+
+test "a discount that's larger than the work leaves the expenses to pay" {
+  lines = [sold(:hours, 1, 40.00, added(20)), sold(:expense, 1, 70.00, added(20))]
+  bill = Bill(lines, :amount(100.00))
+  expect (bill.discount, bill.due) == (40.00, 84.00)
+}
+
+test "a bill of nothing but expenses gets no discount" {
+  expect Bill([sold(:expense, 1, 70.00, added(0))], :percent(100)).due == 70.00
+}
+
+expect Bill([], :amount(5.00)).due == 0
+
+test "the amount due is within rounding of one that's worked out in floats" (
+  lines: List<Line>,
+  off: Percent,
+) {
+  bill = Bill(lines, :percent(off))
+  var exact = 0.0
+  for charge in bill.charges {
+    kept = if charge.is_expense { 1.0 } else { 1.0 - F64(off) / 100.0 }
+    taxed = if charge.tax.is_included { 1.0 } else { 1.0 + F64(charge.tax.rate) / 100.0 }
+    exact += F64(charge.amount) * kept * taxed
+  }
+
+  expect (F64(bill.due) - exact).abs() <= 0.01 + 0.025 * F64(bill.bands.size)
+}
