@@ -1,0 +1,38 @@
+test "a price is read however it's punctuated" {
+  typed = each("1234.5", "1,234.50", "1.234,50", "1 234,5", " €1234,50", "1234.50 €")
+  expect read_price(typed) == 1234.50
+}
+
+expect read_price("1,000") == 1000.00
+expect read_price("") == 0.00
+expect read_price("12.") == 12.00
+
+test "a price that's doubtful or out of range is refused" {
+  typed = each("1.000", "0,125", "1.005", "1,2,3", "12 50", "-5", "1e3", "ten", "10000000", "1.2.3")
+  expect read_price(typed) is none
+}
+
+expect read_quantity("1:30") == 1.5
+expect read_quantity("0:40") == 0.67
+expect read_quantity("2,5 h") == 2.5
+expect read_quantity(each("1:75", "1:3", "-1:30", "1.5:30", "100000")) is none
+
+expect read_percent("8,875 %") == 8.875
+expect read_percent(each("101", "-1", "1e1", "5.0001")) is none
+
+expect read_discount("-10%") == :percent(10)
+expect read_discount("10") == :amount(10.00)
+expect read_discount(each("", "0", "0%")) == :nothing
+expect read_discount("110%") is none
+
+expect date_text(Date { year: 2027, month: 12, day: 1 }) == "1 December 2027"
+
+test "what's printed reads back" (price: Price, quantity: Quantity, percent: Percent) {
+  expect read_price(money_text(price)) == price
+  expect read_quantity(quantity_text(quantity)) == quantity
+  expect read_percent(percent_text(percent)) == percent
+}
+
+test "no text makes a reader panic" (typed: Text) {
+  _ = (read_quantity(typed), read_discount(typed), read_percent(typed))
+}
