@@ -25,6 +25,9 @@ pub fn Band.added_tax(self) -> Money {
   if @tax.is_included { 0 } else { @tax_amount }
 }
 
+// Whether the band has a row among the totals.
+pub fn Band.adds_tax(self) -> Bool { @added_tax() != 0 }
+
 pub fn discountable_total(charges: [Charge]) -> Money {
   charges.sum(charge => if charge.is_expense { 0 } else { charge.amount })
 }

@@ -1,0 +1,37 @@
+// An invoice that's been worked out and laid out on its sheets. It has all that the sheets show, so
+// it's also what is frozen when the invoice is issued.
+import json { Json }
+import time { Date }
+import ./bill { Bill }
+import ./invoice { Invoice }
+import ./measures
+import ./paging { Sheet, is_carried_through, paginate }
+
+pub type Document {
+  pub readonly invoice: Invoice,
+  pub readonly date: Date,
+  pub readonly bill: Bill,
+  pub readonly sheets: List<Sheet>,
+}
+  claim @bill.charges.size == @invoice.lines.size
+  claim every sheet in @sheets { sheet.start <= sheet.end <= @invoice.lines.size }
+
+pub Document is Json
+
+pub fn Document.new(take invoice: Invoice, today: Date) -> Document {
+  claim result.invoice == invoice and result.bill == Bill(invoice.lines, invoice.discount)
+  claim is_carried_through(result.sheets, result.bill.charges.map(charge => charge.amount))
+  claim result.sheets.last() is some(last)
+    and last.end == invoice.lines.size
+    and last.carried == result.bill.subtotal
+
+  bill = Bill(invoice.lines, invoice.discount)
+  heights = invoice.lines.map(measures.line_height)
+  amounts = bill.charges.map(charge => charge.amount)
+  sheets = paginate(heights, amounts, measures.room_for(invoice, bill.bands))
+  date = invoice.date else today
+  Document { invoice, date, bill, sheets }
+}
+
+// This is none if it would be past the end of the calendar.
+pub fn Document.due_date(self) -> Date? { @date.plus_days(@invoice.days_to_pay) }
