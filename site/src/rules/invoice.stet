@@ -24,3 +24,26 @@ pub data Invoice {
 }
 
 pub Invoice is Json
+
+// The texts on a sheet, other than its lines.
+pub table Passage | label: Str         | hint: Str {
+  sender_name     | "Your name"        | "Your name"
+  sender_details  | "Your address"     | "Your address, email and tax number"
+  client_name     | "Client"           | "Your client’s name"
+  client_details  | "Client’s address" | "Their address"
+  subject         | "Subject"          | "What this invoice is for"
+  payment         | "How to pay"       | "Your bank details"
+  notes           | "Notes"            | "A note, or a word of thanks"
+}
+
+pub fn Invoice.text(self, passage: Passage) -> edit Text {
+  match passage {
+    :sender_name => @sender.name
+    :sender_details => @sender.details
+    :client_name => @client.name
+    :client_details => @client.details
+    :subject => @subject
+    :payment => @payment
+    :notes => @notes
+  }
+}

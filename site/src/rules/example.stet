@@ -1,0 +1,89 @@
+// What a first visit shows, so that there's something to try.
+import ./invoice { Invoice, Party }
+import ./line { Line, Tax, Terms }
+
+const standard = Tax { rate: 19 }
+const design = Terms { kind: :hours, price: 95.00, tax: standard }
+const artwork = Terms { kind: :hours, price: 70.00, tax: standard }
+const book = Terms { kind: :goods, price: 32.10, tax: Tax { rate: 7, is_included: true } }
+
+pub const sender = Party {
+  name: "Mara Lindqvist Design",
+  details: "Lindenstraße 14, 04109 Leipzig\nmara@lindqvist.example · VAT DE 000 000 000",
+}
+
+const lines: List<Line> = [
+  Line {
+    id: 1,
+    description: "Brand workshop\nTwo mornings at the bakery",
+    quantity: 6,
+    terms: design,
+  },
+  Line { id: 2, description: "Design\nLogo, lettering and colors", quantity: 18.5, terms: design },
+  Line {
+    id: 3,
+    description: "Design\nBread bags, cake boxes and cups",
+    quantity: 12,
+    terms: design,
+    discount: :percent(15),
+  },
+  Line {
+    id: 4,
+    description: "Illustration\nSeven grains, drawn in ink",
+    quantity: 9,
+    terms: design,
+  },
+  Line { id: 5, description: "Print artwork", quantity: 4.25, terms: artwork },
+  Line { id: 6, description: "Brand book, hardbound", quantity: 12, terms: book },
+  Line {
+    id: 7,
+    description: "Train to Dresden and back",
+    quantity: 2,
+    terms: Terms { kind: :expense, price: 58.40, tax: book.tax },
+  },
+  Line {
+    id: 8,
+    description: "Enamel shop sign",
+    terms: Terms { kind: :goods, price: 340.00, tax: standard },
+    discount: :amount(40.00),
+  },
+  Line { id: 9, description: "Design\nMenu board and price tags", quantity: 5, terms: design },
+  Line {
+    id: 10,
+    description: "Recipe booklet",
+    quantity: 250,
+    terms: Terms { kind: :goods, price: 2.14, tax: book.tax },
+  },
+  Line {
+    id: 11,
+    description: "Typeface license",
+    terms: Terms { kind: :expense, price: 180.00, tax: standard },
+  },
+  Line { id: 12, description: "Press check", quantity: 2.5, terms: artwork },
+  Line {
+    id: 13,
+    description: "Rubber stamp",
+    quantity: 3,
+    terms: Terms { kind: :goods, price: 24.00, tax: standard },
+  },
+  Line {
+    id: 14,
+    description: "Trademark filing fee",
+    terms: Terms { kind: :expense, price: 290.00 },
+  },
+  Line { id: 15, description: "Handover of files and templates", quantity: 1.5, terms: artwork },
+]
+
+pub const draft = Invoice {
+  id: "example",
+  sender,
+  client: Party {
+    name: "Korn & Kruste Bakery",
+    details: "Jonas Weidner\nBäckergasse 3, 01067 Dresden",
+  },
+  subject: "A new identity for the bakery",
+  lines,
+  discount: :percent(5),
+  payment: "By transfer, quoting the invoice number\nIBAN DE00 0000 0000 0000 0000 00",
+  notes: "Thank you for the work, and for the bread.",
+}

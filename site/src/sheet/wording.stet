@@ -1,0 +1,33 @@
+// The words that a sheet prints beside its figures.
+import ../rules/figures { percent_text }
+import ../rules/line { Kind, Tax }
+import ../rules/money { Quantity }
+import ../rules/style { Style }
+
+pub fn column_heads(style: Style) -> List<Text> {
+  [
+    "#",
+    "Description",
+    "Qty",
+    "Price",
+    "Discount",
+    style.tax_name.label,
+    "Amount {style.currency.code}",
+  ]
+}
+
+pub fn unit(kind: Kind, quantity: Quantity) -> Text {
+  if quantity == 1 { kind.singular } else { kind.plural }
+}
+
+pub fn basis(tax: Tax, style: Style) -> Text {
+  "{if tax.is_included { "incl." } else { "excl." }} {style.tax_name.label}"
+}
+
+pub fn band_name(tax: Tax) -> Text {
+  "{percent_text(tax.rate)} {if tax.is_included { "included" } else { "added" }}"
+}
+
+pub fn carry_label(is_last_sheet: Bool) -> Text {
+  if is_last_sheet { "Subtotal" } else { "Carried forward" }
+}
