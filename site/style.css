@@ -1,5 +1,7 @@
 @import "stet/look";
+@import "./styles/app.css";
 @import "./styles/sheet.css";
+@import "./styles/draft.css";
 
 @palette { color: #1d5c4d; gray: warm }
 

@@ -1,11 +1,17 @@
-import locale
-import time
-import ./rules/document { Document }
-import ./rules/example
-import ./sheet/printed { PrintedSheets }
+import site
+import widgets/toasts
+import ./state/current
+import ./workspace { DraftWorkspace }
 
-var today = locale.local_date(Clock.now()) else time.date(Clock.now())
+const config = site.Config { base: "./" }
 
 view Page() {
-  <main><PrintedSheets document={Document(example.draft, @today)} number={none}/></main>
+  <div class="app">
+    <main>
+      if current.draft is some(document) {
+        <DraftWorkspace key={document.invoice.id} document={document}/>
+      }
+    </main>
+    <toasts.ToastList/>
+  </div>
 }

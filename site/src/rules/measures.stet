@@ -1,16 +1,16 @@
 // How tall each part of a sheet is, in CSS pixels. sheet.css draws the parts at these sizes.
 import ./bands { Band }
-import ./invoice { Invoice }
+import ./invoice { Invoice, Passage }
 import ./line { Line }
 import ./paging { Room }
 import ./wrapping { TextBox }
 
-pub const sender_name = TextBox { width: 400, font_size: 24, line_height: 30 }
-pub const client_name = TextBox { width: 400, font_size: 16, line_height: 22 }
-pub const address = TextBox { width: 400, font_size: 13, line_height: 18 }
-pub const subject = TextBox { width: 680, font_size: 16, line_height: 22 }
+const sender_name = TextBox { width: 400, font_size: 24, line_height: 30 }
+const client_name = TextBox { width: 400, font_size: 16, line_height: 22 }
+const address = TextBox { width: 400, font_size: 13, line_height: 18 }
+const subject = TextBox { width: 680, font_size: 16, line_height: 22 }
 pub const description = TextBox { width: 268, font_size: 13, line_height: 18 }
-pub const remark = TextBox { width: 280, font_size: 13, line_height: 18 }
+const remark = TextBox { width: 280, font_size: 13, line_height: 18 }
 
 const margins = 56 + 72
 const column_heads = 28
@@ -22,6 +22,14 @@ const facts = 4 * 22
 const total_row = 26
 const due_row = 56
 const tax_row = 22
+
+pub table box_for(passage: Passage) -> TextBox {
+  :sender_name                       => sender_name
+  :client_name                       => client_name
+  :sender_details or :client_details => address
+  :subject                           => subject
+  :payment or :notes                 => remark
+}
 
 pub fn line_height(line: Line) -> Size {
   // The figures have a second line under them, for units and the like.

@@ -1,5 +1,6 @@
 // The parts of a sheet that are the same whether it's being typed on or printed. Each leaves a slot
 // for whatever can be typed.
+import ../rules/bill { Bill }
 import ../rules/document { Document }
 import ../rules/figures { date_text, minus_text, money_text, percent_text }
 import ../rules/invoice { Passage }
@@ -86,6 +87,11 @@ view Totals(document: Document, children: view()) {
     }
     <div class="due"><dt>"Amount due"</dt><dd>{style.currency.show(document.bill.due)}</dd></div>
   </dl>
+}
+
+pub view DiscountBase(bill: Bill) {
+  " on {money_text(bill.discountable)}"
+  if bill.discountable != bill.subtotal { <small>" (not on expenses)"</small> }
 }
 
 view TaxTable(document: Document) {

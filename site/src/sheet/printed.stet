@@ -4,7 +4,7 @@ import ../rules/figures { date_text, minus_text, money_text, percent_text, quant
 import ../rules/line { Charge, Line }
 import ../rules/money { Money }
 import ../rules/style { Style }
-import ./parts { Closing, Figure, Letterhead, Paper }
+import ./parts { Closing, DiscountBase, Figure, Letterhead, Paper }
 import ./wording
 
 pub view PrintedSheets(document: Document, number: Text?) {
@@ -40,7 +40,7 @@ pub view PrintedSheets(document: Document, number: Text?) {
   </div>
 }
 
-view Lines(document: Document, index: Size) {
+pub view Lines(document: Document, index: Size) {
   sheet = document.sheets[index]
   style = document.invoice.style
 
@@ -101,10 +101,9 @@ view OverallDiscount(document: Document) {
 
   <div>
     <dt>
-      "Discount "
-      if document.invoice.discount is :percent(percent) { "{percent_text(percent)} " }
-      "on {money_text(bill.discountable)}"
-      if bill.discountable != bill.subtotal { <small>" (not on expenses)"</small> }
+      "Discount"
+      if document.invoice.discount is :percent(percent) { " {percent_text(percent)}" }
+      <DiscountBase bill={bill}/>
     </dt>
     <dd>{minus_text(bill.discount)}</dd>
   </div>

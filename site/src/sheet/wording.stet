@@ -31,3 +31,7 @@ pub fn band_name(tax: Tax) -> Text {
 pub fn carry_label(is_last_sheet: Bool) -> Text {
   if is_last_sheet { "Subtotal" } else { "Carried forward" }
 }
+
+pub fn discount_hint(style: Style) -> Text { "% or {style.currency.sign.trim()}" }
+
+pub const discount_advice = "Type a percentage up to 100, such as 10%, or an amount, such as 25.00."

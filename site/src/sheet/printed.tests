@@ -4,6 +4,7 @@ with test_tabs
 
 test "the example's sheets carry their subtotal, and add up to the amount due" {
   tab = open_tab("/")
+  tab.click("Preview")
   expect tab.texts(css(".carry"))
     == ["Carried forward 6,978.00", "Brought forward 6,978.00", "Subtotal 7,083.00"]
   expect tab.texts(css(".totals > div")) == [
@@ -20,6 +21,7 @@ test "the example's sheets carry their subtotal, and add up to the amount due" {
 
 test "each kind of line prints its own figures" {
   tab = open_tab("/")
+  tab.click("Preview")
   lines = tab.texts(css(".line"))
   expect lines.size == 15
   expect lines[2]

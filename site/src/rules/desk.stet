@@ -1,0 +1,14 @@
+// The work that can still change.
+import json { Json }
+import ./edits { Edit }
+import ./invoice { Invoice }
+
+pub data Desk { drafts: List<Invoice> = [] }
+
+pub Desk is Json
+
+pub fn Desk.change_draft(edit self, id: Str, change: Edit) {
+  for edit draft in @drafts {
+    if draft.id == id { edits.apply(edit draft, change) }
+  }
+}

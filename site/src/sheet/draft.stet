@@ -1,0 +1,98 @@
+// A draft's sheets, with a field in the place of everything that can be typed.
+import time { Date }
+import ../rules/document { Document }
+import ../rules/figures { discount_text, minus_text, money_text, read_discount }
+import ../rules/invoice { Days, Invoice, Passage }
+import ../rules/measures
+import ../state/current
+import ./fields { FigureField, TextField }
+import ./parts { Closing, DiscountBase, Letterhead, Paper }
+import ./printed { Lines }
+import ./wording
+
+pub view DraftSheets(document: Document) {
+  invoice = document.invoice
+
+  <div class="sheets draft">
+    for index in 0..document.sheets.size {
+      <Paper document={document} number={none} index={index}>
+        if index == 0 {
+          <Letterhead document={document} number={none}>
+            view text(passage) { <PassageField invoice={invoice} passage={passage}/> }
+            view date() { <DateField date={document.date}/> }
+            view days() { <DaysField days={invoice.days_to_pay}/> }
+          </Letterhead>
+        }
+        <Lines document={document} index={index}/>
+        if index == document.sheets.size - 1 {
+          <Closing document={document}>
+            view text(passage) { <PassageField invoice={invoice} passage={passage}/> }
+            view discount() { <OverallDiscount document={document}/> }
+          </Closing>
+        }
+      </Paper>
+    }
+  </div>
+}
+
+view PassageField(invoice: Invoice, passage: Passage) {
+  <TextField
+    id="text-{passage.name}"
+    aria-label={passage.label}
+    placeholder={passage.hint}
+    text={invoice.text(passage)}
+    box={measures.box_for(passage)}
+    on.enter={current.apply(:text(passage, value))}
+  />
+}
+
+// The field has its own text while it has the focus, since a date that's half typed is no date. One
+// that's left empty goes back to following the calendar.
+view DateField(date: Date) {
+  var typed: Text? = none
+
+  <input
+    type="date"
+    aria-label="Date"
+    value={@typed else "{date}"}
+    on.input={
+      @typed = value
+      current.apply(:date(Date.parse(value)))
+    }
+    on.blur={@typed = none}
+  />
+}
+
+view DaysField(days: Days) {
+  <FigureField
+    id="days"
+    class="days"
+    aria-label="Days to pay"
+    inputmode="numeric"
+    text="{days}"
+    read={typed => Days.of(try "0{typed.trim()}".parse_digits(10))}
+    advice="Type a number of days, or 0 for payment on receipt."
+    on.enter={current.apply(:days(value))}
+  />
+  if days == 1 { " day" } else { " days" }
+}
+
+view OverallDiscount(document: Document) {
+  <div>
+    <dt>
+      "Discount "
+      <FigureField
+        id="discount"
+        class="overall"
+        aria-label="Overall discount"
+        placeholder={wording.discount_hint(document.invoice.style)}
+        text={discount_text(document.invoice.discount)}
+        read={read_discount}
+        advice={wording.discount_advice}
+        on.enter={current.apply(:discount(value))}
+      />
+      <DiscountBase bill={document.bill}/>
+    </dt>
+    <dd>{minus_text(document.bill.discount)}</dd>
+  </div>
+}

@@ -1,0 +1,61 @@
+import test_tabs { css, open_tab, wait }
+import ../helpers { due, press_keys }
+
+with test_tabs
+
+test "what's typed on the sheet is printed, and is still there after a reload" {
+  tab = open_tab("/")
+  for passage in Passage.all { tab.type(passage.label, "New {passage.label}") }
+  tab.type("Date", "2027-01-31")
+  tab.type("Days to pay", "30")
+  tab.reload()
+  tab.click("Preview")
+  expect tab.texts(css(".sender-name, .client-name, .address, .subject, .payment, .notes")) == [
+    "New Your name",
+    "New Your address",
+    "New Client",
+    "New Client’s address",
+    "New Subject",
+    "New How to pay",
+    "New Notes",
+  ]
+  expect tab.texts(css(".facts dd")) == ["Draft", "31 January 2027", "30 days", "2 March 2027"]
+}
+
+test "the overall discount is a percentage or an amount" {
+  tab = open_tab("/")
+  tab.type("Overall discount", "")
+  expect due(tab) == "€8,176.64"
+  tab.type("Overall discount", "100")
+  expect tab.texts(css(".tax-table td:nth-child(3)")) == ["−85.83", "−14.17", "0.00"]
+  expect due(tab) == "€8,060.33"
+
+  // That leaves the three expenses, and the tax on the typeface.
+  tab.type("Overall discount", "100%")
+  expect due(tab) == "€621.00"
+}
+
+test "a figure that can't be read puts back the one before, and says why" {
+  tab = open_tab("/")
+  tab.type("Overall discount", "150%")
+  expect due(tab) == "€7,798.86"
+  expect tab.attribute("Overall discount", "aria-invalid") == "true"
+  tab.press("tab")
+  expect tab.value("Overall discount") == "5%"
+  expect tab.has_text(css(".toast"), "“150%” wasn’t entered.")
+}
+
+test "typing goes on when it pushes its field onto a new sheet" {
+  tab = open_tab("/")
+  tab.type("Notes", "a")
+  press_keys(tab, "enter ".repeat(36) + "b c")
+  expect tab.count(css(".draft .sheet")) == 3
+  expect tab.value("Notes") == "a{"\n".repeat(36)}bc"
+}
+
+test "a draft that's left open overnight takes the new date" {
+  tab = open_tab("/")
+  expect tab.value("Date") == "2027-03-01"
+  wait(16h)
+  expect tab.value("Date") == "2027-03-02"
+}

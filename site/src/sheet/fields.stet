@@ -1,0 +1,74 @@
+// Fields that look like the print that they stand for, and take effect at each key.
+import widgets/toasts
+import ../rules/wrapping { TextBox }
+import ../state/current
+
+// `before` is what the field had when the typing began.
+data Typing { id: Text, text: Text, before: Text }
+
+// This is kept outside the field, so that it outlasts a move to another sheet.
+var typing: Typing? = none
+
+pub view TextField(id: HtmlName, text: Str, box: TextBox, on.enter: Text, ...textarea) {
+  <textarea
+    id={id}
+    rows={box.line_count(text)}
+    value={text}
+    on.input={keeping_caret(id, value, event, () => on.enter(value))}
+    ...
+  ></textarea>
+}
+
+// Text that `read` refuses puts back what was there before, and not the last part of it that could
+// be read. So a rate of "190" doesn't become 19%. `advice` then says what to type.
+pub view FigureField<T: Owned + Copy>(
+  id: HtmlName,
+  text: Str,
+  read: fn(Str) -> T?,
+  advice: Str,
+  on.enter: T,
+  ...input,
+) {
+  live own: Typing? = if @typing is some(typing) and typing.id == id { typing } else { none }
+  live is_refused = @own is some(own) and read(own.text) is none
+
+  fn enter(typed: Str) {
+    before = Text(@own?.before else text)
+    @typing = Typing { id: copy Str(id), text: typed, before }
+    if (read(typed) else read(before)) is some(figure) { on.enter(figure) }
+  }
+
+  fn leave() {
+    typed = copy (@own?.text else return)
+    if @is_refused {
+      toasts.show("“{typed}” wasn’t entered. {advice}", kind: :warning)
+    }
+
+    @typing = none
+  }
+
+  <input
+    id={id}
+    autocomplete="off"
+    value={@own?.text else text}
+    aria-invalid={@is_refused}
+    on.input={keeping_caret(id, value, event, () => enter(value))}
+    on.blur={leave()}
+    ...
+  />
+}
+
+// A key can move the page breaks, and with them the field. It's then a new element on another
+// sheet, which has to be given the caret.
+pub fn keeping_caret(id: Str, text: Str, event: TextEvent, change: fn()) {
+  before = breaks()
+  change()
+  if breaks() == before { return }
+  Window.focus(id)
+  Window.place_caret(id, text.first_bytes(event.selection?.1 else text.size))
+}
+
+fn breaks() -> List<Size> {
+  document = current.draft else return []
+  document.sheets.map(sheet => sheet.end)
+}
