@@ -6,6 +6,7 @@ import ./sheet/printed { PrintedSheets }
 
 pub view DraftWorkspace(document: Document) {
   var is_previewing = false
+  live finished = Document(document.invoice.without_blank_lines(), document.date)
 
   <div class="workspace">
     <aside class="tools" aria-label="Tools">
@@ -18,7 +19,7 @@ pub view DraftWorkspace(document: Document) {
     if not @is_previewing { <DraftSheets document={document}/> }
     // The printer always gets these, and never the fields.
     <div class="proof" class.print-only={not @is_previewing}>
-      <PrintedSheets document={document} number={none}/>
+      <PrintedSheets document={@finished} number={none}/>
     </div>
   </div>
 }

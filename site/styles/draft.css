@@ -26,3 +26,48 @@
 .draft input[type="date"]::-webkit-calendar-picker-indicator { margin: 0; opacity: .5; cursor: pointer }
 .draft .days { display: inline-block; width: 32px; text-align: right }
 .draft .overall { display: inline-block; width: 64px; margin: 0 3px; text-align: center }
+
+/* The lines. Their buttons are in the margin, and show when they're wanted. */
+
+.draft ul { display: block; margin: 0; padding: 0; list-style: none }
+.draft li { margin: 0 }
+.draft .heads { box-sizing: border-box }
+.draft .line { position: relative }
+.draft .line input { width: calc(100% - 6px); margin-left: 6px }
+.draft .description textarea { min-height: 36px }
+.draft svg { width: 14px; height: 14px }
+.draft button, .draft select { cursor: pointer }
+
+.draft .choice {
+  display: block;
+  margin-left: auto;
+  color: var(--faint);
+  font-size: 10.5px;
+  text-decoration: underline dotted #a9afad;
+  text-underline-offset: 3px;
+}
+
+.draft .choice:hover { color: var(--ink); text-decoration: underline }
+.line-buttons { position: absolute; top: 0; left: 100%; display: flex; height: 100%; padding: 4px 0 0 6px }
+.line-buttons button { display: grid; place-items: center; width: 22px; height: 24px; color: var(--faint) }
+.line-buttons button:hover { background: var(--tint); color: var(--ink) }
+
+@media (hover: hover) {
+  .line:not(:hover, :focus-within) .line-buttons button { opacity: 0 }
+  .line:not(:hover, :focus-within) .discount ::placeholder { color: transparent }
+}
+
+.add-buttons { display: flex; gap: 6px; margin: 0 auto 0 20px }
+
+.add-buttons button {
+  display: flex;
+  gap: 2px;
+  align-items: center;
+  padding: 3px 10px 3px 6px;
+  border-radius: 12px;
+  background: var(--tint);
+  color: var(--ink);
+  font-size: 12px;
+}
+
+.add-buttons button:hover { background: var(--ink); color: white }

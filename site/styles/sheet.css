@@ -102,6 +102,7 @@
 .at-cost { color: var(--faint); font-size: 11.5px; font-style: italic }
 
 .carry {
+  box-sizing: border-box;
   display: flex;
   gap: 16px;
   align-items: center;
@@ -113,7 +114,7 @@
 
 .carry > :nth-last-child(2) { width: 194px }
 .carry > :last-child { width: 160px; text-align: right }
-.carry:has(+ .line, + .carry, + ul) { border-bottom: 1px solid var(--rule); color: var(--faint) }
+.brought { border-bottom: 1px solid var(--rule); color: var(--faint) }
 
 /* The totals. */
 

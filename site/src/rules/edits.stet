@@ -2,17 +2,36 @@
 // moved or removed it.
 import time { Date }
 import ./invoice { Days, Invoice, Passage }
-import ./line { Discount }
+import ./line { Discount, Line }
 
-pub type Edit = text(Passage, Text) | date(Date?) | days(Days) | discount(Discount)
+pub type Edit =
+  | insert(index: Size, lines: List<Line>)
+  | replace(Line)
+  | remove(id: Int)
+  | text(Passage, Text)
+  | date(Date?)
+  | days(Days)
+  | discount(Discount)
 
 pub fn apply(edit invoice: Invoice, change: Edit) {
   claim invoice.id == old invoice.id
 
   match change {
+    :insert(index, lines) => insert(edit invoice.lines, index, lines)
+    :replace(changed) => if invoice.lines.find_where(line => line.id == changed.id) is some(index) {
+      invoice.lines[index] = changed
+    }
+    :remove(id) => invoice.lines.retain(line => line.id != id)
     :text(passage, text) => invoice.text(passage) = text
     :date(date) => invoice.date = date
     :days(days) => invoice.days_to_pay = days
     :discount(discount) => invoice.discount = discount
   }
+}
+
+// The new lines are given ids that no other line has.
+fn insert(edit lines: List<Line>, index: Size, added: [Line]) {
+  start = min(index, lines.size)
+  first_id = (lines.map(line => line.id).max() else 0) + 1
+  for i, line in added { lines.insert(start + i, Line { ..line, id: first_id + i }) }
 }

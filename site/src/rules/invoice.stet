@@ -1,7 +1,7 @@
 // Everything that's typed onto an invoice.
 import json { Json }
 import time { Date }
-import ./line { Discount, Line }
+import ./line { Discount, Kind, Line, Tax, Terms }
 import ./style { Style }
 
 pub data Party { name: Text = "", details: Text = "" }
@@ -24,6 +24,17 @@ pub data Invoice {
 }
 
 pub Invoice is Json
+
+// Pressing Enter leaves an empty line at the end, which isn't for the client to see.
+pub fn Invoice.without_blank_lines(self) -> Invoice {
+  Invoice { ..self, lines: @lines.filter(line => not line.is_blank()) }
+}
+
+// A new line is taxed like the last of its kind, or else like the last of all.
+pub fn Invoice.blank_line(self, kind: Kind) -> Line {
+  model = @lines.last_where(line => line.terms.kind == kind) else @lines.last()
+  Line { id: 0, terms: Terms { kind, tax: model?.terms.tax else Tax {} } }
+}
 
 // The texts on a sheet, other than its lines.
 pub table Passage | label: Str         | hint: Str {

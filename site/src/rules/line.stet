@@ -2,10 +2,10 @@
 import json { Json }
 import ./money { Money, Percent, Price, Quantity }
 
-pub table Kind | label: Str          | plural: Str | singular: Str {
-  hours        | "Hours"             | "hours"     | "hour"
-  goods        | "Goods"             | "items"     | "item"
-  expense      | "Passed-on expense" | "expense"   | "expense"
+pub table Kind | label: Str | plural: Str | singular: Str {
+  hours        | "Hours"    | "hours"     | "hour"
+  goods        | "Goods"    | "items"     | "item"
+  expense      | "Expense"  | "expense"   | "expense"
 }
 
 // Two lines are taxed together if they agree on both of these.
@@ -53,6 +53,8 @@ pub fn Discount.off(self, base: Money) -> Money {
 }
 
 pub fn Line.is_expense(self) -> Bool { @terms.kind == :expense }
+
+pub fn Line.is_blank(self) -> Bool { @description.is_blank() and @terms.price == 0 }
 
 pub fn Line.charge(self) -> Charge {
   claim money.is_rounded(result.full.units, @terms.price.units * @quantity.units, 100)

@@ -5,12 +5,14 @@ import ../rules/figures { discount_text, minus_text, money_text, read_discount }
 import ../rules/invoice { Days, Invoice, Passage }
 import ../rules/measures
 import ../state/current
+import ./draft_lines { Lines }
 import ./fields { FigureField, TextField }
 import ./parts { Closing, DiscountBase, Letterhead, Paper }
-import ./printed { Lines }
 import ./wording
 
 pub view DraftSheets(document: Document) {
+  task start_afresh { fields.forget_typing() }
+
   invoice = document.invoice
 
   <div class="sheets draft">

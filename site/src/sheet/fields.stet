@@ -1,4 +1,5 @@
 // Fields that look like the print that they stand for, and take effect at each key.
+import browser
 import widgets/toasts
 import ../rules/wrapping { TextBox }
 import ../state/current
@@ -8,6 +9,9 @@ data Typing { id: Text, text: Text, before: Text }
 
 // This is kept outside the field, so that it outlasts a move to another sheet.
 var typing: Typing? = none
+
+// A field that's taken away while it has the focus never hears that it was left.
+pub fn forget_typing() { @typing = none }
 
 pub view TextField(id: HtmlName, text: Str, box: TextBox, on.enter: Text, ...textarea) {
   <textarea
@@ -53,9 +57,15 @@ pub view FigureField<T: Owned + Copy>(
     value={@own?.text else text}
     aria-invalid={@is_refused}
     on.input={keeping_caret(id, value, event, () => enter(value))}
+    on.focus={if @own is none { select_all(id) }}
     on.blur={leave()}
     ...
   />
+}
+
+// A figure is usually replaced, and seldom added to.
+fn select_all(id: Str) {
+  if document.get_element_by_id(id)?.as<HTMLInputElement>() is some(field) { field.select() }
 }
 
 // A key can move the page breaks, and with them the field. It's then a new element on another
@@ -69,6 +79,6 @@ pub fn keeping_caret(id: Str, text: Str, event: TextEvent, change: fn()) {
 }
 
 fn breaks() -> List<Size> {
-  document = current.draft else return []
-  document.sheets.map(sheet => sheet.end)
+  draft = current.draft else return []
+  draft.sheets.map(sheet => sheet.end)
 }

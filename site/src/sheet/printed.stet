@@ -40,7 +40,7 @@ pub view PrintedSheets(document: Document, number: Text?) {
   </div>
 }
 
-pub view Lines(document: Document, index: Size) {
+view Lines(document: Document, index: Size) {
   sheet = document.sheets[index]
   style = document.invoice.style
 
@@ -53,7 +53,9 @@ pub view Lines(document: Document, index: Size) {
       </thead>
     }
     <tbody>
-      if index > 0 { <Carry label="Brought forward" amount={sheet.brought}/> }
+      if index > 0 {
+        <Carry class="brought" label="Brought forward" amount={sheet.brought}/>
+      }
       for at in sheet.start..sheet.end {
         <Row
           position={at + 1}
@@ -67,8 +69,8 @@ pub view Lines(document: Document, index: Size) {
   </table>
 }
 
-view Carry(label: Str, amount: Money) {
-  <tr class="carry"><th scope="row" colspan="6">{label}</th><td>{money_text(amount)}</td></tr>
+view Carry(label: Str, amount: Money, ...tr) {
+  <tr class="carry" ...><th scope="row" colspan="6">{label}</th><td>{money_text(amount)}</td></tr>
 }
 
 view Row(position: Int, line: Line, charge: Charge, look: Style) {

@@ -35,3 +35,5 @@ pub fn carry_label(is_last_sheet: Bool) -> Text {
 pub fn discount_hint(style: Style) -> Text { "% or {style.currency.sign.trim()}" }
 
 pub const discount_advice = "Type a percentage up to 100, such as 10%, or an amount, such as 25.00."
+pub const price_advice = "Type a price from 0 to 9,999,999.99, with at most two decimals."
+pub const rate_advice = "Type a rate from 0 to 100, such as 19 or 8.875."
