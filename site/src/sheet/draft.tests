@@ -48,7 +48,9 @@ test "a figure that can't be read puts back the one before, and says why" {
 test "typing goes on when it pushes its field onto a new sheet" {
   tab = open_tab("/")
   tab.type("Notes", "a")
-  press_keys(tab, "enter ".repeat(36) + "b c")
+  tab.paste("Notes", "\n".repeat(33))
+  expect tab.count(css(".draft .sheet")) == 2
+  press_keys(tab, "enter enter enter b c")
   expect tab.count(css(".draft .sheet")) == 3
   expect tab.value("Notes") == "a{"\n".repeat(36)}bc"
 }
