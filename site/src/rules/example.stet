@@ -7,7 +7,7 @@ const design = Terms { kind: :hours, price: 95.00, tax: standard }
 const artwork = Terms { kind: :hours, price: 70.00, tax: standard }
 const book = Terms { kind: :goods, price: 32.10, tax: Tax { rate: 7, is_included: true } }
 
-pub const sender = Party {
+const sender = Party {
   name: "Mara Lindqvist Design",
   details: "Lindenstraße 14, 04109 Leipzig\nmara@lindqvist.example · VAT DE 000 000 000",
 }
@@ -87,3 +87,5 @@ pub const draft = Invoice {
   payment: "By transfer, quoting the invoice number\nIBAN DE00 0000 0000 0000 0000 00",
   notes: "Thank you for the work, and for the bread.",
 }
+
+pub fn is_example(other: Invoice) -> Bool { other.sender.name == sender.name }

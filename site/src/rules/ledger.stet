@@ -1,0 +1,44 @@
+// The invoices that have been issued. It can only be added to.
+import json { Json }
+import ./document { Document }
+
+// This has its own copy of every word, figure and page break, and refers to nothing outside.
+pub data Issued { number: Text, document: Document }
+
+pub fn Issued.id(self) -> Str { @document.invoice.id }
+
+pub type Ledger { pub readonly issued: List<Issued> }
+  // No number is given twice, and no invoice is issued twice.
+  claim every later in 0..@issued.size {
+    every earlier in 0..later {
+      @issued[earlier].number != @issued[later].number
+        and @issued[earlier].id() != @issued[later].id()
+    }
+  }
+  // Nothing changes or removes an invoice that has been issued.
+  claim every method { keeps(old self, self) }
+
+pub Ledger is Json
+
+spec fn keeps(before: Ledger, after: Ledger) -> Bool {
+  before.issued.size <= after.issued.size
+    and every i in 0..before.issued.size { after.issued[i] == before.issued[i] }
+}
+
+pub type Refusal = already_issued | number_taken
+
+pub fn Ledger.new() -> Ledger { Ledger { issued: [] } }
+
+pub fn Ledger.has_invoice(self, id: Str) -> Bool { @issued.any(entry => entry.id() == id) }
+
+pub fn Ledger.has_number(self, number: Str) -> Bool { @issued.any(entry => entry.number == number) }
+
+pub fn Ledger.add(edit self, entry: Issued) {
+  claim fails
+    == any other in old @issued { other.number == entry.number or other.id() == entry.id() }
+  claim if fails { identical(self, old self) } else { @issued == old @issued + [entry] }
+
+  if @has_invoice(entry.id()) { fail Refusal.already_issued }
+  if @has_number(entry.number) { fail Refusal.number_taken }
+  @issued.push(entry)
+}

@@ -1,0 +1,61 @@
+// Suggests an invoice's number. She can type another, and the next suggestion follows on from it.
+import ./document { Document }
+import ./example
+import ./ledger { Issued, Ledger }
+
+// This is as much as the letterhead has room for.
+pub const max_length = 16
+
+// Letters become capitals, so that a-1 and A-1 can't be two invoices.
+pub fn read_number(typed: Str) -> Text? {
+  number = typed.trim().upper_ascii()
+  is_plain = number.bytes.all(byte => byte is 'A'..='Z' | '0'..='9' | '-' | '/' | '.')
+  if is_plain and 1 <= number.size <= max_length { number } else { none }
+}
+
+pub fn suggest(issued: Ledger, next: Document) -> Text {
+  claim not issued.has_number(result)
+
+  var number = first_guess(issued.issued, next)
+  while issued.has_number(number) { number = successor(number, next.date.year) }
+
+  number
+}
+
+// Trying out the example uses up none of her own numbers.
+fn first_guess(earlier: [Issued], next: Document) -> Text {
+  if example.is_example(next.invoice) { return "EXAMPLE-1" }
+  year = next.date.year
+  last = earlier.last_where(entry => not example.is_example(entry.document.invoice))
+    else return "{year}-001"
+  last_year = last.document.date.year
+  if year == last_year or not pieces(last.number).has("{last_year}") { return last.number }
+
+  // A number that has the year in it starts again with each year.
+  renewed = pieces(last.number).map(piece => if piece == "{last_year}" { "{year}" } else { piece })
+  with_counter(renewed.join(""), year, _ => 1)
+}
+
+fn successor(number: Str, year: Int) -> Text { with_counter(number, year, count => count + 1) }
+
+// The counter is the last run of digits, unless that's the year and there's another.
+fn with_counter(number: Str, year: Int, count: fn(Int) -> Int) -> Text {
+  var parts = pieces(number)
+  found = parts.find_last_where(part => part[0].is_digit() and part != "{year}")
+    else parts.find_last_where(part => part[0].is_digit())
+  at = found else return "{number}-2"
+  counter = parts[at].to_int() else panic("a number has at most 17 digits")
+  parts[at] = count(counter).zero_pad(parts[at].size)
+  parts.join("")
+}
+
+// Cuts a number into its runs of digits, and what's between them.
+fn pieces(number: Str) -> List<Text> {
+  var parts = List<Text>()
+  for letter in number.chars {
+    if parts.last()?.bytes.first()?.is_digit() != letter.is_digit() { parts.push("") }
+    parts[parts.size - 1].push_char(letter)
+  }
+
+  parts
+}

@@ -1,0 +1,49 @@
+import time { Date }
+import ./invoice { Invoice }
+import ./ledger { Refusal }
+
+fn dated(id: Str, year: Int) -> Document {
+  Document(Invoice { id }, Date.of(year, 6, 1) else panic("that's a date"))
+}
+
+fn ledger_of(numbers: [Str]) -> Ledger {
+  var books = Ledger()
+  for number in numbers { books.add(Issued { number, document: dated(number, 2027) }) }
+
+  books
+}
+
+fn after(number: Str, year: Int) -> Text { suggest(ledger_of([number]), dated("next", year)) }
+
+expect suggest(Ledger(), dated("first", 2027)) == "2027-001"
+expect after("2027-009", 2027) == "2027-010"
+expect after("2027-009", 2028) == "2028-001"
+expect after("14/2027", 2027) == "15/2027"
+expect after("14/2027", 2028) == "01/2028"
+expect after("INV99", 2028) == "INV100"
+expect after("FIRST", 2027) == "FIRST-2"
+expect suggest(ledger_of(["A3", "A2", "A1"]), dated("next", 2027)) == "A4"
+
+expect read_number(" inv-7 ") == "INV-7"
+expect read_number(each("", " ", "A 1", "12345678901234567")) is none
+
+test "the example has numbers of its own" {
+  var books = ledger_of(["A1"])
+  sample = Document(example.draft, Date { year: 2027, month: 6, day: 1 })
+  expect suggest(books, sample) == "EXAMPLE-1"
+  books.add(Issued { number: "EXAMPLE-1", document: sample })
+  expect suggest(books, dated("next", 2027)) == "A2"
+}
+
+test "neither a number nor an invoice is issued twice" {
+  var books = ledger_of(["A1"])
+  expect books.add(Issued {
+    number: "A1",
+    document: dated("other", 2027),
+  }) fails Refusal.number_taken
+
+  expect books.add(Issued {
+    number: "A2",
+    document: dated("A1", 2027),
+  }) fails Refusal.already_issued
+}

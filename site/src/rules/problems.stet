@@ -1,0 +1,40 @@
+// What has to be put right before a draft is issued, since nothing can be afterward.
+import ./document { Document }
+import ./line { Discount }
+import ./money { Money }
+
+// Lines and sheets are named by their indexes.
+pub type Problem =
+  | no_sender
+  | no_client
+  | no_lines
+  | no_description(Size)
+  | line_discount_too_large(Size)
+  | discount_too_large
+  | overfull(Size)
+
+pub fn problems_in(draft: Document) -> List<Problem> {
+  invoice = draft.invoice
+  var found = List<Problem>()
+  if invoice.sender.name.is_blank() { found.push(:no_sender) }
+  if invoice.client.name.is_blank() { found.push(:no_client) }
+  if invoice.lines.all(line => line.is_blank()) { found.push(:no_lines) }
+  for i, line in invoice.lines {
+    if line.is_blank() { continue }
+    if line.description.is_blank() { found.push(:no_description(i)) }
+    if not line.is_expense() and exceeds(line.discount, draft.bill.charges[i].full) {
+      found.push(:line_discount_too_large(i))
+    }
+  }
+
+  if exceeds(invoice.discount, draft.bill.discountable) { found.push(:discount_too_large) }
+  for i, sheet in draft.sheets {
+    if sheet.is_overfull { found.push(:overfull(i)) }
+  }
+
+  found
+}
+
+fn exceeds(discount: Discount, base: Money) -> Bool {
+  discount is :amount(amount) and amount > base
+}
