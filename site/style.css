@@ -1,11 +1,12 @@
 @import "stet/look";
 @import "./styles/app.css";
+@import "./styles/tools.css";
 @import "./styles/sheet.css";
 @import "./styles/draft.css";
 
 @palette { color: #1d5c4d; gray: warm }
 
-:root { --desk: #e9e5dc }
+:root { --desk: #e9e5dc; --serif: "Iowan Old Style", "Palatino Linotype", "Times New Roman", serif }
 
 @media (prefers-color-scheme: dark) {
   :root { --desk: #262523 }

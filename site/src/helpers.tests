@@ -7,3 +7,8 @@ pub fn due(tab: BrowserTab) -> Text { tab.texts(css(".due dd")).join(" and ") }
 pub fn press_keys(tab: BrowserTab, keys: Str) {
   for key in keys.words() { tab.press(key) }
 }
+
+pub fn issue(tab: BrowserTab) {
+  tab.click("Issue")
+  tab.click("Issue and freeze")
+}

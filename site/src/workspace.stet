@@ -1,25 +1,84 @@
 // The open invoice, with the tools for it.
 import icons { Icon }
+import ./panel/issuing { IssueDialog }
 import ./rules/document { Document }
+import ./rules/ledger { Issued }
 import ./sheet/draft { DraftSheets }
 import ./sheet/printed { PrintedSheets }
 
 pub view DraftWorkspace(document: Document) {
   var is_previewing = false
+  var is_issuing = false
   live finished = Document(document.invoice.without_blank_lines(), document.date)
 
+  fn go_to(field: Str) {
+    (@is_issuing, @is_previewing) = (false, false)
+    Window.focus(field)
+  }
+
+  <title>"Draft invoice"</title>
   <div class="workspace">
     <aside class="tools" aria-label="Tools">
-      <div class="row">
-        <button aria-pressed={@is_previewing} on.click={@is_previewing = not @is_previewing}>
-          <Icon name={icons.eye}/>"Preview"
-        </button>
-      </div>
+      <section class="card stack">
+        <Headline document={@finished}><span class="badge warning">"Draft"</span></Headline>
+        <div class="actions">
+          <button aria-pressed={@is_previewing} on.click={@is_previewing = not @is_previewing}>
+            <Icon name={icons.eye}/>"Preview"
+          </button>
+          <button class="primary" on.click={@is_issuing = true}>
+            <Icon name={icons.stamp}/>"Issue"
+          </button>
+        </div>
+      </section>
     </aside>
     if not @is_previewing { <DraftSheets document={document}/> }
     // The printer always gets these, and never the fields.
     <div class="proof" class.print-only={not @is_previewing}>
       <PrintedSheets document={@finished} number={none}/>
     </div>
+    if @is_issuing {
+      <IssueDialog
+        draft={document}
+        finished={@finished}
+        on.close={@is_issuing = false}
+        on.mend={go_to(value)}
+      />
+    }
+  </div>
+}
+
+pub view IssuedWorkspace(entry: Issued) {
+  document = entry.document
+
+  // Browsers name a PDF after the title.
+  <title>"Invoice {entry.number} for {document.invoice.client.name}"</title>
+  <div class="workspace">
+    <aside class="tools" aria-label="Tools">
+      <section class="card stack">
+        <Headline document={document}><span class="stamp">"Issued"</span></Headline>
+        <p class="muted">
+          "Invoice {entry.number} is frozen. Print it, or choose “Save as PDF” as the printer."
+        </p>
+        <div class="actions">
+          <button class="primary" autofocus on.click={Window.print()}>
+            <Icon name={icons.printer}/>"Print"
+          </button>
+        </div>
+      </section>
+    </aside>
+    <PrintedSheets document={document} number={entry.number}/>
+  </div>
+}
+
+view Headline(document: Document, children: view()) {
+  <div class="headline">
+    <div>
+      <h2>"Amount due"</h2>
+      <strong>{document.invoice.style.currency.show(document.bill.due)}</strong>
+      <small>
+        "{document.invoice.lines.size.with_noun("line", "lines")} on {document.sheets.size.with_noun("sheet", "sheets")}"
+      </small>
+    </div>
+    children()
   </div>
 }

@@ -11,11 +11,10 @@
 }
 
 .workspace > :is(.sheets, .proof) { grid-area: sheets }
-.tools { grid-area: tools; display: grid; gap: 12px }
 .print-only { display: none }
 
 @media print {
   :root body { margin: 0; background: white }
-  .app .tools, .app .draft, .toasts { display: none }
+  .app .tools, .app .alert, .app .draft, .toasts { display: none }
   .app .workspace, .app main, .print-only { display: block; margin: 0; padding: 0 }
 }

@@ -12,3 +12,5 @@ pub fn Desk.change_draft(edit self, id: Str, change: Edit) {
     if draft.id == id { edits.apply(edit draft, change) }
   }
 }
+
+pub fn Desk.remove_draft(edit self, id: Str) { @drafts.retain(draft => draft.id != id) }

@@ -5,10 +5,13 @@ import ./document { Document }
 // This has its own copy of every word, figure and page break, and refers to nothing outside.
 pub data Issued { number: Text, document: Document }
 
+pub Issued is Json
+
 pub fn Issued.id(self) -> Str { @document.invoice.id }
 
 pub type Ledger { pub readonly issued: List<Issued> }
   // No number is given twice, and no invoice is issued twice.
+  // allow(slow-guard): a browser's storage has room for only a few thousand invoices.
   claim every later in 0..@issued.size {
     every earlier in 0..later {
       @issued[earlier].number != @issued[later].number

@@ -46,6 +46,7 @@ view AddButtons(invoice: Invoice) {
   <div class="add-buttons">
     for kind in Kind.all {
       <button
+        id="add-{kind.name}"
         aria-label="Add {kind.name}"
         on.click={current.insert_line(invoice.lines.size, invoice.blank_line(kind))}
       >

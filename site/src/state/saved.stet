@@ -1,14 +1,37 @@
-// What this browser keeps, and every way of changing it.
+// What this browser keeps, and every way of changing it. The desk and the ledger are saved apart,
+// so no change to a draft or a price ever writes an issued invoice.
+import json
 import storage
 import ../rules/desk { Desk }
 import ../rules/edits { Edit }
 import ../rules/example
+import ../rules/ledger { Issued, Ledger }
 
 // The area :unsent is the one that outlasts a crash of the browser.
 live desk_slot = storage.slot("desk", Desk { drafts: [example.draft] }, area: :unsent)
+live ledger_slot = storage.slot("ledger", Ledger(), area: :unsent)
 
-pub live drafts = @desk_slot.value.drafts
+pub live books: Ledger = @ledger_slot.value
+pub live drafts = @desk_slot.value.drafts.filter(draft => not @books.has_invoice(draft.id))
+pub live is_damaged = @desk_slot.is_unreadable or @ledger_slot.is_unreadable
+
+pub data NotSaved {}
 
 pub fn change_draft(id: Str, change: Edit) {
   @desk_slot.change(desk => desk.change_draft(id, change))
+}
+
+// The draft only goes once the issued invoice is safe.
+pub fn issue(entry: Issued) {
+  if not has_room_for(json.encode(entry)) { fail NotSaved {} }
+  @ledger_slot.change(it => it.add(entry))
+  if not @ledger_slot.has_failed { @desk_slot.change(desk => desk.remove_draft(entry.id())) }
+}
+
+// A slot shows a change even if it couldn't save it. An invoice would then be printed with a number
+// that's given out again after a reload, so the room for it is tried first.
+fn has_room_for(text: Str) -> Bool {
+  fits = Storage.set(:local, "trying for room in the ledger", text)
+  _ = Storage.set(:local, "trying for room in the ledger", none)
+  fits
 }

@@ -1,0 +1,102 @@
+// The dialog that issues a draft, or says what stands in the way.
+import icons { Icon }
+import widgets/dialog
+import ../rules/document { Document }
+import ../rules/figures { date_text }
+import ../rules/ledger { Issued, Refusal }
+import ../rules/numbering
+import ../rules/problems { Problem, problems_in }
+import ../state/saved { NotSaved }
+
+// `finished` is the draft without its blank lines. `on.mend` is given the id of the field to go to.
+pub view IssueDialog(draft: Document, finished: Document, on.close, on.mend: Text) {
+  found = problems_in(draft)
+
+  <dialog.Dialog aria-label="Issue this invoice" on.close={on.close()}>
+    if found.is_empty() {
+      <IssueForm document={finished} on.close={on.close()}/>
+    } else {
+      <h2>"Not quite ready"</h2>
+      <p class="muted">"An issued invoice can’t be changed, so put these right first."</p>
+      <ul class="problems">
+        for i, problem in found key i {
+          <li>
+            <button on.click={on.mend(field_for(problem, draft))}>
+              {advice(problem)}<Icon name={icons.arrow_right}/>
+            </button>
+          </li>
+        }
+      </ul>
+    }
+  </dialog.Dialog>
+}
+
+view IssueForm(document: Document, on.close) {
+  var typed = numbering.suggest(saved.books, document)
+  var refusal: Text? = none
+
+  fn issue() {
+    number = numbering.read_number(@typed) else {
+      @refusal =
+        "A number has 1 to {numbering.max_length} letters, digits, dashes, slashes or points."
+      return
+    }
+
+    saved.issue(Issued { number, document }) catch failure {
+      @refusal = match failure {
+        Refusal(:number_taken) => "There’s already an invoice {number}."
+        Refusal(:already_issued) => "This invoice has just been issued in another tab."
+        NotSaved(_) => "This browser couldn’t save the invoice, so it hasn’t been issued."
+      }
+    }
+  }
+
+  <form on.submit={issue()}>
+    <h2>"Issue this invoice?"</h2>
+    <p class="gist">
+      <strong>{document.invoice.style.currency.show(document.bill.due)}</strong>
+      " from {document.invoice.client.name}, dated {date_text(document.date)}."
+    </p>
+    <label>
+      "Invoice number"
+      <input autofocus autocomplete="off" value={edit @typed} on.input={@refusal = none}/>
+    </label>
+    if @refusal is some(reason) { <p class="danger" role="alert">{reason}</p> }
+    <p class="muted">
+      "Once it has its number, it’s frozen. You can print it or copy it, but not change it."
+    </p>
+    <footer>
+      <button type="button" on.click={on.close()}>"Keep editing"</button>
+      <button class="primary">"Issue and freeze"</button>
+    </footer>
+  </form>
+}
+
+fn advice(problem: Problem) -> Text {
+  match problem {
+    :no_sender => "Add your name"
+    :no_client => "Add your client’s name"
+    :no_lines => "Add at least one line"
+    :no_description(index) => "Describe line {index + 1}"
+    :line_discount_too_large(index) => "Line {index + 1}’s discount is more than the line"
+    :discount_too_large => "The overall discount is more than it can come off"
+    :overfull(index) => "Shorten the text that runs off sheet {index + 1}"
+  }
+}
+
+fn field_for(problem: Problem, draft: Document) -> Text {
+  lines = draft.invoice.lines
+  match problem {
+    :no_sender => "text-sender_name"
+    :no_client => "text-client_name"
+    :no_lines => if lines.first() is some(line) { "description-{line.id}" } else { "add-hours" }
+    :no_description(index) => "description-{lines[index].id}"
+    :line_discount_too_large(index) => "discount-{lines[index].id}"
+    :discount_too_large => "discount"
+    :overfull(0) => "text-sender_details"
+    :overfull(index) => {
+      sheet = draft.sheets[index]
+      if sheet.end > sheet.start { "description-{lines[sheet.start].id}" } else { "text-notes" }
+    }
+  }
+}

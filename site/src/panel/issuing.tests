@@ -1,0 +1,76 @@
+import test_tabs { css, open_tab, role, wait }
+import ../helpers { due, issue }
+
+with test_tabs
+
+test "an issued invoice has a number and no fields, and keeps its date" {
+  tab = open_tab("/")
+  tab.type("Your name", "Ada")
+  tab.click("Add goods")
+  tab.click("Issue")
+  expect tab.texts(css(".gist")) == ["€7,798.86 from Korn & Kruste Bakery, dated 1 March 2027."]
+  tab.press("enter")
+  expect tab.title() == "Invoice 2027-001 for Korn & Kruste Bakery"
+  expect tab.count(css(".sheet :is(input, textarea, select, button)")) == 0
+  expect tab.texts(css(".headline")) == ["Amount due €7,798.86 15 lines on 2 sheets Issued"]
+
+  sheets = tab.texts(css(".sheet"))
+  wait(16h)
+  tab.reload()
+  expect tab.texts(css(".sheet")) == sheets
+  expect tab.texts(css(".facts dd")) == ["2027-001", "1 March 2027", "14 days", "15 March 2027"]
+}
+
+test "a draft that isn't ready says why, and leads to the field" {
+  tab = open_tab("/")
+  tab.type("Client", "")
+  tab.type("Discount on line 5", "300")
+  tab.click("Preview")
+  tab.click("Issue")
+  expect tab.texts(css(".problems li"))
+    == ["Add your client’s name", "Line 5’s discount is more than the line"]
+  expect not tab.is_visible("Issue and freeze")
+  tab.click("Line 5’s discount is more than the line")
+  expect tab.is_focused("Discount on line 5")
+}
+
+test "an invoice can't be issued without a number" {
+  tab = open_tab("/")
+  tab.click("Issue")
+  tab.type("Invoice number", " ")
+  tab.click("Issue and freeze")
+  expect tab.has_text(role(:dialog), "A number has 1 to 16 letters")
+  tab.click("Keep editing")
+  expect tab.is_visible("Price of line 1")
+}
+
+test "two tabs that are both about to issue a draft issue it once" {
+  (first, second) = (open_tab("/"), open_tab("/"))
+  second.click("Issue")
+  first.type("Overall discount", "")
+  expect second.has_text(css(".gist"), "€8,176.64")
+  issue(first)
+  expect not second.is_visible("Issue and freeze")
+  expect second.is_visible("Print") and due(second) == "€8,176.64"
+}
+
+test "an invoice that can't be saved stays a draft, and can be issued later" {
+  tab = open_tab("/")
+  tab.set_storage_full(true)
+  issue(tab)
+  expect tab.has_text(role(:dialog), "so it hasn’t been issued")
+  tab.set_storage_full(false)
+  tab.click("Issue and freeze")
+  tab.reload()
+  expect tab.texts(css(".facts dd"))[0] == "EXAMPLE-1"
+}
+
+test "a saved invoice whose total has been tampered with isn't shown" {
+  tab = open_tab("/")
+  issue(tab)
+  text = tab.stored(:unsent, "ledger") else panic("it was saved")
+  tab.store(:unsent, "ledger", text.replace("7798.86", "7798.87"))
+  expect due(tab) == "€7,798.86"
+  tab.reload()
+  expect tab.has_text(role(:alert), "can’t be read") and tab.count(css(".sheet")) == 0
+}

@@ -1,0 +1,36 @@
+/* The cards beside the sheets, and the dialog that issues them. */
+
+.tools { grid-area: tools; display: grid; gap: 12px; min-width: 0 }
+.tools .card { --gap: 12px; min-width: 0; padding: 16px }
+.tools h2 { color: var(--muted-foreground); font-size: 11px; font-weight: 600; letter-spacing: .07em; text-transform: uppercase }
+.tools p { font-size: 13px }
+.actions { display: flex; gap: 8px }
+.actions > :not(.icon) { flex: 1 }
+
+.headline { display: flex; gap: 8px; align-items: start; justify-content: space-between }
+.headline strong { display: block; font: 32px/1.3 var(--serif); font-variant-numeric: lining-nums; overflow-wrap: anywhere }
+.headline small { color: var(--muted-foreground) }
+
+.stamp {
+  padding: 3px 8px;
+  border: 3px double;
+  border-radius: 6px;
+  color: var(--primary-text);
+  font-size: 13px;
+  font-weight: bold;
+  letter-spacing: .12em;
+  text-transform: uppercase;
+  rotate: -8deg;
+}
+
+@media (prefers-reduced-motion: no-preference) {
+  .stamp { animation: stamp .25s ease-in }
+}
+
+@keyframes stamp {
+  from { scale: 2.5; opacity: 0 }
+}
+
+.problems { display: grid; gap: 6px; padding: 0; list-style: none }
+.problems li { margin: 0 }
+.problems button { justify-content: space-between; width: 100%; text-align: left; white-space: normal }
