@@ -1,3 +1,4 @@
+import icons { Icon }
 import site
 import widgets/toasts
 import widgets/tooltips
@@ -9,6 +10,7 @@ const config = site.Config { base: "./" }
 
 view Page() {
   <div class="app">
+    <TopBar/>
     <main>
       if saved.is_damaged {
         <p class="alert danger" role="alert">
@@ -22,10 +24,22 @@ view Page() {
   </div>
 }
 
+view TopBar() {
+  <header class="top-bar">
+    <h1>"Invoice " <i>"on the Page"</i></h1>
+    <button on.click={current.start_blank()}><Icon name={icons.plus}/>"New invoice"</button>
+  </header>
+}
+
 view OpenInvoice() {
   if current.draft is some(document) {
     <DraftWorkspace document={document}/>
   } else if current.issued is some(entry) {
     <IssuedWorkspace entry={entry}/>
+  } else {
+    <div class="empty">
+      <p>"Your desk is clear."</p>
+      <button class="primary" on.click={current.start_blank()}>"Start an invoice"</button>
+    </div>
   }
 }

@@ -12,3 +12,12 @@ pub fn issue(tab: BrowserTab) {
   tab.click("Issue")
   tab.click("Issue and freeze")
 }
+
+// Types a new invoice of one line, with no tax.
+pub fn write_invoice(tab: BrowserTab, client: Str, price: Str) {
+  tab.click("New invoice")
+  tab.type("Your name", "Ada")
+  tab.type("Client", client)
+  tab.type("Description of line 1", "Work")
+  tab.type("Price of line 1", price)
+}

@@ -1,10 +1,13 @@
 // The open invoice, with the tools for it.
 import icons { Icon }
+import widgets/menus
+import widgets/toasts
 import ./panel/issuing { IssueDialog }
 import ./rules/document { Document }
 import ./rules/ledger { Issued }
 import ./sheet/draft { DraftSheets }
 import ./sheet/printed { PrintedSheets }
+import ./state/current
 
 pub view DraftWorkspace(document: Document) {
   var is_previewing = false
@@ -28,6 +31,7 @@ pub view DraftWorkspace(document: Document) {
           <button class="primary" on.click={@is_issuing = true}>
             <Icon name={icons.stamp}/>"Issue"
           </button>
+          <DraftMenu document={document}/>
         </div>
       </section>
     </aside>
@@ -60,6 +64,7 @@ pub view IssuedWorkspace(entry: Issued) {
           "Invoice {entry.number} is frozen. Print it, or choose “Save as PDF” as the printer."
         </p>
         <div class="actions">
+          <button on.click={copy_to_draft(document)}><Icon name={icons.copy_plus}/>"Copy as draft"</button>
           <button class="primary" autofocus on.click={Window.print()}>
             <Icon name={icons.printer}/>"Print"
           </button>
@@ -68,6 +73,20 @@ pub view IssuedWorkspace(entry: Issued) {
     </aside>
     <PrintedSheets document={document} number={entry.number}/>
   </div>
+}
+
+view DraftMenu(document: Document) {
+  <menus.Menu class="icon" aria-label="More">
+    view label() { <Icon name={icons.ellipsis}/> }
+    <menus.MenuItem on.click={Window.print()}>"Print the draft"</menus.MenuItem>
+    <menus.MenuItem on.click={copy_to_draft(document)}>"Copy the draft"</menus.MenuItem>
+    <menus.MenuItem class="danger" on.click={current.delete_draft(document.invoice)}>"Delete the draft"</menus.MenuItem>
+  </menus.Menu>
+}
+
+fn copy_to_draft(original: Document) {
+  current.start_copy(original.invoice)
+  toasts.show("You’re now working on a copy.")
 }
 
 view Headline(document: Document, children: view()) {

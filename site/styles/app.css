@@ -1,5 +1,22 @@
 /* The desk that the sheets lie on. */
 
+.top-bar {
+  position: sticky;
+  top: 0;
+  z-index: 5;
+  display: flex;
+  gap: 0 36px;
+  align-items: center;
+  min-height: 54px;
+  padding: 0 max(16px, 50% - 573px);
+  border-bottom: 1px solid var(--border);
+  background: var(--card);
+}
+
+.top-bar h1 { color: var(--primary-text); font: 22px var(--serif); letter-spacing: 0; white-space: nowrap }
+.top-bar > button { margin-left: auto }
+main > .alert, main > .empty { max-width: 40rem; margin: 28px auto 0 }
+
 .workspace {
   display: grid;
   grid-template-areas: "sheets tools";
@@ -15,6 +32,6 @@
 
 @media print {
   :root body { margin: 0; background: white }
-  .app .tools, .app .alert, .app .draft, .toasts { display: none }
+  .app .tools, .app .alert, .app .draft, .app .top-bar, .toasts, .floating-panel { display: none }
   .app .workspace, .app main, .print-only { display: block; margin: 0; padding: 0 }
 }

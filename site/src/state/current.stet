@@ -1,7 +1,10 @@
 // The invoice that's open in this tab.
+import page
 import storage
+import widgets/toasts
 import ../rules/document { Document }
 import ../rules/edits { Edit }
+import ../rules/example
 import ../rules/invoice { Invoice }
 import ../rules/ledger { Issued }
 import ../rules/line { Line }
@@ -13,7 +16,7 @@ live chosen = storage.slot("open", Text(""), area: :session, shows_notice: false
 // If the one that was chosen has gone, the newest draft takes its place, or else the newest
 // invoice.
 pub live id: Text = {
-  ids = saved.books.issued.map(entry => Text(entry.id())) + saved.drafts.map(other => other.id)
+  ids = saved.invoices.map(other => other.id)
   if ids.has(@chosen.value) { @chosen.value } else { ids.last() else "" }
 }
 
@@ -28,6 +31,34 @@ live typed: Invoice? = saved.drafts.first_where(other => other.id == @id)
 pub live issued: Issued? = saved.books.issued.first_where(entry => entry.id() == @id)
 
 pub live draft: Document? = @typed.map(invoice => Document(invoice, calendar.today))
+
+// The example's made-up details aren't passed on.
+pub fn start_blank() {
+  own = saved.invoices.filter(other => not example.is_example(other))
+  model = own.first_where(other => other.id == @id) else own.last() else Invoice { id: "" }
+  is_blank_already = @typed == model.next(@id)
+  if not is_blank_already { start(model.next(page.uuid())) }
+  Window.focus(if model.sender.name.is_blank() { "text-sender_name" } else { "text-client_name" })
+}
+
+pub fn start_copy(original: Invoice) { start(Invoice { ..original, id: page.uuid(), date: none }) }
+
+pub fn start(fresh: Invoice) {
+  saved.add_draft(fresh)
+  open(fresh.id)
+}
+
+pub fn open(other_id: Str) {
+  @chosen.set(other_id)
+  Window.scroll("html", 0, 0)
+}
+
+pub action delete_draft(doomed: Invoice) {
+  overlap if running
+
+  saved.remove_draft(doomed.id)
+  if await toasts.show_with_button("The draft was deleted.", "Bring it back") { start(doomed) }
+}
 
 pub fn apply(change: Edit) { saved.change_draft(@id, change) }
 

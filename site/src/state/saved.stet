@@ -5,6 +5,7 @@ import storage
 import ../rules/desk { Desk }
 import ../rules/edits { Edit }
 import ../rules/example
+import ../rules/invoice { Invoice }
 import ../rules/ledger { Issued, Ledger }
 
 // The area :unsent is the one that outlasts a crash of the browser.
@@ -15,7 +16,14 @@ pub live books: Ledger = @ledger_slot.value
 pub live drafts = @desk_slot.value.drafts.filter(draft => not @books.has_invoice(draft.id))
 pub live is_damaged = @desk_slot.is_unreadable or @ledger_slot.is_unreadable
 
+// The issued ones come first, and then the drafts, each from oldest to newest.
+pub live invoices: List<Invoice> = @books.issued.map(entry => entry.document.invoice) + @drafts
+
 pub data NotSaved {}
+
+pub fn add_draft(draft: Invoice) { @desk_slot.change(desk => desk.add_draft(draft)) }
+
+pub fn remove_draft(id: Str) { @desk_slot.change(desk => desk.remove_draft(id)) }
 
 pub fn change_draft(id: Str, change: Edit) {
   @desk_slot.change(desk => desk.change_draft(id, change))
@@ -25,7 +33,7 @@ pub fn change_draft(id: Str, change: Edit) {
 pub fn issue(entry: Issued) {
   if not has_room_for(json.encode(entry)) { fail NotSaved {} }
   @ledger_slot.change(it => it.add(entry))
-  if not @ledger_slot.has_failed { @desk_slot.change(desk => desk.remove_draft(entry.id())) }
+  if not @ledger_slot.has_failed { remove_draft(entry.id()) }
 }
 
 // A slot shows a change even if it couldn't save it. An invoice would then be printed with a number

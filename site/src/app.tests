@@ -1,0 +1,52 @@
+import test_tabs { css, open_tab, role }
+import ./helpers { due, issue, write_invoice }
+
+with test_tabs
+
+test "a new invoice takes her details from the last, but nothing from the example" {
+  tab = open_tab("/")
+  tab.click("New invoice")
+  expect tab.is_focused("Your name")
+  expect (tab.value("Your name"), tab.value("How to pay"), due(tab)) == ("", "", "€0.00")
+
+  write_invoice(tab, "Bo", "10")
+  tab.type("How to pay", "Cash")
+  tab.type("Tax rate of line 1", "20")
+  tab.click("New invoice")
+  expect tab.is_focused("Client") and tab.value("Client") == "" and due(tab) == "€0.00"
+  expect (tab.value("Your name"), tab.value("How to pay")) == ("Ada", "Cash")
+  expect tab.value("Tax rate of line 1") == "20%"
+}
+
+test "a copy of an issued invoice is a draft, which gets the next number" {
+  tab = open_tab("/")
+  write_invoice(tab, "Bo", "10")
+  issue(tab)
+  tab.click("Copy as draft")
+  tab.type("Quantity of line 1", "3")
+  issue(tab)
+  expect (tab.title(), due(tab)) == ("Invoice 2027-002 for Bo", "€30.00")
+}
+
+test "two tabs that are offered the same number can't both have it" {
+  set_time_limit(120s)
+  (first, second) = (open_tab("/"), open_tab("/"))
+  write_invoice(first, "Bo", "10")
+  write_invoice(second, "Cy", "20")
+  second.click("Issue")
+  issue(first)
+  second.click("Issue and freeze")
+  expect second.has_text(role(:dialog), "There’s already an invoice 2027-001.")
+  second.type("Invoice number", "b7")
+  second.press("enter")
+  expect (first.title(), second.title()) == ("Invoice 2027-001 for Bo", "Invoice B7 for Cy")
+}
+
+test "a deleted draft can be brought back" {
+  tab = open_tab("/")
+  tab.click("More")
+  tab.click("Delete the draft")
+  expect tab.is_visible("Your desk is clear.")
+  tab.click("Bring it back")
+  expect due(tab) == "€7,798.86"
+}
