@@ -1,10 +1,12 @@
 import icons { Icon }
 import site
+import widgets/tabs
 import widgets/toasts
 import widgets/tooltips
-import ./state/current
+import ./screens/invoices { Invoices }
+import ./screens/workspace { DraftWorkspace, IssuedWorkspace }
+import ./state/current { Screen }
 import ./state/saved
-import ./workspace { DraftWorkspace, IssuedWorkspace }
 
 const config = site.Config { base: "./" }
 
@@ -17,7 +19,12 @@ view Page() {
           "Some of what this browser had saved can’t be read. Check your last invoice number before you issue another."
         </p>
       }
-      <OpenInvoice key={current.id}/>
+      <tabs.Panel id="screens">
+        match current.screen {
+          :sheet => <OpenInvoice key={current.id}/>
+          :invoices => <Invoices/>
+        }
+      </tabs.Panel>
     </main>
     <toasts.ToastList/>
     <tooltips.Tooltips/>
@@ -27,6 +34,15 @@ view Page() {
 view TopBar() {
   <header class="top-bar">
     <h1>"Invoice " <i>"on the Page"</i></h1>
+    <tabs.Tabs
+      id="screens"
+      aria-label="Screens"
+      items={Screen.all}
+      selected={current.screen}
+      on.select={current.show(value)}
+    >
+      view label(screen) { {screen.label} }
+    </tabs.Tabs>
     <button on.click={current.start_blank()}><Icon name={icons.plus}/>"New invoice"</button>
   </header>
 }

@@ -15,7 +15,23 @@
 
 .top-bar h1 { color: var(--primary-text); font: 22px var(--serif); letter-spacing: 0; white-space: nowrap }
 .top-bar > button { margin-left: auto }
-main > .alert, main > .empty { max-width: 40rem; margin: 28px auto 0 }
+.top-bar [role="tablist"] { align-self: stretch; margin: 0; border: 0; box-shadow: none }
+[role="tabpanel"] { margin: 0; padding: 0 }
+main > .alert, [role="tabpanel"] > .empty { max-width: 40rem; margin: 28px auto 0 }
+
+.screen {
+  display: grid;
+  grid-template-columns: minmax(0, 1fr);
+  gap: 24px;
+  max-width: 1000px;
+  margin: 28px auto;
+  padding: clamp(16px, 4vw, 40px);
+  background: var(--card);
+  box-shadow: 0 1px 2px #0002, 0 10px 30px -8px #0003;
+}
+
+.screen > header { display: grid; gap: 6px }
+.screen h2 { font: 30px var(--serif); letter-spacing: 0 }
 
 .workspace {
   display: grid;

@@ -38,7 +38,14 @@ pub fn Invoice.blank_line(self, kind: Kind) -> Line {
 
 // Starts a blank invoice that keeps what she'd otherwise type every time.
 pub fn Invoice.next(self, id: Str) -> Invoice {
-  Invoice { id, sender: @sender, days_to_pay: @days_to_pay, lines: [@blank_line(:hours)], payment: @payment, style: @style }
+  Invoice {
+    id,
+    sender: @sender,
+    days_to_pay: @days_to_pay,
+    lines: [@blank_line(:hours)],
+    payment: @payment,
+    style: @style,
+  }
 }
 
 // The texts on a sheet, other than its lines.

@@ -11,6 +11,13 @@ import ../rules/line { Line }
 import ./calendar
 import ./saved
 
+pub table Screen | label: Str {
+  sheet          | "Sheet"
+  invoices       | "All invoices"
+}
+
+pub var screen = Screen.sheet
+
 live chosen = storage.slot("open", Text(""), area: :session, shows_notice: false)
 
 // If the one that was chosen has gone, the newest draft takes its place, or else the newest
@@ -37,7 +44,7 @@ pub fn start_blank() {
   own = saved.invoices.filter(other => not example.is_example(other))
   model = own.first_where(other => other.id == @id) else own.last() else Invoice { id: "" }
   is_blank_already = @typed == model.next(@id)
-  if not is_blank_already { start(model.next(page.uuid())) }
+  if is_blank_already { show(:sheet) } else { start(model.next(page.uuid())) }
   Window.focus(if model.sender.name.is_blank() { "text-sender_name" } else { "text-client_name" })
 }
 
@@ -50,6 +57,11 @@ pub fn start(fresh: Invoice) {
 
 pub fn open(other_id: Str) {
   @chosen.set(other_id)
+  show(:sheet)
+}
+
+pub fn show(other: Screen) {
+  @screen = other
   Window.scroll("html", 0, 0)
 }
 

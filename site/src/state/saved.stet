@@ -14,6 +14,7 @@ live ledger_slot = storage.slot("ledger", Ledger(), area: :unsent)
 
 pub live books: Ledger = @ledger_slot.value
 pub live drafts = @desk_slot.value.drafts.filter(draft => not @books.has_invoice(draft.id))
+pub live paid = @desk_slot.value.paid
 pub live is_damaged = @desk_slot.is_unreadable or @ledger_slot.is_unreadable
 
 // The issued ones come first, and then the drafts, each from oldest to newest.
@@ -28,6 +29,8 @@ pub fn remove_draft(id: Str) { @desk_slot.change(desk => desk.remove_draft(id)) 
 pub fn change_draft(id: Str, change: Edit) {
   @desk_slot.change(desk => desk.change_draft(id, change))
 }
+
+pub fn set_paid(id: Str, is_paid: Bool) { @desk_slot.change(desk => desk.set_paid(id, is_paid)) }
 
 // The draft only goes once the issued invoice is safe.
 pub fn issue(entry: Issued) {

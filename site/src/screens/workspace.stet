@@ -2,12 +2,13 @@
 import icons { Icon }
 import widgets/menus
 import widgets/toasts
-import ./panel/issuing { IssueDialog }
-import ./rules/document { Document }
-import ./rules/ledger { Issued }
-import ./sheet/draft { DraftSheets }
-import ./sheet/printed { PrintedSheets }
-import ./state/current
+import ../panel/issuing { IssueDialog }
+import ../rules/document { Document }
+import ../rules/ledger { Issued }
+import ../sheet/draft { DraftSheets }
+import ../sheet/printed { PrintedSheets }
+import ../state/current
+import ../state/saved
 
 pub view DraftWorkspace(document: Document) {
   var is_previewing = false
@@ -64,11 +65,22 @@ pub view IssuedWorkspace(entry: Issued) {
           "Invoice {entry.number} is frozen. Print it, or choose “Save as PDF” as the printer."
         </p>
         <div class="actions">
-          <button on.click={copy_to_draft(document)}><Icon name={icons.copy_plus}/>"Copy as draft"</button>
+          <button on.click={copy_to_draft(document)}>
+            <Icon name={icons.copy_plus}/>"Copy as draft"
+          </button>
           <button class="primary" autofocus on.click={Window.print()}>
             <Icon name={icons.printer}/>"Print"
           </button>
         </div>
+        <label>
+          <input
+            type="checkbox"
+            role="switch"
+            checked={saved.paid.has(entry.id())}
+            on.change={saved.set_paid(entry.id(), checked)}
+          />
+          "It has been paid"
+        </label>
       </section>
     </aside>
     <PrintedSheets document={document} number={entry.number}/>
@@ -80,7 +92,9 @@ view DraftMenu(document: Document) {
     view label() { <Icon name={icons.ellipsis}/> }
     <menus.MenuItem on.click={Window.print()}>"Print the draft"</menus.MenuItem>
     <menus.MenuItem on.click={copy_to_draft(document)}>"Copy the draft"</menus.MenuItem>
-    <menus.MenuItem class="danger" on.click={current.delete_draft(document.invoice)}>"Delete the draft"</menus.MenuItem>
+    <menus.MenuItem class="danger" on.click={current.delete_draft(document.invoice)}>
+      "Delete the draft"
+    </menus.MenuItem>
   </menus.Menu>
 }
 

@@ -1,0 +1,49 @@
+// All her invoices and drafts.
+import extra/data_table { DataTable }
+import ../rules/figures { date_text }
+import ../rules/register { Entry, total_text }
+import ../state/calendar
+import ../state/current
+import ../state/saved
+
+pub view Invoices() {
+  live entries = register.entries(saved.books.issued, saved.drafts, saved.paid, calendar.today)
+  live columns = [
+    data_table.column("client", "Client", cell_class: "wrap", also_shows: ["subject"]),
+    data_table.column("number", "Number"),
+    data_table.column("date", "Date"),
+    data_table.column("due_date", "Due"),
+    data_table.column("status", "Status", filter: true),
+    data_table.column("amount", "Amount"),
+  ]
+  live table = data_table.table(@entries, entry => entry.id, @columns)
+
+  <title>"Invoices"</title>
+  <div class="screen">
+    <header><h2>"Invoices"</h2></header>
+    <dl class="stats">
+      <div><dt>"Waiting to be paid"</dt><dd>{total_text(@entries, [:open, :overdue])}</dd></div>
+      <div><dt>"Of that, overdue"</dt><dd>{total_text(@entries, [:overdue])}</dd></div>
+      <div><dt>"Paid"</dt><dd>{total_text(@entries, [:paid])}</dd></div>
+    </dl>
+    <DataTable table={@table} label="Invoices" empty="There are no invoices yet.">
+      view cell(entry, field) { <Cell entry={entry} field={field}/> }
+    </DataTable>
+  </div>
+}
+
+view Cell(entry: Entry, field: Str) {
+  match field {
+    "client" => {
+      <button class="link row-link" on.click={current.open(entry.id)}>
+        if entry.client.is_blank() { "No client yet" } else { {entry.client} }
+      </button>
+      <div class="muted">{entry.subject}</div>
+    }
+    "number" => "{entry.number}"
+    "date" => "{entry.date.map(date_text) else ""}"
+    "due_date" => "{entry.due_date.map(date_text) else ""}"
+    "status" => <span class="badge {entry.status.tone}">{entry.status.label}</span>
+    else => "{entry.currency.show(entry.amount)}"
+  }
+}
