@@ -1,9 +1,11 @@
 import icons { Icon }
 import site
+import widgets/dialog
 import widgets/tabs
 import widgets/toasts
 import widgets/tooltips
 import ./screens/invoices { Invoices }
+import ./screens/price_list { PriceList }
 import ./screens/workspace { DraftWorkspace, IssuedWorkspace }
 import ./state/current { Screen }
 import ./state/saved
@@ -23,9 +25,11 @@ view Page() {
         match current.screen {
           :sheet => <OpenInvoice key={current.id}/>
           :invoices => <Invoices/>
+          :prices => <PriceList/>
         }
       </tabs.Panel>
     </main>
+    <dialog.ConfirmDialog/>
     <toasts.ToastList/>
     <tooltips.Tooltips/>
   </div>

@@ -31,7 +31,9 @@ main > .alert, [role="tabpanel"] > .empty { max-width: 40rem; margin: 28px auto 
 }
 
 .screen > header { display: grid; gap: 6px }
-.screen h2 { font: 30px var(--serif); letter-spacing: 0 }
+.screen > header h2 { font: 30px var(--serif); letter-spacing: 0 }
+.thirds { display: grid; grid-template-columns: repeat(3, minmax(0, 1fr)); gap: 8px }
+.thirds :is(input, select) { width: 100%; min-width: 0 }
 
 .workspace {
   display: grid;

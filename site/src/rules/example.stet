@@ -1,6 +1,7 @@
 // What a first visit shows, so that there's something to try.
 import ./invoice { Invoice, Party }
 import ./line { Line, Tax, Terms }
+import ./prices { SavedPrice }
 
 const standard = Tax { rate: 19 }
 const design = Terms { kind: :hours, price: 95.00, tax: standard }
@@ -89,3 +90,9 @@ pub const draft = Invoice {
 }
 
 pub fn is_example(other: Invoice) -> Bool { other.sender.name == sender.name }
+
+pub const saved_prices: List<SavedPrice> = [
+  SavedPrice { name: "Design", terms: design },
+  SavedPrice { name: "Print artwork", terms: artwork },
+  SavedPrice { name: "Brand book, hardbound", terms: book },
+]

@@ -7,13 +7,15 @@ import ../rules/edits { Edit }
 import ../rules/example
 import ../rules/invoice { Invoice }
 import ../rules/ledger { Issued, Ledger }
+import ../rules/prices { SavedPrice }
 
 // The area :unsent is the one that outlasts a crash of the browser.
-live desk_slot = storage.slot("desk", Desk { drafts: [example.draft] }, area: :unsent)
+live desk_slot = storage.slot("desk", Desk { drafts: [example.draft], prices: example.saved_prices }, area: :unsent)
 live ledger_slot = storage.slot("ledger", Ledger(), area: :unsent)
 
 pub live books: Ledger = @ledger_slot.value
 pub live drafts = @desk_slot.value.drafts.filter(draft => not @books.has_invoice(draft.id))
+pub live price_list = @desk_slot.value.prices
 pub live paid = @desk_slot.value.paid
 pub live is_damaged = @desk_slot.is_unreadable or @ledger_slot.is_unreadable
 
@@ -31,6 +33,11 @@ pub fn change_draft(id: Str, change: Edit) {
 }
 
 pub fn set_paid(id: Str, is_paid: Bool) { @desk_slot.change(desk => desk.set_paid(id, is_paid)) }
+
+// Returns how many lines in drafts followed the change.
+pub fn save_price(name: Str, price: SavedPrice) -> Int { @desk_slot.change(desk => desk.save_price(name, price)) }
+
+pub fn remove_price(name: Str) { @desk_slot.change(desk => desk.remove_price(name)) }
 
 // The draft only goes once the issued invoice is safe.
 pub fn issue(entry: Issued) {

@@ -1,0 +1,20 @@
+// The prices that she's saved for use on later invoices.
+import fields
+import text_search
+import ./line { Line, Terms }
+
+pub data SavedPrice { key name: Text, terms: Terms }
+
+pub SavedPrice is fields.Fields
+
+pub fn SavedPrice.is_named(self, name: Str) -> Bool { text_search.equals_no_case(@name, name) }
+
+// A line is named by the first row of its description, which leaves the rest for details.
+pub fn price_of(sold: Line) -> SavedPrice {
+  SavedPrice { name: sold.description.cut('\n').0.trim(), terms: sold.terms }
+}
+
+// A line stops using a saved price when she types another name, price or tax over it.
+pub fn SavedPrice.is_used_by(self, sold: Line) -> Bool {
+  sold.terms == @terms and @is_named(price_of(sold).name)
+}
