@@ -13,7 +13,7 @@
   background: var(--card);
 }
 
-.top-bar h1 { color: var(--primary-text); font: 22px var(--serif); letter-spacing: 0; white-space: nowrap }
+.top-bar h1 { margin: 0; color: var(--primary-text); font: 22px var(--serif); letter-spacing: 0; white-space: nowrap }
 .top-bar > button { margin-left: auto }
 .top-bar [role="tablist"] { align-self: stretch; margin: 0; border: 0; box-shadow: none }
 [role="tabpanel"] { margin: 0; padding: 0 }

@@ -52,8 +52,15 @@
 .line-buttons button { display: grid; place-items: center; width: 22px; height: 24px; color: var(--faint) }
 .line-buttons button:hover { background: var(--tint); color: var(--ink) }
 
+.line-buttons .is-saved svg { fill: var(--ink); color: var(--ink) }
+.line-buttons :disabled { visibility: hidden }
+
+.suggestions { min-width: 272px; white-space: normal }
+.suggestions [role="option"] { display: flex; gap: 16px; align-items: baseline; justify-content: space-between }
+
 @media (hover: hover) {
   .line:not(:hover, :focus-within) .line-buttons button { opacity: 0 }
+  .line:not(:hover, :focus-within) .line-buttons .is-saved { opacity: .3 }
   .line:not(:hover, :focus-within) .discount ::placeholder { color: transparent }
 }
 

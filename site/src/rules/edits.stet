@@ -1,7 +1,7 @@
 // The changes that can be made to a draft. A line is named by its id, since another tab may have
 // moved or removed it.
 import time { Date }
-import ./invoice { Days, Invoice, Passage }
+import ./invoice { Days, Invoice, Party, Passage }
 import ./line { Discount, Line }
 
 pub type Edit =
@@ -9,6 +9,7 @@ pub type Edit =
   | replace(Line)
   | remove(id: Int)
   | text(Passage, Text)
+  | client(Party)
   | date(Date?)
   | days(Days)
   | discount(Discount)
@@ -23,6 +24,7 @@ pub fn apply(edit invoice: Invoice, change: Edit) {
     }
     :remove(id) => invoice.lines.retain(line => line.id != id)
     :text(passage, text) => invoice.text(passage) = text
+    :client(client) => invoice.client = client
     :date(date) => invoice.date = date
     :days(days) => invoice.days_to_pay = days
     :discount(discount) => invoice.discount = discount

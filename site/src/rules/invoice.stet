@@ -1,5 +1,6 @@
 // Everything that's typed onto an invoice.
 import json { Json }
+import text_search
 import time { Date }
 import ./line { Discount, Kind, Line, Tax, Terms }
 import ./style { Style }
@@ -46,6 +47,22 @@ pub fn Invoice.next(self, id: Str) -> Invoice {
     payment: @payment,
     style: @style,
   }
+}
+
+// Returns the other invoices' clients whose names match what's been typed, with their latest
+// address.
+pub fn past_clients(oldest_first: [Invoice], draft: Invoice) -> List<Party> {
+  var found = List<Party>()
+  for other in reverse oldest_first {
+    name = other.client.name
+    if other.id == draft.id or name.is_blank() or found.any(client => client.name == name) {
+      continue
+    }
+
+    if text_search.contains(name, draft.client.name) { found.push(other.client) }
+  }
+
+  found
 }
 
 // The texts on a sheet, other than its lines.

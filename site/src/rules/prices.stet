@@ -18,3 +18,9 @@ pub fn price_of(sold: Line) -> SavedPrice {
 pub fn SavedPrice.is_used_by(self, sold: Line) -> Bool {
   sold.terms == @terms and @is_named(price_of(sold).name)
 }
+
+// Returns the prices to offer for a line's description. Once it's using one, there are none.
+pub fn suggestions(saved: [SavedPrice], sold: Line) -> List<SavedPrice> {
+  if saved.any(price => price.is_used_by(sold)) { return [] }
+  saved.filter(price => text_search.contains(price.name, sold.description))
+}

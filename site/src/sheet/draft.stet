@@ -2,9 +2,10 @@
 import time { Date }
 import ../rules/document { Document }
 import ../rules/figures { discount_text, minus_text, money_text, read_discount }
-import ../rules/invoice { Days, Invoice, Passage }
+import ../rules/invoice { Days, Invoice, Party, Passage, past_clients }
 import ../rules/measures
 import ../state/current
+import ../state/saved
 import ./draft_lines { Lines }
 import ./fields { FigureField, TextField }
 import ./parts { Closing, DiscountBase, Letterhead, Paper }
@@ -38,14 +39,39 @@ pub view DraftSheets(document: Document) {
 }
 
 view PassageField(invoice: Invoice, passage: Passage) {
+  live clients: List<Party> = if passage == :client_name {
+    past_clients(saved.invoices, invoice)
+  } else {
+    []
+  }
+
   <TextField
     id="text-{passage.name}"
     aria-label={passage.label}
     placeholder={passage.hint}
     text={invoice.text(passage)}
     box={measures.box_for(passage)}
+    next={field_after(passage, invoice)}
+    options={@clients}
     on.enter={current.apply(:text(passage, value))}
-  />
+    on.pick={
+      current.apply(:client(value))
+      Window.focus("text-subject")
+    }
+  >
+    view option(client) {
+      <span>{client.name}</span><small>{client.details.cut('\n').0}</small>
+    }
+  </TextField>
+}
+
+fn field_after(passage: Passage, invoice: Invoice) -> Text? {
+  match passage {
+    :sender_name => "text-sender_details"
+    :client_name => "text-client_details"
+    :subject => "description-{(try invoice.lines.first()).id}"
+    else => none
+  }
 }
 
 // The field has its own text while it has the focus, since a date that's half typed is no date. One

@@ -3,10 +3,10 @@
 import icons { Icon }
 import ../rules/figures { discount_text, minus_text, money_text, percent_text, quantity_text }
 import ../rules/line { Charge, Kind, Line, Tax, Terms }
-import ../rules/measures
 import ../rules/style { Style }
 import ../state/current
-import ./fields { FigureField, TextField }
+import ./description { DescriptionCell, SaveButton }
+import ./fields { FigureField }
 import ./parts { Figure }
 import ./wording
 
@@ -20,17 +20,7 @@ pub view LineFields(index: Size, line: Line, charge: Charge, look: Style) {
 
   <div class="line-grid line">
     <div class="position">{index + 1}</div>
-    <div class="description">
-      <TextField
-        id="description-{line.id}"
-        aria-label="Description of {name}"
-        placeholder="What was it?"
-        text={line.description}
-        box={measures.description}
-        on.enter={put(Line { ..line, description: value })}
-        on.keydown.enter.prevent={Window.focus("quantity-{line.id}")}
-      />
-    </div>
+    <DescriptionCell line={line} name={name}/>
     <QuantityCell line={line} name={name}/>
     <PriceCell line={line} name={name} look={look} on.done={go_on()}/>
     <DiscountCell line={line} name={name} charge={charge} look={look} on.done={go_on()}/>
@@ -48,6 +38,7 @@ pub view LineFields(index: Size, line: Line, charge: Charge, look: Style) {
     </div>
     <div class="amount"><Figure text={money_text(charge.amount)}/></div>
     <div class="line-buttons">
+      <SaveButton line={line} name={name}/>
       <button
         aria-label="Remove {name}"
         data-tip="Remove this line"

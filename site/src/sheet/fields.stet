@@ -1,5 +1,6 @@
 // Fields that look like the print that they stand for, and take effect at each key.
 import browser
+import widgets/combobox
 import widgets/toasts
 import ../rules/wrapping { TextBox }
 import ../state/current
@@ -13,14 +14,44 @@ var typing: Typing? = none
 // A field that's taken away while it has the focus never hears that it was left.
 pub fn forget_typing() { @typing = none }
 
-pub view TextField(id: HtmlName, text: Str, box: TextBox, on.enter: Text, ...textarea) {
+// `options` are suggested under it. If it has the id of a `next` field, Enter goes there, and a new
+// line takes Shift as well.
+pub view TextField<T: Copy + Equal + Owned>(
+  id: HtmlName,
+  text: Str,
+  box: TextBox,
+  next: Text?,
+  options: [T],
+  option: view(T),
+  on.enter: Text,
+  on.pick: T,
+  ...textarea,
+) {
+  live list = combobox.choices(options, on.pick: on.pick(value))
+
+  fn press(key: KeyEvent) {
+    if not options.is_empty() and @list.press(key) { return }
+    if key.key == "Enter" and not key.shift and next is some(field) {
+      key.prevent_default()
+      Window.focus(field)
+    }
+  }
+
   <textarea
     id={id}
     rows={box.line_count(text)}
     value={text}
-    on.input={keeping_caret(id, value, event, () => on.enter(value))}
+    aria-controls={@list.id}
+    aria-activedescendant={@list.active_id}
+    on.input={
+      keeping_caret(id, value, event, () => on.enter(value))
+      @list.start_over()
+    }
+    on.keydown={press(event)}
+    on.blur={@list.close()}
     ...
   ></textarea>
+  <combobox.Listbox list={@list} popup_class="suggestions" row={option}/>
 }
 
 // Text that `read` refuses puts back what was there before, and not the last part of it that could
@@ -70,7 +101,7 @@ fn select_all(id: Str) {
 
 // A key can move the page breaks, and with them the field. It's then a new element on another
 // sheet, which has to be given the caret.
-pub fn keeping_caret(id: Str, text: Str, event: TextEvent, change: fn()) {
+fn keeping_caret(id: Str, text: Str, event: TextEvent, change: fn()) {
   before = breaks()
   change()
   if breaks() == before { return }

@@ -12,7 +12,7 @@ pub view Paper(document: Document, number: Text?, index: Size, children: view())
   title = if number is some(given) { "Invoice {given}" } else { "Draft invoice" }
 
   <section
-    class="sheet paper-{invoice.style.paper.name}"
+    class="sheet light paper-{invoice.style.paper.name}"
     class.overfull={document.sheets[index].is_overfull}
     style.--ink={invoice.style.ink.color}
     aria-label="Sheet {index + 1}"

@@ -14,7 +14,7 @@ import ./saved
 pub table Screen | label: Str {
   sheet          | "Sheet"
   invoices       | "All invoices"
-  prices | "Saved prices"
+  prices         | "Saved prices"
 }
 
 pub var screen = Screen.sheet

@@ -10,7 +10,12 @@ import ../rules/ledger { Issued, Ledger }
 import ../rules/prices { SavedPrice }
 
 // The area :unsent is the one that outlasts a crash of the browser.
-live desk_slot = storage.slot("desk", Desk { drafts: [example.draft], prices: example.saved_prices }, area: :unsent)
+live desk_slot = storage.slot(
+  "desk",
+  Desk { drafts: [example.draft], prices: example.saved_prices },
+  area: :unsent,
+)
+
 live ledger_slot = storage.slot("ledger", Ledger(), area: :unsent)
 
 pub live books: Ledger = @ledger_slot.value
@@ -35,7 +40,9 @@ pub fn change_draft(id: Str, change: Edit) {
 pub fn set_paid(id: Str, is_paid: Bool) { @desk_slot.change(desk => desk.set_paid(id, is_paid)) }
 
 // Returns how many lines in drafts followed the change.
-pub fn save_price(name: Str, price: SavedPrice) -> Int { @desk_slot.change(desk => desk.save_price(name, price)) }
+pub fn save_price(name: Str, price: SavedPrice) -> Int {
+  @desk_slot.change(desk => desk.save_price(name, price))
+}
 
 pub fn remove_price(name: Str) { @desk_slot.change(desk => desk.remove_price(name)) }
 
