@@ -1,6 +1,7 @@
 import icons { Icon }
 import site
 import widgets/dialog
+import widgets/shortcuts
 import widgets/tabs
 import widgets/toasts
 import widgets/tooltips
@@ -8,12 +9,21 @@ import ./screens/invoices { Invoices }
 import ./screens/price_list { PriceList }
 import ./screens/workspace { DraftWorkspace, IssuedWorkspace }
 import ./state/current { Screen }
+import ./state/editor { Direction }
 import ./state/saved
 
 const config = site.Config { base: "./" }
 
+live is_drafting = current.screen == :sheet and current.typed is not none
+
 view Page() {
-  <div class="app">
+  var listener = shortcuts.Listener()
+  live commands = [
+    shortcuts.Command { id: Direction.back, label: "Undo", keys: "mod+z" },
+    shortcuts.Command { id: Direction.forward, label: "Redo", keys: "mod+shift+z" },
+  ]
+
+  <div class="app" on.keydown={if @is_drafting and @listener.press(event, @commands) is some(way) { editor.step(way) }}>
     <TopBar/>
     <main>
       if saved.is_damaged {
@@ -47,8 +57,20 @@ view TopBar() {
     >
       view label(screen) { {screen.label} }
     </tabs.Tabs>
-    <button on.click={current.start_blank()}><Icon name={icons.plus}/>"New invoice"</button>
+    <div class="actions">
+      if @is_drafting { <UndoButtons/> }
+      <button on.click={current.start_blank()}><Icon name={icons.plus}/>"New invoice"</button>
+    </div>
   </header>
+}
+
+view UndoButtons() {
+  <button class="ghost icon" aria-label="Undo" data-tip="Undo" disabled={not editor.can_undo} on.click={editor.step(:back)}>
+    <Icon name={icons.undo_2}/>
+  </button>
+  <button class="ghost icon" aria-label="Redo" data-tip="Redo" disabled={not editor.can_redo} on.click={editor.step(:forward)}>
+    <Icon name={icons.redo_2}/>
+  </button>
 }
 
 view OpenInvoice() {

@@ -14,7 +14,7 @@
 }
 
 .top-bar h1 { margin: 0; color: var(--primary-text); font: 22px var(--serif); letter-spacing: 0; white-space: nowrap }
-.top-bar > button { margin-left: auto }
+.top-bar > .actions { margin-left: auto }
 .top-bar [role="tablist"] { align-self: stretch; margin: 0; border: 0; box-shadow: none }
 [role="tabpanel"] { margin: 0; padding: 0 }
 main > .alert, [role="tabpanel"] > .empty { max-width: 40rem; margin: 28px auto 0 }

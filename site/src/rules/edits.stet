@@ -13,6 +13,7 @@ pub type Edit =
   | date(Date?)
   | days(Days)
   | discount(Discount)
+  | restore(Invoice)
 
 pub fn apply(edit invoice: Invoice, change: Edit) {
   claim invoice.id == old invoice.id
@@ -28,6 +29,7 @@ pub fn apply(edit invoice: Invoice, change: Edit) {
     :date(date) => invoice.date = date
     :days(days) => invoice.days_to_pay = days
     :discount(discount) => invoice.discount = discount
+    :restore(earlier) => invoice = Invoice { ..earlier, id: invoice.id }
   }
 }
 

@@ -4,7 +4,7 @@ import ../rules/figures { money_text }
 import ../rules/line { Line }
 import ../rules/measures
 import ../rules/prices { price_of, suggestions }
-import ../state/current
+import ../state/editor
 import ../state/pricing
 import ../state/saved
 import ./fields { TextField }
@@ -20,9 +20,9 @@ pub view DescriptionCell(line: Line, name: Str) {
       box={measures.description}
       next="quantity-{line.id}"
       options={suggestions(saved.price_list, line)}
-      on.enter={current.apply(:replace(Line { ..line, description: value }))}
+      on.enter={editor.apply(:replace(Line { ..line, description: value }))}
       on.pick={
-        current.apply(:replace(Line { ..line, description: value.name, terms: value.terms }))
+        editor.apply(:replace(Line { ..line, description: value.name, terms: value.terms }))
         Window.focus("quantity-{line.id}")
       }
     >

@@ -4,7 +4,7 @@ import ../rules/document { Document }
 import ../rules/figures { discount_text, minus_text, money_text, read_discount }
 import ../rules/invoice { Days, Invoice, Party, Passage, past_clients }
 import ../rules/measures
-import ../state/current
+import ../state/editor
 import ../state/saved
 import ./draft_lines { Lines }
 import ./fields { FigureField, TextField }
@@ -16,7 +16,7 @@ pub view DraftSheets(document: Document) {
 
   invoice = document.invoice
 
-  <div class="sheets draft">
+  <div class="sheets draft" on.input={if not event.input_type.is_empty() { editor.continue_burst() }} on.focusout={editor.end_burst()}>
     for index in 0..document.sheets.size {
       <Paper document={document} number={none} index={index}>
         if index == 0 {
@@ -53,9 +53,9 @@ view PassageField(invoice: Invoice, passage: Passage) {
     box={measures.box_for(passage)}
     next={field_after(passage, invoice)}
     options={@clients}
-    on.enter={current.apply(:text(passage, value))}
+    on.enter={editor.apply(:text(passage, value))}
     on.pick={
-      current.apply(:client(value))
+      editor.apply(:client(value))
       Window.focus("text-subject")
     }
   >
@@ -85,7 +85,7 @@ view DateField(date: Date) {
     value={@typed else "{date}"}
     on.input={
       @typed = value
-      current.apply(:date(Date.parse(value)))
+      editor.apply(:date(Date.parse(value)))
     }
     on.blur={@typed = none}
   />
@@ -100,7 +100,7 @@ view DaysField(days: Days) {
     text="{days}"
     read={typed => Days.of(try "0{typed.trim()}".parse_digits(10))}
     advice="Type a number of days, or 0 for payment on receipt."
-    on.enter={current.apply(:days(value))}
+    on.enter={editor.apply(:days(value))}
   />
   if days == 1 { " day" } else { " days" }
 }
@@ -117,7 +117,7 @@ view OverallDiscount(document: Document) {
         text={discount_text(document.invoice.discount)}
         read={read_discount}
         advice={wording.discount_advice}
-        on.enter={current.apply(:discount(value))}
+        on.enter={editor.apply(:discount(value))}
       />
       <DiscountBase bill={document.bill}/>
     </dt>

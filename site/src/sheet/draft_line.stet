@@ -4,7 +4,7 @@ import icons { Icon }
 import ../rules/figures { discount_text, minus_text, money_text, percent_text, quantity_text }
 import ../rules/line { Charge, Kind, Line, Tax, Terms }
 import ../rules/style { Style }
-import ../state/current
+import ../state/editor
 import ./description { DescriptionCell, SaveButton }
 import ./fields { FigureField }
 import ./parts { Figure }
@@ -12,8 +12,8 @@ import ./wording
 
 pub view LineFields(index: Size, line: Line, charge: Charge, look: Style) {
   fn go_on() {
-    if current.go_to_line(index + 1) or line.is_blank() { return }
-    current.insert_line(index + 1, Line { id: 0, terms: Terms { ..line.terms, price: 0 } })
+    if editor.go_to_line(index + 1) or line.is_blank() { return }
+    editor.insert_line(index + 1, Line { id: 0, terms: Terms { ..line.terms, price: 0 } })
   }
 
   name = "line {index + 1}"
@@ -42,7 +42,7 @@ pub view LineFields(index: Size, line: Line, charge: Charge, look: Style) {
       <button
         aria-label="Remove {name}"
         data-tip="Remove this line"
-        on.click={current.apply(:remove(line.id))}
+        on.click={editor.apply(:remove(line.id))}
       >
         <Icon name={icons.x}/>
       </button>
@@ -122,6 +122,6 @@ view DiscountCell(line: Line, name: Str, charge: Charge, look: Style, on.done) {
   </div>
 }
 
-fn put(line: Line) { current.apply(:replace(line)) }
+fn put(line: Line) { editor.apply(:replace(line)) }
 
 fn set_tax(line: Line, tax: Tax) { put(Line { ..line, terms: Terms { ..line.terms, tax } }) }

@@ -4,7 +4,7 @@ import ../rules/document { Document }
 import ../rules/figures { money_text }
 import ../rules/invoice { Invoice }
 import ../rules/line { Kind }
-import ../state/current
+import ../state/editor
 import ./draft_line { LineFields }
 import ./wording
 
@@ -48,7 +48,7 @@ view AddButtons(invoice: Invoice) {
       <button
         id="add-{kind.name}"
         aria-label="Add {kind.name}"
-        on.click={current.insert_line(invoice.lines.size, invoice.blank_line(kind))}
+        on.click={editor.insert_line(invoice.lines.size, invoice.blank_line(kind))}
       >
         <Icon name={icons.plus}/>{kind.label}
       </button>

@@ -3,11 +3,9 @@ import page
 import storage
 import widgets/toasts
 import ../rules/document { Document }
-import ../rules/edits { Edit }
 import ../rules/example
 import ../rules/invoice { Invoice }
 import ../rules/ledger { Issued }
-import ../rules/line { Line }
 import ./calendar
 import ./saved
 
@@ -35,7 +33,7 @@ task stay_with_it {
   @chosen.set(@id)
 }
 
-live typed: Invoice? = saved.drafts.first_where(other => other.id == @id)
+pub live typed: Invoice? = saved.drafts.first_where(other => other.id == @id)
 pub live issued: Issued? = saved.books.issued.first_where(entry => entry.id() == @id)
 
 pub live draft: Document? = @typed.map(invoice => Document(invoice, calendar.today))
@@ -71,18 +69,4 @@ pub action delete_draft(doomed: Invoice) {
 
   saved.remove_draft(doomed.id)
   if await toasts.show_with_button("The draft was deleted.", "Bring it back") { start(doomed) }
-}
-
-pub fn apply(change: Edit) { saved.change_draft(@id, change) }
-
-// Puts the caret in the description of the line at this index, if there is one.
-pub fn go_to_line(index: Size) -> ignorable Bool {
-  line = @typed?.lines.get(index) else return false
-  Window.focus("description-{line.id}")
-  true
-}
-
-pub fn insert_line(index: Size, line: Line) {
-  apply(:insert(index, [line]))
-  go_to_line(index)
 }
