@@ -23,7 +23,12 @@ view Page() {
     shortcuts.Command { id: Direction.forward, label: "Redo", keys: "mod+shift+z" },
   ]
 
-  <div class="app" on.keydown={if @is_drafting and @listener.press(event, @commands) is some(way) { editor.step(way) }}>
+  <div
+    class="app"
+    on.keydown={
+      if @is_drafting and @listener.press(event, @commands) is some(way) { editor.step(way) }
+    }
+  >
     <TopBar/>
     <main>
       if saved.is_damaged {
@@ -65,10 +70,22 @@ view TopBar() {
 }
 
 view UndoButtons() {
-  <button class="ghost icon" aria-label="Undo" data-tip="Undo" disabled={not editor.can_undo} on.click={editor.step(:back)}>
+  <button
+    class="ghost icon"
+    aria-label="Undo"
+    data-tip="Undo"
+    disabled={not editor.can_undo}
+    on.click={editor.step(:back)}
+  >
     <Icon name={icons.undo_2}/>
   </button>
-  <button class="ghost icon" aria-label="Redo" data-tip="Redo" disabled={not editor.can_redo} on.click={editor.step(:forward)}>
+  <button
+    class="ghost icon"
+    aria-label="Redo"
+    data-tip="Redo"
+    disabled={not editor.can_redo}
+    on.click={editor.step(:forward)}
+  >
     <Icon name={icons.redo_2}/>
   </button>
 }

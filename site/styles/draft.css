@@ -29,8 +29,22 @@
 
 /* The lines. Their buttons are in the margin, and show when they're wanted. */
 
-.draft ul { display: block; margin: 0; padding: 0; list-style: none }
-.draft li { margin: 0 }
+.draft .sortable { display: block; min-height: 0; margin: 0; padding: 0 }
+.draft .sortable-row { position: relative; display: block; margin: 0; padding: 0; border: 0; border-radius: 0; background: white; color: inherit }
+
+.draft .sortable-handle {
+  position: absolute;
+  top: 0;
+  right: 100%;
+  width: 30px;
+  height: 48px;
+  padding: 7px 10px 26px;
+  background: radial-gradient(circle, var(--faint) 1px, transparent 1.5px) 0 0 / 5px 5px content-box;
+  cursor: grab;
+  touch-action: none;
+}
+
+.draft .sortable-handle > *, .draft .sortable-handle::before { display: none }
 .draft .heads { box-sizing: border-box }
 .draft .line { position: relative }
 .draft .line input { width: calc(100% - 6px); margin-left: 6px }
@@ -59,6 +73,7 @@
 .suggestions [role="option"] { display: flex; gap: 16px; align-items: baseline; justify-content: space-between }
 
 @media (hover: hover) {
+  .sortable-row:not(:hover, :focus-within) .sortable-handle { opacity: 0 }
   .line:not(:hover, :focus-within) .line-buttons button { opacity: 0 }
   .line:not(:hover, :focus-within) .line-buttons .is-saved { opacity: .3 }
   .line:not(:hover, :focus-within) .discount ::placeholder { color: transparent }

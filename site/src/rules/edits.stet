@@ -8,6 +8,7 @@ pub type Edit =
   | insert(index: Size, lines: List<Line>)
   | replace(Line)
   | remove(id: Int)
+  | move(id: Int, index: Size)
   | text(Passage, Text)
   | client(Party)
   | date(Date?)
@@ -24,6 +25,7 @@ pub fn apply(edit invoice: Invoice, change: Edit) {
       invoice.lines[index] = changed
     }
     :remove(id) => invoice.lines.retain(line => line.id != id)
+    :move(id, index) => move_line(edit invoice.lines, id, index)
     :text(passage, text) => invoice.text(passage) = text
     :client(client) => invoice.client = client
     :date(date) => invoice.date = date
@@ -38,4 +40,11 @@ fn insert(edit lines: List<Line>, index: Size, added: [Line]) {
   start = min(index, lines.size)
   first_id = (lines.map(line => line.id).max() else 0) + 1
   for i, line in added { lines.insert(start + i, Line { ..line, id: first_id + i }) }
+}
+
+fn move_line(edit lines: List<Line>, id: Int, index: Size) {
+  claim is_permutation(lines, old lines)
+
+  moved = lines.remove(lines.find_where(line => line.id == id) else return)
+  lines.insert(min(index, lines.size), moved)
 }

@@ -1,22 +1,36 @@
 // A draft's sheets, with a field in the place of everything that can be typed.
 import time { Date }
+import extra/sortable
 import ../rules/document { Document }
 import ../rules/figures { discount_text, minus_text, money_text, read_discount }
 import ../rules/invoice { Days, Invoice, Party, Passage, past_clients }
 import ../rules/measures
 import ../state/editor
 import ../state/saved
-import ./draft_lines { Lines }
+import ./draft_lines { Lines, drop_line, rows_by_sheet }
 import ./fields { FigureField, TextField }
 import ./parts { Closing, DiscountBase, Letterhead, Paper }
 import ./wording
 
 pub view DraftSheets(document: Document) {
+  live rows = rows_by_sheet(document)
+  live board = sortable.board(
+    @rows,
+    row => row.line.id,
+    row => "line {row.index + 1}",
+    on.move: drop_line(value, document),
+  )
+
   task start_afresh { fields.forget_typing() }
 
   invoice = document.invoice
 
-  <div class="sheets draft" on.input={if not event.input_type.is_empty() { editor.continue_burst() }} on.focusout={editor.end_burst()}>
+  // Typing has an input type, where a pick from a list has none.
+  <div
+    class="sheets draft"
+    on.input={if not event.input_type.is_empty() { editor.continue_burst() }}
+    on.focusout={editor.end_burst()}
+  >
     for index in 0..document.sheets.size {
       <Paper document={document} number={none} index={index}>
         if index == 0 {
@@ -26,7 +40,7 @@ pub view DraftSheets(document: Document) {
             view days() { <DaysField days={invoice.days_to_pay}/> }
           </Letterhead>
         }
-        <Lines document={document} index={index}/>
+        <Lines document={document} index={index} board={@board}/>
         if index == document.sheets.size - 1 {
           <Closing document={document}>
             view text(passage) { <PassageField invoice={invoice} passage={passage}/> }

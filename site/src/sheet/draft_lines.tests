@@ -71,3 +71,26 @@ test "every line can be removed, and a new one added" {
   tab.click("Add expense")
   expect tab.is_focused("Description of line 1") and tab.is_visible("at cost")
 }
+
+test "a line is dragged to the next sheet, and the subtotals follow" {
+  tab = open_tab("/")
+  tab.resize(1280, 1700)
+  tab.point_at("Move line 2", 15.0, 15.0)
+  tab.pointer_down()
+  tab.point_at("Move line 3", 15.0, 15.0)
+  tab.point_at("Move line 15", 15.0, 45.0)
+  tab.pointer_up()
+  expect (amount(tab, 14), amount(tab, 15)) == ("105.00", "1,757.50")
+  expect subtotals(tab) == ["5,325.50", "5,325.50", "7,083.00"]
+  tab.click("Undo")
+  expect amount(tab, 2) == "1,757.50"
+}
+
+test "a line is moved by the keys, unless Escape calls it off" {
+  tab = open_tab("/")
+  tab.focus("Move line 1")
+  press_keys(tab, "space down escape")
+  expect amount(tab, 1) == "570.00"
+  press_keys(tab, "space down down space")
+  expect [1, 2, 3].map(position => amount(tab, position)) == ["1,757.50", "969.00", "570.00"]
+}

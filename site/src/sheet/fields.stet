@@ -4,7 +4,6 @@ import widgets/combobox
 import widgets/toasts
 import ../rules/wrapping { TextBox }
 import ../state/current
-import ../state/editor
 
 // `before` is what the field had when the typing began.
 data Typing { id: Text, text: Text, before: Text }
