@@ -1,8 +1,10 @@
 // Where a line meets the saved prices. Its description offers them, and its bookmark adds to them.
 import icons { Icon }
+import widgets/toasts
 import ../rules/figures { money_text }
 import ../rules/line { Line }
 import ../rules/measures
+import ../rules/pasting
 import ../rules/prices { price_of, suggestions }
 import ../state/editor
 import ../state/pricing
@@ -10,7 +12,7 @@ import ../state/saved
 import ./fields { TextField }
 import ./wording
 
-pub view DescriptionCell(line: Line, name: Str) {
+pub view DescriptionCell(index: Size, line: Line, name: Str) {
   <div class="description">
     <TextField
       id="description-{line.id}"
@@ -21,6 +23,11 @@ pub view DescriptionCell(line: Line, name: Str) {
       next="quantity-{line.id}"
       options={suggestions(saved.price_list, line)}
       on.enter={editor.apply(:replace(Line { ..line, description: value }))}
+      on.paste={
+        if not event.text.has('\t') { return }
+        event.prevent_default()
+        paste_rows(event.text, index, line)
+      }
       on.pick={
         editor.apply(:replace(Line { ..line, description: value.name, terms: value.terms }))
         Window.focus("quantity-{line.id}")
@@ -32,6 +39,24 @@ pub view DescriptionCell(line: Line, name: Str) {
       }
     </TextField>
   </div>
+}
+
+// The rows go below the line that they're pasted into, or above it if it's still blank.
+fn paste_rows(text: Str, index: Size, target: Line) {
+  lines = pasting.read_rows(text, saved.price_list, target.terms) catch unreadable {
+    columns = "a description, a quantity, a price and a tax rate with a % sign"
+    toasts.show(
+      "Nothing was pasted, since row {unreadable.row} can’t be read. The columns are {columns}.",
+      kind: :warning,
+      duration: 10s,
+    )
+    return
+  }
+
+  editor.end_burst()
+  editor.apply(:insert(if target.is_blank() { index } else { index + 1 }, lines))
+  editor.go_to_line(index + lines.size)
+  toasts.show("Added {lines.size.with_noun("line", "lines")}.", kind: :success)
 }
 
 pub view SaveButton(line: Line, name: Str) {

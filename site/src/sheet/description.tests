@@ -51,3 +51,15 @@ test "picking a past client fills in their address" {
   expect tab.value("Client") == "Korn & Kruste Bakery" and tab.is_focused("Subject")
   expect tab.value("Client’s address") == "Jonas Weidner\nBäckergasse 3, 01067 Dresden"
 }
+
+test "rows from a spreadsheet become lines, all of them or none" {
+  tab = open_tab("/")
+  tab.click("New invoice")
+  tab.paste("Description of line 1", "Call\t1\t40\nInk\tsome\n")
+  expect tab.has_text(css(".toast"), "row 2 can’t be read") and due(tab) == "€0.00"
+  tab.paste("Description of line 1", "Call\t0:30\t40\nDesign\t2\n")
+  expect tab.texts(css(".amount")) == ["20.00", "190.00", "0.00"] and due(tab) == "€246.10"
+  expect tab.is_focused("Description of line 3")
+  tab.click("Undo")
+  expect tab.texts(css(".amount")) == ["0.00"]
+}

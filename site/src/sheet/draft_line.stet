@@ -20,7 +20,7 @@ pub view LineFields(index: Size, line: Line, charge: Charge, look: Style) {
 
   <div class="line-grid line">
     <div class="position">{index + 1}</div>
-    <DescriptionCell line={line} name={name}/>
+    <DescriptionCell index={index} line={line} name={name}/>
     <QuantityCell line={line} name={name}/>
     <PriceCell line={line} name={name} look={look} on.done={go_on()}/>
     <DiscountCell line={line} name={name} charge={charge} look={look} on.done={go_on()}/>

@@ -1,0 +1,44 @@
+// Turns rows that were copied from a spreadsheet into lines.
+import extra/data_table/clipboard_text
+import ./figures { read_percent, read_price, read_quantity }
+import ./line { Line, Terms }
+import ./money { Percent }
+import ./prices { SavedPrice }
+
+// Rows count from 1.
+pub data UnreadableRow { row: Int }
+
+// A row has a description, and may go on with a quantity, a price and a tax rate. What it leaves
+// out comes from the saved price of that name, or else from `usual`.
+pub fn read_rows(text: Str, saved: [SavedPrice], usual: Terms) -> List<Line> {
+  var lines = List<Line>()
+  for index, cells in clipboard_text.read(text) {
+    if cells.all(cell => cell.is_blank()) { continue }
+    lines.push(read_row(cells, saved, usual) else fail UnreadableRow { row: index + 1 })
+  }
+
+  lines
+}
+
+fn read_row(cells: [Text], saved: [SavedPrice], usual: Terms) -> Line? {
+  description = cells[0].trim()
+  terms = saved.first_where(price => price.is_named(description))?.terms else usual
+  var pasted = Line { id: 0, description, terms }
+  for column in 1..cells.size {
+    cell = cells[column]
+    if cell.is_blank() { continue }
+    match column {
+      1 => pasted.quantity = try read_quantity(cell)
+      2 => pasted.terms.price = try read_price(cell)
+      3 => pasted.terms.tax.rate = try read_rate(cell)
+      else => return none
+    }
+  }
+
+  pasted
+}
+
+// A fourth column is often the row's total, so it's only taken for a rate if it has a % sign.
+fn read_rate(cell: Str) -> Percent? {
+  if cell.has('%') { read_percent(cell) } else { none }
+}

@@ -1,0 +1,12 @@
+import ./example
+
+fn pasted(text: Str) -> List<Text> {
+  lines = read_rows(text, example.saved_prices, Terms { price: 50.00 })
+  lines.map(it => "{it.description} {it.quantity} {it.terms.price} {it.terms.tax.rate}")
+}
+
+expect pasted("Call\t0:45\r\n\t\r\ndesign\t2\r\nInk\t\t3,50\t7%\r\n")
+  == ["Call 0.75 50.00 0.000", "design 2.00 95.00 19.000", "Ink 1.00 3.50 7.000"]
+
+expect pasted("Call\t1\nInk\tsome") fails UnreadableRow { row: 2 }
+expect pasted("Call\t2\t40\t80") fails UnreadableRow { row: 1 }
