@@ -34,3 +34,12 @@
 .problems { display: grid; gap: 6px; padding: 0; list-style: none }
 .problems li { margin: 0 }
 .problems button { justify-content: space-between; width: 100%; text-align: left; white-space: normal }
+
+.sharing ul { display: grid; gap: 10px; padding: 0; font-size: 13px; font-variant-numeric: tabular-nums }
+.sharing li { display: flex; flex-wrap: wrap; gap: 2px; justify-content: space-between; margin: 0 }
+.bar { display: flex; width: 100%; height: 10px; overflow: hidden; border-radius: 3px; background: var(--muted) }
+.legend { display: flex; flex-wrap: wrap; gap: 0 12px; color: var(--muted-foreground); font-size: 12px }
+.legend i { display: inline-block; width: 10px; height: 10px; margin-right: 4px; border-radius: 2px }
+.charged { background: #3d8672 }
+.taken-off { background: #e8912d }
+.passed-on { background: repeating-linear-gradient(135deg, #7d8482 0 2px, #cfd3d1 2px 4px) }

@@ -3,6 +3,7 @@ import icons { Icon }
 import widgets/menus
 import widgets/toasts
 import ../panel/issuing { IssueDialog }
+import ../panel/sharing { Sharing }
 import ../rules/document { Document }
 import ../rules/ledger { Issued }
 import ../sheet/draft { DraftSheets }
@@ -35,6 +36,7 @@ pub view DraftWorkspace(document: Document) {
           <DraftMenu document={document}/>
         </div>
       </section>
+      <Sharing bill={@finished.bill}/>
     </aside>
     if not @is_previewing { <DraftSheets document={document}/> }
     // The printer always gets these, and never the fields.
@@ -82,6 +84,7 @@ pub view IssuedWorkspace(entry: Issued) {
           "It has been paid"
         </label>
       </section>
+      <Sharing bill={document.bill}/>
     </aside>
     <PrintedSheets document={document} number={entry.number}/>
   </div>
