@@ -1,5 +1,14 @@
 // Steps and questions that the page tests share.
-import test_tabs { BrowserTab, css }
+import json
+import test_tabs { BrowserTab, css, open_tab }
+import ./rules/desk { Desk }
+import ./rules/invoice { Invoice }
+
+pub fn open_with(draft: Invoice) -> BrowserTab {
+  tab = open_tab("/")
+  tab.store(:unsent, "desk", json.encode(Desk { drafts: [draft] }))
+  tab
+}
 
 pub fn due(tab: BrowserTab) -> Text { tab.texts(css(".due dd")).join(" and ") }
 

@@ -45,7 +45,6 @@
 }
 
 .sheet small { color: var(--faint); font-size: 10.5px }
-.sheet .long { font-size: .78em; line-height: 1 }
 
 .sender-name, .client-name, .address, .subject, .description, .payment, .notes {
   min-height: 1lh;
@@ -99,6 +98,7 @@
 .line-grid.heads { height: 28px; padding-top: 5px; border-bottom: 1.5px solid var(--ink) }
 .line { padding: 6px 0 5px; border-bottom: 1px solid var(--rule) }
 .position { font-size: 10.5px }
+.figure { line-height: 1 }
 .at-cost { color: var(--faint); font-size: 11.5px; font-style: italic }
 
 .carry {
@@ -123,6 +123,7 @@
 .printed .unused { visibility: hidden }
 .totals > div { display: flex; align-items: center; justify-content: space-between; height: 26px; white-space: nowrap }
 .totals small { display: inline }
+.totals dt { min-width: 0; margin-right: 8px; overflow-x: clip; text-overflow: ellipsis }
 
 .totals > .due {
   height: 48px;

@@ -43,3 +43,8 @@
 .charged { background: #3d8672 }
 .taken-off { background: #e8912d }
 .passed-on { background: repeating-linear-gradient(135deg, #7d8482 0 2px, #cfd3d1 2px 4px) }
+
+.inks { display: flex; gap: 12px; align-items: center; font-weight: 500 }
+.inks span { margin-right: auto }
+.inks button { width: 24px; height: 24px; min-height: 0; border-radius: 50%; background: currentColor; box-shadow: 0 0 0 1px var(--border) }
+.inks [aria-pressed="true"] { box-shadow: 0 0 0 2px var(--card), 0 0 0 4px var(--muted-foreground) }

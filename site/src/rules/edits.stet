@@ -3,6 +3,7 @@
 import time { Date }
 import ./invoice { Days, Invoice, Party, Passage }
 import ./line { Discount, Line }
+import ./style { Style }
 
 pub type Edit =
   | insert(index: Size, lines: List<Line>)
@@ -14,6 +15,7 @@ pub type Edit =
   | date(Date?)
   | days(Days)
   | discount(Discount)
+  | style(Style)
   | restore(Invoice)
 
 pub fn apply(edit invoice: Invoice, change: Edit) {
@@ -31,6 +33,7 @@ pub fn apply(edit invoice: Invoice, change: Edit) {
     :date(date) => invoice.date = date
     :days(days) => invoice.days_to_pay = days
     :discount(discount) => invoice.discount = discount
+    :style(look) => invoice.style = look
     :restore(earlier) => invoice = Invoice { ..earlier, id: invoice.id }
   }
 }

@@ -23,9 +23,9 @@ pub table Currency | code: Str | sign: Str {
 pub fn Currency.show(self, amount: Money) -> Text { "{@sign}{money_text(amount)}" }
 
 // Heights are in CSS pixels, at 96 to the inch.
-pub table Paper | label: Str  | height: Int {
-  a4            | "A4"        | 1122
-  letter        | "US Letter" | 1056
+pub table Paper | label: Str | height: Int {
+  a4            | "A4"       | 1122
+  letter        | "Letter"   | 1056
 }
 
 pub table Ink | label: Str | color: Literal {

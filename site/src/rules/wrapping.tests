@@ -8,3 +8,4 @@ expect narrow.line_count("012345 012345 012345") == 3
 expect narrow.line_count("illiliilliliilliliilli") == 1
 expect narrow.line_count("請求書請求書") == 2
 expect narrow.height("a\n\nb\n") == 48
+expect narrow.line_count("012345-012345-012345") == 3

@@ -4,6 +4,7 @@ import widgets/menus
 import widgets/toasts
 import ../panel/issuing { IssueDialog }
 import ../panel/sharing { Sharing }
+import ../panel/stationery { Stationery }
 import ../rules/document { Document }
 import ../rules/ledger { Issued }
 import ../sheet/draft { DraftSheets }
@@ -37,6 +38,7 @@ pub view DraftWorkspace(document: Document) {
         </div>
       </section>
       <Sharing bill={@finished.bill}/>
+      <Stationery look={document.invoice.style}/>
     </aside>
     if not @is_previewing { <DraftSheets document={document}/> }
     // The printer always gets these, and never the fields.

@@ -36,7 +36,7 @@ pub view LineFields(index: Size, line: Line, charge: Charge, look: Style) {
         on.keydown.enter.prevent={go_on()}
       />
     </div>
-    <div class="amount"><Figure text={money_text(charge.amount)}/></div>
+    <div class="amount"><Figure text={money_text(charge.amount)} room={14}/></div>
     <div class="line-buttons">
       <SaveButton line={line} name={name}/>
       <button

@@ -123,7 +123,7 @@ view TaxTable(document: Document) {
   </table>
 }
 
-// A figure that would be wider than its column is set smaller.
-pub view Figure(text: Str) {
-  <span class.long={text.char_count() > 11}>{text}</span>
+// A figure that has more characters than its column has `room` for is set smaller.
+pub view Figure(text: Str, room: Size = 11) {
+  <span class="figure" style.font-size="{100 * room / max(room, text.char_count())}%">{text}</span>
 }

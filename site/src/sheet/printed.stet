@@ -94,7 +94,7 @@ view Row(position: Int, line: Line, charge: Charge, look: Style) {
       }
     </td>
     <td>{percent_text(charge.tax.rate)}</td>
-    <td class="amount"><Figure text={money_text(charge.amount)}/></td>
+    <td class="amount"><Figure text={money_text(charge.amount)} room={14}/></td>
   </tr>
 }
 

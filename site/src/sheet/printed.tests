@@ -1,4 +1,8 @@
-import test_tabs { css, open_tab }
+import test_tabs { BrowserTab, css, open_tab }
+import ../helpers { issue, open_with }
+import ../rules/invoice { Invoice, Party }
+import ../rules/line { Tax, Terms }
+import ../rules/style
 
 with test_tabs
 
@@ -29,4 +33,80 @@ test "each kind of line prints its own figures" {
   expect lines[6] == "7 Train to Dresden and back 2 expense 58.40 incl. VAT at cost 7% 116.80"
   expect lines[7] == "8 Enamel shop sign 1 item 340.00 excl. VAT −40.00 19% 300.00"
   expect lines[14] == "15 Handover of files and templates 1.5 hours 70.00 excl. VAT 19% 105.00"
+}
+
+const awkward_texts = [
+  "Revised the wording of the spring menu, ",
+  "WWW MMM @@@ ",
+  "https://example.com/a-long/address?with=no_spaces",
+  "Größenänderung für Übergrößen ",
+  "Широкая реклама ",
+  "請求書の作成",
+  "🥐🥖 ",
+  "a\n",
+  "i ",
+  "x\ty ",
+]
+
+fn awkward_invoice(paper: style.Paper) -> Invoice {
+  lines = List.filled_by(60, id => Line {
+    id,
+    description: awkward_texts[id % awkward_texts.size].repeat(1 + id % 13),
+    terms: Terms {
+      price: 1.00,
+      tax: Tax { rate: money.Percent(id % 9), is_included: id % 4 == 0 },
+    },
+  })
+
+  party = Party { name: awkward_texts[1].repeat(4), details: awkward_texts[0].repeat(5) }
+  long = awkward_texts[3].repeat(9)
+  Invoice {
+    id: "a",
+    sender: party,
+    client: party,
+    subject: long,
+    lines,
+    payment: long,
+    notes: long,
+    style: Style { paper },
+  }
+}
+
+fn sheet_heights(tab: BrowserTab) -> List<F64> {
+  tab.bounding_boxes(css(".sheet")).map(box => box.height)
+}
+
+// A sheet grows if what's on it doesn't fit, so this compares the rules' measures with the
+// browser's.
+test "awkward text never makes a sheet taller than its paper" {
+  paper = each(style.Paper.a4, style.Paper.letter)
+  tab = open_with(awkward_invoice(paper))
+  on_screen = sheet_heights(tab)
+  expect on_screen.size > 5 and on_screen.all(height => height == F64(paper.height))
+  tab.set_printing(true)
+  expect sheet_heights(tab) == on_screen
+  expect tab.texts(css(".position")) == List.filled_by(60, i => "{i + 1}")
+}
+
+test "only the sheets are printed, one under another from the top" {
+  tab = open_tab("/")
+  if each(false, true) { issue(tab) }
+  tab.set_printing(true)
+  expect tab.bounding_boxes(css(".sheet")).map(box => box.y) == [0.0, 1122.0]
+  expect tab.texts(css("button, input, textarea")).is_empty()
+}
+
+test "the largest figures stay inside their columns" {
+  terms = Terms { price: 9_999_999.99, tax: Tax { rate: 99.999 } }
+  largest = Line {
+    id: 1,
+    description: "All",
+    quantity: 99_999.99,
+    terms,
+    discount: :percent(33.333),
+  }
+
+  tab = open_with(Invoice { id: "a", lines: [largest], discount: :percent(33.333) })
+  tab.click("Preview")
+  expect not tab.overflows_horizontally(css(".sheet td, .totals > div"))
 }
