@@ -45,3 +45,19 @@ pub fn Ledger.add(edit self, entry: Issued) {
   if @has_number(entry.number) { fail Refusal.number_taken }
   @issued.push(entry)
 }
+
+// Adds the other ledger's invoices that this one lacks. If the two disagree about one, it adds none.
+pub fn Ledger.merge(edit self, other: Ledger) {
+  claim if fails { identical(self, old self) }
+  claim if succeeds { every entry in other.issued { @issued.has(entry) } }
+
+  var merged = copy self
+  for at, entry in other.issued {
+    invariant keeps(self, merged)
+    invariant every done in other.issued[..at] { merged.issued.has(done) }
+
+    if not merged.issued.has(entry) { merged.add(entry) }
+  }
+
+  self = merged
+}

@@ -5,6 +5,7 @@ import ../rules/register { Entry, total_text }
 import ../state/calendar
 import ../state/current
 import ../state/saved
+import ./backups { Backups }
 
 pub view Invoices() {
   live entries = register.entries(saved.books.issued, saved.drafts, saved.paid, calendar.today)
@@ -29,6 +30,7 @@ pub view Invoices() {
     <DataTable table={@table} label="Invoices" empty="There are no invoices yet.">
       view cell(entry, field) { <Cell entry={entry} field={field}/> }
     </DataTable>
+    <Backups/>
   </div>
 }
 

@@ -2,6 +2,7 @@
 // so no change to a draft or a price ever writes an issued invoice.
 import json
 import storage
+import ../rules/backup { Backup }
 import ../rules/desk { Desk }
 import ../rules/edits { Edit }
 import ../rules/example
@@ -51,6 +52,15 @@ pub fn issue(entry: Issued) {
   if not has_room_for(json.encode(entry)) { fail NotSaved {} }
   @ledger_slot.change(it => it.add(entry))
   if not @ledger_slot.has_failed { remove_draft(entry.id()) }
+}
+
+pub fn everything() -> Backup { Backup { desk: @desk_slot.value, ledger: @books } }
+
+pub fn restore(found: Backup) {
+  missing = found.ledger.issued.filter(entry => not @books.has_number(entry.number))
+  if not has_room_for(json.encode(missing) + json.encode(found.desk)) { fail NotSaved {} }
+  @ledger_slot.change(it => it.merge(found.ledger))
+  @desk_slot.change(desk => found.add_to(edit desk))
 }
 
 // A slot shows a change even if it couldn't save it. An invoice would then be printed with a number

@@ -1,0 +1,50 @@
+// Saves everything to a file, and takes one back in.
+import icons { Icon }
+import json
+import uploads
+import widgets/toasts
+import ../rules/backup { Backup }
+import ../rules/ledger { Refusal }
+import ../state/calendar
+import ../state/saved { NotSaved }
+
+pub view Backups() {
+  <footer class="row">
+    <p class="muted">"All of this is kept only in this browser."</p>
+    <button class="end" on.click={download()}>
+      <Icon name={icons.download}/>"Download a backup"
+    </button>
+    <uploads.FileButton
+      accept=".json"
+      multiple={false}
+      on.files={for file in value { restore(file) }}
+    >
+      <Icon name={icons.upload}/>"Restore a backup"
+    </uploads.FileButton>
+  </footer>
+}
+
+fn download() {
+  text = json.encode(saved.everything())
+  Files.download(Files.from_bytes("invoices-{calendar.today}.json", "application/json", text))
+}
+
+action restore(file: File) {
+  queue if running
+
+  found = json.try_decode<Backup>(await Files.read_text(file) else "")
+    else return refuse("That file can’t be read as a backup.")
+
+  saved.restore(found) catch failure {
+    return refuse(match failure {
+      Refusal(_) => "The backup and this browser disagree about an issued invoice."
+      NotSaved(_) => "This browser has no room for the backup."
+    })
+  }
+
+  toasts.show("Restored what this browser was missing.", kind: :success)
+}
+
+fn refuse(reason: Str) {
+  toasts.show("{reason} Nothing was changed.", kind: :error, duration: 10s)
+}

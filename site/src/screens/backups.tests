@@ -1,0 +1,44 @@
+import test_tabs { BrowserTab, css, open_tab }
+import ../helpers { issue }
+
+with test_tabs
+
+fn restore_in(tab: BrowserTab, contents: [u8]) {
+  tab.click("All invoices")
+  tab.add_file("backup.json", "application/json", contents)
+  tab.type(css("input[type=file]"), "backup.json")
+}
+
+fn backup_of(tab: BrowserTab) -> List<u8> {
+  tab.click("All invoices")
+  tab.click("Download a backup")
+  tab.downloads()[0].body
+}
+
+test "a backup takes everything to another browser, even if it's restored twice" {
+  (home, away) = (open_tab("/"), open_tab("/", browser: "away"))
+  issue(home)
+  home.click("It has been paid")
+  home.click("Copy as draft")
+  contents = backup_of(home)
+  restore_in(away, contents)
+  restore_in(away, contents)
+  expect away.count(css("tbody tr")) == 2
+    and away.texts(css("tbody tr")) == home.texts(css("tbody tr"))
+}
+
+test "a backup never replaces an issued invoice" {
+  (home, away) = (open_tab("/"), open_tab("/", browser: "away"))
+  home.click("Remove line 1")
+  issue(home)
+  issue(away)
+  restore_in(away, backup_of(home))
+  expect away.has_text(css(".toast"), "disagree about an issued invoice")
+  expect away.texts(css(".stats dd"))[0] == "€7,798.86"
+}
+
+test "a file that isn't a backup is turned away" {
+  tab = open_tab("/")
+  restore_in(tab, "[]")
+  expect tab.has_text(css(".toast"), "can’t be read as a backup")
+}
