@@ -5,8 +5,8 @@ with test_tabs
 
 test "a new invoice takes her details from the last, but nothing from the example" {
   tab = open_tab("/")
-  tab.click("New invoice")
-  expect tab.is_focused("Your name")
+  tab.click("start your own")
+  expect tab.is_focused("Your name") and not tab.is_visible("start your own")
   expect (tab.value("Your name"), tab.value("How to pay"), due(tab)) == ("", "", "€0.00")
 
   write_invoice(tab, "Bo", "10")

@@ -22,10 +22,25 @@
 .draft input[aria-invalid="true"]:focus { --wash: #ffe0da; color: #a3210f }
 .draft :is(select, button):focus-visible { outline: 2px solid var(--ink); outline-offset: 1px }
 
-.draft input[type="date"] { display: inline-flex; width: auto }
+/* The date's field lies over its print, and only shows when it's wanted. */
+.draft .facts dd { position: relative }
+.draft input[type="date"] { position: absolute; right: 0; display: inline-flex; width: 124px; height: 22px }
+.draft input[type="date"]:not(:hover, :focus-within) { opacity: 0 }
+.draft input[type="date"]:focus-within { --wash: #fff5cc }
 .draft input[type="date"]::-webkit-calendar-picker-indicator { margin: 0; opacity: .5; cursor: pointer }
 .draft .days { display: inline-block; width: 32px; text-align: right }
 .draft .overall { display: inline-block; width: 64px; margin: 0 3px; text-align: center }
+
+.draft .overfull::after {
+  content: "The paper ends here";
+  position: absolute;
+  inset: calc(var(--height) - 72px) 0 auto;
+  padding: 2px 8px;
+  border-top: 2px dashed;
+  color: #a3210f;
+  text-align: right;
+  pointer-events: none;
+}
 
 /* The lines. Their buttons are in the margin, and show when they're wanted. */
 

@@ -48,3 +48,8 @@
 .inks span { margin-right: auto }
 .inks button { width: 24px; height: 24px; min-height: 0; border-radius: 50%; background: currentColor; box-shadow: 0 0 0 1px var(--border) }
 .inks [aria-pressed="true"] { box-shadow: 0 0 0 2px var(--card), 0 0 0 4px var(--muted-foreground) }
+
+.tools .welcome { padding: 12px 16px; background: #fff5cc; color: #4a3d0b }
+.welcome button { color: inherit; font: inherit; font-weight: 600; text-decoration: underline }
+.hints { display: grid; gap: 4px; margin: 0; padding: 0 4px; color: var(--muted-foreground); font-size: 12.5px; list-style: none }
+.hints li { margin: 0 }

@@ -2,10 +2,12 @@
 import icons { Icon }
 import widgets/menus
 import widgets/toasts
+import ../panel/hints { Hints, Welcome }
 import ../panel/issuing { IssueDialog }
 import ../panel/sharing { Sharing }
 import ../panel/stationery { Stationery }
 import ../rules/document { Document }
+import ../rules/example
 import ../rules/ledger { Issued }
 import ../sheet/draft { DraftSheets }
 import ../sheet/printed { PrintedSheets }
@@ -25,7 +27,8 @@ pub view DraftWorkspace(document: Document) {
   <title>"Draft invoice"</title>
   <div class="workspace">
     <aside class="tools" aria-label="Tools">
-      <section class="card stack">
+      if example.is_example(document.invoice) { <Welcome/> }
+      <section class="card stack summary">
         <Headline document={@finished}><span class="badge warning">"Draft"</span></Headline>
         <div class="actions">
           <button aria-pressed={@is_previewing} on.click={@is_previewing = not @is_previewing}>
@@ -39,6 +42,7 @@ pub view DraftWorkspace(document: Document) {
       </section>
       <Sharing bill={@finished.bill}/>
       <Stationery look={document.invoice.style}/>
+      <Hints/>
     </aside>
     if not @is_previewing { <DraftSheets document={document}/> }
     // The printer always gets these, and never the fields.
@@ -63,7 +67,7 @@ pub view IssuedWorkspace(entry: Issued) {
   <title>"Invoice {entry.number} for {document.invoice.client.name}"</title>
   <div class="workspace">
     <aside class="tools" aria-label="Tools">
-      <section class="card stack">
+      <section class="card stack summary">
         <Headline document={document}><span class="stamp">"Issued"</span></Headline>
         <p class="muted">
           "Invoice {entry.number} is frozen. Print it, or choose “Save as PDF” as the printer."

@@ -2,7 +2,7 @@
 import time { Date }
 import extra/sortable
 import ../rules/document { Document }
-import ../rules/figures { discount_text, minus_text, money_text, read_discount }
+import ../rules/figures { date_text, discount_text, minus_text, money_text, read_discount }
 import ../rules/invoice { Days, Invoice, Party, Passage, past_clients }
 import ../rules/measures
 import ../state/editor
@@ -103,6 +103,7 @@ view DateField(date: Date) {
     }
     on.blur={@typed = none}
   />
+  <span aria-hidden="true">{date_text(date)}</span>
 }
 
 view DaysField(days: Days) {
