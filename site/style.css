@@ -3,6 +3,7 @@
 @import "./styles/tools.css";
 @import "./styles/sheet.css";
 @import "./styles/draft.css";
+@import "./styles/screens.css";
 
 @palette { color: #1d5c4d; gray: warm }
 

@@ -50,3 +50,12 @@ test "a deleted draft can be brought back" {
   tab.click("Bring it back")
   expect due(tab) == "€7,798.86"
 }
+
+test "every screen fits a phone and a tablet" {
+  tab = open_tab("/")
+  tab.resize(each(360, 860), 740)
+  for control in ["Sheet", "Preview", "All invoices", "Saved prices"] {
+    tab.click(control)
+    expect not tab.overflows_horizontally(css("html, .sheet"))
+  }
+}

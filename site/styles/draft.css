@@ -87,7 +87,7 @@
 .suggestions { min-width: 272px; white-space: normal }
 .suggestions [role="option"] { display: flex; gap: 16px; align-items: baseline; justify-content: space-between }
 
-@media (hover: hover) {
+@media (hover: hover) and (width >= 860px) {
   .sortable-row:not(:hover, :focus-within) .sortable-handle { opacity: 0 }
   .line:not(:hover, :focus-within) .line-buttons button { opacity: 0 }
   .line:not(:hover, :focus-within) .line-buttons .is-saved { opacity: .3 }

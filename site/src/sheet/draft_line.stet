@@ -51,7 +51,7 @@ pub view LineFields(index: Size, line: Line, charge: Charge, look: Style) {
 }
 
 view QuantityCell(line: Line, name: Str) {
-  <div data-label="Qty">
+  <div>
     <FigureField
       id="quantity-{line.id}"
       aria-label="Quantity of {name}"
@@ -78,7 +78,7 @@ view QuantityCell(line: Line, name: Str) {
 view PriceCell(line: Line, name: Str, look: Style, on.done) {
   tax = line.terms.tax
 
-  <div data-label="Price">
+  <div>
     <FigureField
       id="price-{line.id}"
       aria-label="Price of {name}"
@@ -101,7 +101,7 @@ view PriceCell(line: Line, name: Str, look: Style, on.done) {
 }
 
 view DiscountCell(line: Line, name: Str, charge: Charge, look: Style, on.done) {
-  <div class="discount" data-label="Discount">
+  <div class="discount">
     if charge.is_expense {
       <span class="at-cost" data-tip="A passed-on expense is never discounted">"at cost"</span>
     } else {

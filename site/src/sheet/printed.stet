@@ -93,7 +93,7 @@ view Row(position: Int, line: Line, charge: Charge, look: Style) {
         <Figure text={minus_text(charge.discount)}/>
       }
     </td>
-    <td>{percent_text(charge.tax.rate)}</td>
+    <td data-label={look.tax_name.label}>{percent_text(charge.tax.rate)}</td>
     <td class="amount"><Figure text={money_text(charge.amount)} room={14}/></td>
   </tr>
 }
