@@ -13,4 +13,5 @@
   :root { --desk: #262523 }
 }
 
-body { background: var(--desk) }
+html, body { background: var(--desk) }
+html { scroll-padding: 80px 0 }

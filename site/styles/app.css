@@ -20,6 +20,9 @@
 main > .alert, [role="tabpanel"] > .empty { max-width: 40rem; margin: 28px auto 0 }
 
 .screen {
+  --background: var(--card);
+  --row-background: var(--card);
+
   display: grid;
   grid-template-columns: minmax(0, 1fr);
   gap: 24px;
@@ -31,7 +34,8 @@ main > .alert, [role="tabpanel"] > .empty { max-width: 40rem; margin: 28px auto 
 }
 
 .screen > header { display: grid; gap: 6px }
-.screen > header h2 { font: 30px var(--serif); letter-spacing: 0 }
+.screen .stats dd { font: 28px var(--serif); letter-spacing: 0 }
+.screen > header h2 { margin: 0; font: 30px var(--serif); letter-spacing: 0 }
 .thirds { display: grid; grid-template-columns: repeat(3, minmax(0, 1fr)); gap: 8px }
 .thirds :is(input, select) { width: 100%; min-width: 0 }
 
@@ -49,7 +53,7 @@ main > .alert, [role="tabpanel"] > .empty { max-width: 40rem; margin: 28px auto 
 .print-only { display: none }
 
 @media print {
-  :root body { margin: 0; background: white }
+  :root, :root body { margin: 0; background: white }
   .app .tools, .app .alert, .app .draft, .app .top-bar, .toasts, .floating-panel { display: none }
   .app .workspace, .app main, .print-only { display: block; margin: 0; padding: 0 }
 }

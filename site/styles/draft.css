@@ -1,7 +1,7 @@
 /* The fields on a draft. Each takes just the room that its print will, and its highlight is a
    shadow, so nothing moves between a draft and its printout. */
 
-.draft :where(input, textarea, select, button) { all: unset; box-sizing: border-box; border-radius: 2px }
+.draft :where(input, textarea, select, button:not([role="option"])) { all: unset; box-sizing: border-box; border-radius: 2px }
 
 .draft :where(input, textarea) {
   --wash: transparent;
@@ -12,7 +12,6 @@
   box-shadow: 0 0 0 2px var(--wash);
   caret-color: var(--ink);
   cursor: text;
-  scroll-margin: 120px 0;
 }
 
 .draft textarea { overflow: hidden; overflow-wrap: anywhere; white-space: pre-wrap; field-sizing: content }

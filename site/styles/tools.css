@@ -53,3 +53,4 @@
 .welcome button { color: inherit; font: inherit; font-weight: 600; text-decoration: underline }
 .hints { display: grid; gap: 4px; margin: 0; padding: 0 4px; color: var(--muted-foreground); font-size: 12.5px; list-style: none }
 .hints li { margin: 0 }
+.hints kbd { border: 1px solid var(--border); background: var(--card) }

@@ -27,6 +27,7 @@ pub view IssueDialog(draft: Document, finished: Document, on.close, on.mend: Tex
           </li>
         }
       </ul>
+      <footer><button on.click={on.close()}>"Keep editing"</button></footer>
     }
   </dialog.Dialog>
 }

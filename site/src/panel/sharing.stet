@@ -15,7 +15,11 @@ pub view Sharing(bill: Bill) {
       for i, band in bill.bands key i {
         <li>
           <span>{wording.band_name(band.tax)}</span>
-          <span><b>{minus_text(band.discount)}</b>" of {money_text(band.discountable)}"</span>
+          if band.discountable == 0 {
+            <span class="muted">"nothing to discount"</span>
+          } else {
+            <span><b>{minus_text(band.discount)}</b>" of {money_text(band.discountable)}"</span>
+          }
           <div class="bar">
             <Stretch class="charged" amount={band.discountable - band.discount} longest={longest}/>
             <Stretch class="taken-off" amount={band.discount} longest={longest}/>

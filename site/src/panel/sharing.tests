@@ -5,8 +5,11 @@ with test_tabs
 test "each rate's share of the discount is written and drawn to scale" {
   tab = open_tab("/")
   tab.type("Overall discount", "25%")
-  expect tab.texts(css(".sharing li"))
-    == ["19% added −1,394.00 of 5,576.00", "7% included −230.05 of 920.20", "0% added 0.00 of 0.00"]
+  expect tab.texts(css(".sharing li")) == [
+    "19% added −1,394.00 of 5,576.00",
+    "7% included −230.05 of 920.20",
+    "0% added nothing to discount",
+  ]
 
   scale = tab.bounding_boxes(css(".bar"))[0].width / 5756.0
   drawn = tab.bounding_boxes(css(".bar i"))

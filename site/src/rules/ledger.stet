@@ -46,10 +46,13 @@ pub fn Ledger.add(edit self, entry: Issued) {
   @issued.push(entry)
 }
 
-// Adds the other ledger's invoices that this one lacks. If the two disagree about one, it adds none.
+// Adds the other ledger's invoices that this one lacks. If the two disagree about one, it adds
+// none.
 pub fn Ledger.merge(edit self, other: Ledger) {
   claim if fails { identical(self, old self) }
-  claim if succeeds { every entry in other.issued { @issued.has(entry) } }
+  claim if succeeds {
+    every entry in other.issued { @issued.has(entry) }
+  }
 
   var merged = copy self
   for at, entry in other.issued {

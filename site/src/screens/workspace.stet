@@ -61,6 +61,8 @@ pub view DraftWorkspace(document: Document) {
 }
 
 pub view IssuedWorkspace(entry: Issued) {
+  task show_the_number { Window.scroll("html", 0, 0) }
+
   document = entry.document
 
   // Browsers name a PDF after the title.
