@@ -70,7 +70,8 @@ spec fn expenses_at(tax: Tax, charges: [Charge]) -> Money {
   charges.sum(charge => if charge.tax == tax and charge.is_expense { charge.full } else { 0 })
 }
 
-// The bands are in the order in which their taxes first appear.
+// The bands go from the highest rate down. That order settles who gets an odd cent of the discount,
+// so moving a line never changes the amount due.
 pub fn bands_for(charges: [Charge], discount: Money) -> List<Band> {
   require 0 <= discount <= discountable_total(charges)
   claim every band in result { has_its_lines(band, charges) }
@@ -119,6 +120,7 @@ fn group_by_tax(charges: [Charge]) -> List<Group> {
     }
   }
 
+  groups.sort_by(group => (-group.tax.rate.units, group.tax.is_included))
   groups
 }
 

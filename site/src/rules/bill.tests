@@ -44,7 +44,7 @@ test "tax is rounded once for each rate" {
   expect Bill([cheap, cheap, cheap, cheap], :nothing).due == 0.14
 }
 
-test "the odd cent of a discount goes to the first of equal rates" {
+test "in a tie, the odd cent of a discount goes to the highest rate" {
   lines = [added(20), added(5), added(0)].map(tax => sold(:goods, 1, 100.00, tax))
   expect Bill(lines, :amount(10.00)).bands.map(band => band.discount) == [3.34, 3.33, 3.33]
 }
@@ -74,4 +74,12 @@ test "the amount due is within rounding of one that's worked out in floats" (
   }
 
   expect (F64(bill.due) - exact).abs() <= 0.01 + 0.025 * F64(bill.bands.size)
+}
+
+test "neither the order of the lines nor a blank one changes the amount due" {
+  (high, low) = (sold(:goods, 1, 1.00, added(100)), sold(:goods, 1, 1.00, added(0)))
+  blank = sold(:goods, 1, 0, added(0))
+  due = Bill([high, low], :amount(0.01)).due
+  expect Bill([low, high], :amount(0.01)).due == due
+  expect Bill([blank, high, low], :amount(0.01)).due == due
 }

@@ -48,7 +48,7 @@ test "tax is added to a price unless it's marked as included" {
   expect due(tab) == "€7,845.26"
   tab.click("Price of line 14 includes tax")
   expect due(tab) == "€7,798.86"
-  expect tab.texts(css(".tax-table tr")).last() == "16% included 290.00 0.00 250.00 40.00 290.00"
+  expect tab.texts(css(".tax-table tbody tr"))[1] == "16% included 290.00 0.00 250.00 40.00 290.00"
 }
 
 test "a description keeps its caret as it outgrows its sheet, and as it comes back" {
