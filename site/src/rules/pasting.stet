@@ -8,6 +8,15 @@ import ./prices { SavedPrice }
 // Rows count from 1.
 pub data UnreadableRow { row: Int }
 
+// A tab alone doesn't say so, since a word processor's lists have them too.
+pub fn is_from_spreadsheet(text: Str) -> Bool {
+  clipboard_text.read(text).any(cells => cells.size > 1 and cells[1..].any(cell => is_figure(cell)))
+}
+
+fn is_figure(cell: Str) -> Bool {
+  not cell.is_blank() and (read_quantity(cell) is not none or read_price(cell) is not none)
+}
+
 // A row has a description, and may go on with a quantity, a price and a tax rate. What it leaves
 // out comes from the saved price of that name, or else from `usual`.
 pub fn read_rows(text: Str, saved: [SavedPrice], usual: Terms) -> List<Line> {

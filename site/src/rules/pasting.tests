@@ -10,3 +10,6 @@ expect pasted("Call\t0:45\r\n\t\r\ndesign\t2\r\nInk\t\t3,50\t7%\r\n")
 
 expect pasted("Call\t1\nInk\tsome") fails UnreadableRow { row: 2 }
 expect pasted("Call\t2\t40\t80") fails UnreadableRow { row: 1 }
+
+expect is_from_spreadsheet("Call\t0:45")
+expect not is_from_spreadsheet(each("•\tTwo calls", "12\n13", "\t", ""))

@@ -24,7 +24,7 @@ pub view DescriptionCell(index: Size, line: Line, name: Str) {
       options={suggestions(saved.price_list, line)}
       on.enter={editor.apply(:replace(Line { ..line, description: value }))}
       on.paste={
-        if not event.text.has('\t') { return }
+        if not pasting.is_from_spreadsheet(event.text) { return }
         event.prevent_default()
         paste_rows(event.text, index, line)
       }
