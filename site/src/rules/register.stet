@@ -2,6 +2,8 @@
 import fields
 import time { Date }
 import ./bill { Bill }
+import ./document { Document }
+import ./example
 import ./invoice { Invoice }
 import ./ledger { Issued }
 import ./money { Money }
@@ -12,6 +14,7 @@ pub table Status | label: Str | tone: Literal {
   open           | "Open"     | "hue-1"
   overdue        | "Overdue"  | "danger"
   paid           | "Paid"     | "success"
+  example | "Example" | ""
 }
 
 pub data Entry {
@@ -47,14 +50,20 @@ fn entry_for(typed: Invoice, amount: Money) -> Entry {
 
 fn issued_entry(issued: Issued, is_paid: Bool, today: Date) -> Entry {
   frozen = issued.document
-  is_late = frozen.due_date() is some(last_day) and last_day < today
   Entry {
     ..entry_for(frozen.invoice, frozen.bill.due),
     number: issued.number,
     date: frozen.date,
     due_date: frozen.due_date(),
-    status: if is_paid { :paid } else if is_late { :overdue } else { :open },
+    status: status_of(frozen, is_paid, today),
   }
+}
+
+// An issued example can't be removed, so it's kept out of what she's owed.
+fn status_of(frozen: Document, is_paid: Bool, today: Date) -> Status {
+  if example.is_example(frozen.invoice) { return :example }
+  if is_paid { return :paid }
+  if frozen.due_date() is some(last_day) and last_day < today { :overdue } else { :open }
 }
 
 // Amounts in different currencies are never added together.

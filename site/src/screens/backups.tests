@@ -17,6 +17,7 @@ fn backup_of(tab: BrowserTab) -> List<u8> {
 
 test "a backup takes everything to another browser, even if it's restored twice" {
   (home, away) = (open_tab("/"), open_tab("/", browser: "away"))
+  home.type("Your name", "Ada")
   issue(home)
   home.click("It has been paid")
   home.click("Copy as draft")
@@ -34,7 +35,7 @@ test "a backup never replaces an issued invoice" {
   issue(away)
   restore_in(away, backup_of(home))
   expect away.has_text(css(".toast"), "disagree about an issued invoice")
-  expect away.texts(css(".stats dd"))[0] == "€7,798.86"
+  expect away.texts(css("tbody td:last-child")) == ["€7,798.86"]
 }
 
 test "a file that isn't a backup is turned away" {

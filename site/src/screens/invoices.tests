@@ -44,3 +44,12 @@ test "an empty list says so, and asking twice for a new invoice makes one" {
   tab.click("All invoices")
   expect tab.texts(css("tbody tr")) == ["No client yet Draft €0.00"]
 }
+
+test "issuing the example doesn't count as money that she's owed" {
+  tab = open_tab("/")
+  issue(tab)
+  expect not tab.is_visible("It has been paid")
+  tab.click("All invoices")
+  expect tab.texts(css("tbody .badge")) == ["Example"]
+    and tab.texts(css(".stats dd")) == ["—", "—", "—"]
+}

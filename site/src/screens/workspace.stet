@@ -82,7 +82,7 @@ pub view IssuedWorkspace(entry: Issued) {
             <Icon name={icons.printer}/>"Print"
           </button>
         </div>
-        <label>
+        <label hidden={example.is_example(document.invoice)}>
           <input
             type="checkbox"
             role="switch"
