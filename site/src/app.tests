@@ -59,3 +59,8 @@ test "every screen fits a phone and a tablet" {
     expect not tab.overflows_horizontally(css("html, .sheet"))
   }
 }
+
+test "clicking and typing at random never breaks the page" {
+  set_time_limit(180s)
+  open_tab("/").run_random_steps(80)
+}
