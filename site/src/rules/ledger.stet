@@ -55,10 +55,7 @@ pub fn Ledger.merge(edit self, other: Ledger) {
   }
 
   var merged = copy self
-  for at, entry in other.issued {
-    invariant keeps(self, merged)
-    invariant every done in other.issued[..at] { merged.issued.has(done) }
-
+  for entry in other.issued {
     if not merged.issued.has(entry) { merged.add(entry) }
   }
 

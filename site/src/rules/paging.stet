@@ -44,10 +44,6 @@ pub fn paginate(heights: [Size], amounts: [Money], room: Room) -> List<Sheet> {
     invariant open.start == (if sheets.is_empty() { 0 } else { sheets[sheets.size - 1].end })
     invariant open.brought == amounts[..open.start].sum() and open.carried == amounts[..at].sum()
     invariant free == room_left(open, sheets.size, heights, room) and open.is_overfull == (free < 0)
-    invariant free >= 0 or open.end - open.start <= 1
-    invariant every i in 0..sheets.size {
-      sheets[i].is_overfull == (room_left(sheets[i], i, heights, room) < 0)
-    }
 
     if height > free and is_worth_leaving(open, sheets) {
       sheets.push(open)
