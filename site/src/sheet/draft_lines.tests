@@ -78,10 +78,12 @@ test "a line is dragged to the next sheet, and the subtotals follow" {
   tab.point_at("Move line 2", 15.0, 15.0)
   tab.pointer_down()
   tab.point_at("Move line 3", 15.0, 15.0)
-  tab.point_at("Move line 15", 15.0, 45.0)
+  (height, position) = each((3.0, 14), (45.0, 15))
+  tab.point_at("Move line 15", 15.0, height)
   tab.pointer_up()
-  expect (amount(tab, 14), amount(tab, 15)) == ("105.00", "1,757.50")
-  expect subtotals(tab) == ["5,325.50", "5,325.50", "7,083.00"]
+  expect amount(tab, position) == "1,757.50"
+  carried = if position == 14 { "6,978.00" } else { "5,325.50" }
+  expect subtotals(tab) == [carried, carried, "7,083.00"]
   tab.click("Undo")
   expect amount(tab, 2) == "1,757.50"
 }

@@ -155,3 +155,15 @@ test "a client with a calculator gets every subtotal and the amount due" {
   expect cents_in(tab, ".tax-table td:nth-child(3)") == cents_in(tab, ".totals > :first-child dd")
   expect cents_in(tab, ".tax-table td:nth-child(6)") == due
 }
+
+test "each sheet says which invoice it's from, even one that has only the totals" {
+  tab = open_tab("/")
+  tab.click("Remove line 15")
+  tab.type("Days to pay", "0")
+  issue(tab)
+  expect tab.texts(css(".facts dd")) == ["EXAMPLE-1", "1 March 2027", "On receipt", "1 March 2027"]
+  expect tab.texts(css(".running-head")) == ["Invoice EXAMPLE-1 Korn & Kruste Bakery"]
+  expect tab.texts(css(".sheet-foot"))
+    == [1, 2].map(sheet => "Mara Lindqvist Design Invoice EXAMPLE-1 · Sheet {sheet} of 2")
+  expect tab.texts(css(".carry td")) == ["6,978.00", "6,978.00", "6,978.00"]
+}
