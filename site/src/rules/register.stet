@@ -14,7 +14,7 @@ pub table Status | label: Str | tone: Literal {
   open           | "Open"     | "hue-1"
   overdue        | "Overdue"  | "danger"
   paid           | "Paid"     | "success"
-  example | "Example" | ""
+  example        | "Example"  | ""
 }
 
 pub data Entry {
