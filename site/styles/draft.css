@@ -84,6 +84,7 @@
 .line-buttons :disabled { visibility: hidden }
 
 .suggestions { min-width: 272px; white-space: normal }
+.suggestions [aria-selected="true"] { background: var(--tint); box-shadow: inset 3px 0 var(--ink) }
 .suggestions [role="option"] { display: flex; gap: 16px; align-items: baseline; justify-content: space-between }
 
 @media (hover: hover) and (width >= 860px) {

@@ -46,7 +46,7 @@
 
 .inks { display: flex; gap: 12px; align-items: center; font-weight: 500 }
 .inks span { margin-right: auto }
-.inks button { width: 24px; height: 24px; min-height: 0; border-radius: 50%; background: currentColor; box-shadow: 0 0 0 1px var(--border) }
+.inks button { width: 24px; height: 24px; min-height: 0; border-radius: 50%; background: currentColor; box-shadow: 0 0 0 1px #8888 }
 .inks [aria-pressed="true"] { box-shadow: 0 0 0 2px var(--card), 0 0 0 4px var(--muted-foreground) }
 
 .tools .welcome { padding: 12px 16px; background: #fff5cc; color: #4a3d0b }
