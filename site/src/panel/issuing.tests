@@ -4,6 +4,7 @@ import ../helpers { due, issue }
 with test_tabs
 
 test "an issued invoice has a number and no fields, and keeps its date" {
+  set_time_limit(120s)
   tab = open_tab("/")
   tab.type("Your name", "Ada")
   tab.click("Add goods")

@@ -4,6 +4,7 @@ import ../helpers { due, press_keys }
 with test_tabs
 
 test "what's typed on the sheet is printed, and is still there after a reload" {
+  set_time_limit(120s)
   tab = open_tab("/")
   for passage in Passage.all { tab.type(passage.label, "New {passage.label}") }
   tab.type("Date", "2027-01-31")

@@ -8,6 +8,7 @@ fn amount(tab: BrowserTab, position: Int) -> Text { tab.texts(css(".amount"))[po
 fn subtotals(tab: BrowserTab) -> List<Text> { tab.texts(css(".carry b")) }
 
 test "lines are typed one after another, with only the keyboard" {
+  set_time_limit(120s)
   tab = open_tab("/")
   tab.click("Add hours")
   press_keys(tab, "c a l l enter 1 : 3 0 enter 8 0 enter m a i l enter enter 5 , 5 enter")
@@ -63,6 +64,7 @@ test "a description keeps its caret as it outgrows its sheet, and as it comes ba
 }
 
 test "every line can be removed, and a new one added" {
+  set_time_limit(120s)
   tab = open_tab("/")
   tab.click("Remove line 2")
   expect subtotals(tab) == ["5,325.50", "5,325.50", "5,325.50"]

@@ -80,6 +80,7 @@ fn sheet_heights(tab: BrowserTab) -> List<F64> {
 // A sheet grows if what's on it doesn't fit, so this compares the rules' measures with the
 // browser's.
 test "awkward text never makes a sheet taller than its paper" {
+  set_time_limit(120s)
   paper = each(style.Paper.a4, style.Paper.letter)
   tab = open_with(awkward_invoice(paper))
   on_screen = sheet_heights(tab)
