@@ -85,7 +85,7 @@
 
 .suggestions { min-width: 272px; white-space: normal }
 .suggestions [aria-selected="true"] { background: var(--tint); box-shadow: inset 3px 0 var(--ink) }
-.suggestions [role="option"] { display: flex; gap: 16px; align-items: baseline; justify-content: space-between }
+.suggestions [role="option"] { display: flex; gap: 16px; align-items: center; justify-content: space-between }
 
 @media (hover: hover) and (width >= 860px) {
   .sortable-row:not(:hover, :focus-within) .sortable-handle { opacity: 0 }
