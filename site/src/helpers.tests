@@ -30,3 +30,15 @@ pub fn write_invoice(tab: BrowserTab, client: Str, price: Str) {
   tab.type("Description of line 1", "Work")
   tab.type("Price of line 1", price)
 }
+
+pub fn restore_in(tab: BrowserTab, contents: [u8]) {
+  tab.click("All invoices")
+  tab.add_file("backup.json", "application/json", contents)
+  tab.type(css("input[type=file]"), "backup.json")
+}
+
+pub fn backup_of(tab: BrowserTab) -> List<u8> {
+  tab.click("All invoices")
+  tab.click("Download a backup")
+  tab.downloads()[0].body
+}

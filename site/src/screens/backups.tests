@@ -1,19 +1,7 @@
-import test_tabs { BrowserTab, css, open_tab }
-import ../helpers { issue }
+import test_tabs { css, open_tab }
+import ../helpers { backup_of, issue, restore_in }
 
 with test_tabs
-
-fn restore_in(tab: BrowserTab, contents: [u8]) {
-  tab.click("All invoices")
-  tab.add_file("backup.json", "application/json", contents)
-  tab.type(css("input[type=file]"), "backup.json")
-}
-
-fn backup_of(tab: BrowserTab) -> List<u8> {
-  tab.click("All invoices")
-  tab.click("Download a backup")
-  tab.downloads()[0].body
-}
 
 test "a backup takes everything to another browser, even if it's restored twice" {
   (home, away) = (open_tab("/"), open_tab("/", browser: "away"))

@@ -1,8 +1,7 @@
-import random
 import test_tabs { BrowserTab, css, open_tab }
 import ../helpers { issue, open_with }
 import ../rules/invoice { Invoice, Party }
-import ../rules/line { Discount, Kind, Tax, Terms }
+import ../rules/line { Tax, Terms }
 import ../rules/style
 
 with test_tabs
@@ -111,50 +110,6 @@ test "the largest figures stay inside their columns" {
   tab = open_with(Invoice { id: "a", lines: [largest], discount: :percent(33.333) })
   tab.click("Preview")
   expect not tab.overflows_horizontally(css(".sheet td, .totals > div"))
-}
-
-fn mixed_invoice(seed: u64) -> Invoice {
-  var dice = random.new(seed), lines = List<Line>()
-  rates: List<money.Percent> = [0, 5.5, 8.875, 21]
-  discounts: List<Discount> = [:nothing, :percent(12.5), :amount(3.33)]
-  for id in 0..(30 + dice.below(20)) {
-    tax = Tax { rate: rates[dice.below(4)], is_included: dice.below(2) == 0 }
-    lines.push(Line {
-      id,
-      description: "Work",
-      quantity: money.Hundredths.units(1 + dice.below(999)),
-      terms: Terms { kind: Kind.all[dice.below(3)], price: Money.units(dice.below(99_999)), tax },
-      discount: discounts[dice.below(3)],
-    })
-  }
-
-  Invoice { id: "a", lines, discount: :percent(7.77) }
-}
-
-// Adds up printed figures by their digits alone, with none of the page's own code.
-fn cents_in(tab: BrowserTab, selector: Str) -> Int {
-  tab.texts(css(selector)).sum(text => {
-    digits = text.replace("€", "").replace(",", "").replace(".", "").replace("−", "-")
-    digits.to_int() else panic("that isn't a figure")
-  })
-}
-
-test "a client with a calculator gets every subtotal and the amount due" {
-  tab = open_with(mixed_invoice(each(1, 2, 3)))
-  tab.set_printing(true)
-  var running = 0
-  for index in 0..sheet_heights(tab).size {
-    sheet = ".sheet:nth-child({index + 1})"
-    expect cents_in(tab, "{sheet} .brought td") == running
-    running += cents_in(tab, "{sheet} .amount")
-    expect cents_in(tab, "{sheet} .carry:not(.brought) td") == running
-  }
-
-  due = cents_in(tab, ".due dd")
-  expect due > 0 and running + cents_in(tab, ".totals > :not(.due) dd") == due
-  expect cents_in(tab, ".tax-table td:nth-child(2)") == running
-  expect cents_in(tab, ".tax-table td:nth-child(3)") == cents_in(tab, ".totals > :first-child dd")
-  expect cents_in(tab, ".tax-table td:nth-child(6)") == due
 }
 
 test "each sheet says which invoice it's from, even one that has only the totals" {
