@@ -36,6 +36,27 @@ pub spec fn expense_total(charges: [Charge]) -> Money {
   charges.sum(charge => if charge.is_expense { charge.full } else { 0 })
 }
 
+// The highest rate comes first, and where one rate is both added and included, the added one does.
+pub spec fn comes_before(tax: Tax, other: Tax) -> Bool {
+  tax.rate > other.rate or (tax.rate == other.rate and not tax.is_included and other.is_included)
+}
+
+pub spec fn are_in_order(bands: [Band]) -> Bool {
+  every later in 0..bands.size {
+    every earlier in 0..later { comes_before(bands[earlier].tax, bands[later].tax) }
+  }
+}
+
+// Every line has a band, and every band has a line.
+pub spec fn have_the_same_taxes(bands: [Band], charges: [Charge]) -> Bool {
+  (every charge in charges {
+    any band in bands { band.tax == charge.tax }
+  })
+    and (every band in bands {
+      any charge in charges { band.tax == charge.tax }
+    })
+}
+
 // The band has all the lines with its tax, and keeps the expenses apart from the rest.
 pub spec fn has_its_lines(band: Band, charges: [Charge]) -> Bool {
   band.discountable == discountable_at(band.tax, charges)
@@ -48,6 +69,24 @@ pub spec fn has_its_share(band: Band, discount: Money, discountable: Money) -> B
     and money.is_fair(
       band.discount.units, discount.units, band.discountable.units, discountable.units,
     )
+}
+
+// The odd cents go to the largest remainders, and in a tie to the earlier band.
+pub spec fn have_their_odd_cents(bands: [Band], discount: Money, discountable: Money) -> Bool {
+  every later in 0..bands.size {
+    every earlier in 0..later {
+      money.are_served_in_turn(
+        money.shortfall(
+          bands[earlier].discount,
+          discount,
+          bands[earlier].discountable,
+          discountable,
+        ),
+        money.shortfall(bands[later].discount, discount, bands[later].discountable, discountable),
+        discountable,
+      )
+    }
+  }
 }
 
 // Tax is due on what's left after the discount. A price that includes it is paid as it stands.
@@ -70,11 +109,12 @@ spec fn expenses_at(tax: Tax, charges: [Charge]) -> Money {
   charges.sum(charge => if charge.tax == tax and charge.is_expense { charge.full } else { 0 })
 }
 
-// The bands go from the highest rate down. That order settles who gets an odd cent of the discount,
-// so moving a line never changes the amount due.
 pub fn bands_for(charges: [Charge], discount: Money) -> List<Band> {
   require 0 <= discount <= discountable_total(charges)
+  claim are_in_order(result)
+  claim have_the_same_taxes(result, charges)
   claim every band in result { has_its_lines(band, charges) }
+  claim have_their_odd_cents(result, discount, discountable_total(charges))
   claim every band in result { has_its_share(band, discount, discountable_total(charges)) }
   claim every band in result { is_taxed(band) and band.tax_amount >= 0 }
   claim result.sum(band => band.discount) == discount
@@ -100,6 +140,17 @@ fn group_by_tax(charges: [Charge]) -> List<Group> {
   claim result.sum(group => group.discountable) == discountable_total(charges)
   claim result.sum(group => group.expenses) == expense_total(charges)
   claim every group in result { is_group_of(group, charges) }
+  claim every charge in charges {
+    any group in result { group.tax == charge.tax }
+  }
+
+  claim every group in result {
+    any charge in charges { group.tax == charge.tax }
+  }
+
+  claim every later in 0..result.size {
+    every earlier in 0..later { comes_before(result[earlier].tax, result[later].tax) }
+  }
 
   var groups = List<Group>()
   for at, charge in charges {
@@ -108,6 +159,10 @@ fn group_by_tax(charges: [Charge]) -> List<Group> {
     }
 
     invariant every done in charges[..at] { groups.any(group => group.tax == done.tax) }
+    invariant every group in groups {
+      any done in charges { group.tax == done.tax }
+    }
+
     invariant every group in groups { is_group_of(group, charges[..at]) }
 
     expenses: Money = if charge.is_expense { charge.amount } else { 0 }
@@ -127,7 +182,14 @@ fn group_by_tax(charges: [Charge]) -> List<Group> {
 fn tax_each(groups: [Group], shares: [Money]) -> List<Band> {
   require shares.size == groups.size
   claim result.size == groups.size
-  claim every i in 0..groups.size { result[i] == band_for(groups[i], shares[i]) }
+  claim every i in 0..groups.size {
+    result[i].tax == groups[i].tax
+      and result[i].discountable == groups[i].discountable
+      and result[i].expenses == groups[i].expenses
+      and result[i].discount == shares[i]
+  }
+
+  claim every band in result { is_taxed(band) and band.tax_amount >= 0 }
   claim result.sum(band => band.discount) == shares.sum()
   claim result.sum(band => band.net + band.tax_amount)
     == groups.sum(group => group.discountable)

@@ -1,7 +1,8 @@
 // The figures that an invoice prints, from its lines down to the amount due.
 import json { Json }
 import ./bands {
-  Band, bands_for, discountable_total, expense_total, has_its_lines, has_its_share, is_taxed,
+  Band, are_in_order, have_the_same_taxes, have_their_odd_cents, bands_for, discountable_total,
+  expense_total, has_its_lines, has_its_share, is_taxed,
 }
 import ./line { Charge, Discount, Line }
 import ./money { Money }
@@ -31,6 +32,8 @@ pub fn Bill.new(lines: [Line], overall: Discount) -> Bill {
   claim result.discount == overall.off(result.discountable)
   claim every band in result.bands { has_its_lines(band, result.charges) and is_taxed(band) }
   claim every band in result.bands { has_its_share(band, result.discount, result.discountable) }
+  claim are_in_order(result.bands) and have_the_same_taxes(result.bands, result.charges)
+  claim have_their_odd_cents(result.bands, result.discount, result.discountable)
 
   // However large the discounts are, the freelancer gets her expenses back.
   claim result.due >= expense_total(result.charges)

@@ -49,6 +49,17 @@ test "in a tie, the odd cent of a discount goes to the highest rate" {
   expect Bill(lines, :amount(10.00)).bands.map(band => band.discount) == [3.34, 3.33, 3.33]
 }
 
+test "if one rate is both added and included and they tie, the added one gets the cent" {
+  lines = [included(7), added(7)].map(tax => sold(:goods, 1, 100.00, tax))
+  bands = Bill(each(lines, lines.reversed()), :amount(0.03)).bands
+  expect bands.map(band => (band.tax, band.discount)) == [(added(7), 0.02), (included(7), 0.01)]
+}
+
+test "a larger remainder gets the cent before a higher rate does" {
+  lines = [sold(:goods, 1, 80.00, added(20)), sold(:goods, 1, 20.00, included(5))]
+  expect Bill(lines, :amount(0.03)).bands.map(band => band.discount) == [0.02, 0.01]
+}
+
 test "a discount that's larger than the work leaves the expenses to pay" {
   lines = [sold(:hours, 1, 40.00, added(20)), sold(:expense, 1, 70.00, added(20))]
   bill = Bill(lines, :amount(100.00))

@@ -15,3 +15,17 @@ expect share(0.00, []).is_empty()
 
 expect share(900_000_000_000.00, [600_000_000_000.00, 1_200_000_000_000.00])
   == [300_000_000_000.00, 600_000_000_000.00]
+
+// The smallest weight has the largest remainder.
+expect share(0.04, [5.00, 3.00, 2.00]) == [0.02, 0.01, 0.01]
+
+test "every small amount is shared as the library's largest remainder method shares it" {
+  for code in 1..6 * 6 * 6 * 6 {
+    weights = [code % 6, code / 6 % 6, code / 36 % 6, code / 216]
+    for cents in 0..=weights.sum() {
+      amount = Money.units(cents)
+      expect amount.split_by_weights(weights)
+        == share(amount, weights.map(weight => Money.units(weight)))
+    }
+  }
+}
