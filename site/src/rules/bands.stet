@@ -57,10 +57,14 @@ pub spec fn have_the_same_taxes(bands: [Band], charges: [Charge]) -> Bool {
     })
 }
 
-// The band has all the lines with its tax, and keeps the expenses apart from the rest.
+// The band has all the lines with its tax, and keeps the expenses apart from the rest. The sums are
+// written out, since a bill's reader isn't proved safe if it calls `discountable_at` in a loop.
 pub spec fn has_its_lines(band: Band, charges: [Charge]) -> Bool {
-  band.discountable == discountable_at(band.tax, charges)
-    and band.expenses == expenses_at(band.tax, charges)
+  tax = band.tax
+  band.discountable
+      == charges.sum(it => if it.tax == tax and not it.is_expense { it.amount } else { 0 })
+    and band.expenses
+      == charges.sum(it => if it.tax == tax and it.is_expense { it.full } else { 0 })
 }
 
 // The band's share is in proportion to what may be discounted, and never reaches its expenses.
@@ -95,9 +99,9 @@ pub spec fn is_taxed(band: Band) -> Bool {
   rate = band.tax.rate.units
   if band.tax.is_included {
     band.net + band.tax_amount == left
-      and money.is_rounded(band.tax_amount.units, left.units * rate, 100_000 + rate)
+      and money.is_rounded(band.tax_amount.units, left.units, rate, 100_000 + rate)
   } else {
-    band.net == left and money.is_rounded(band.tax_amount.units, left.units * rate, 100_000)
+    band.net == left and money.is_rounded(band.tax_amount.units, left.units, rate, 100_000)
   }
 }
 

@@ -4,9 +4,10 @@ import ./bands {
   Band, are_in_order, have_the_same_taxes, have_their_odd_cents, bands_for, discountable_total,
   expense_total, has_its_lines, has_its_share, is_taxed,
 }
-import ./line { Charge, Discount, Line }
+import ./line { Charge, Discount, Line, is_charge_for, is_taken_off }
 import ./money { Money }
 
+// Its rules are on the type, so that a bill that's read back is tested against them.
 pub type Bill {
   pub readonly charges: List<Charge>,
   pub readonly subtotal: Money,
@@ -21,19 +22,30 @@ pub type Bill {
   // So does the table of tax rates, in which no cent of the discount is lost.
   claim @discount == @bands.sum(band => band.discount)
   claim @due == @bands.sum(band => band.net + band.tax_amount)
+  // The overall discount is worked out without the expenses, and shared out without them.
+  claim @discountable == @subtotal - expense_total(@charges)
+  claim every band in @bands { has_its_share(band, @discount, @discountable) }
+  // allow(slow-guard): an invoice has only a few rates.
+  claim have_their_odd_cents(@bands, @discount, @discountable)
+  // Each rate is listed once, with its own lines and the tax on them.
+  // allow(slow-guard): an invoice has only a few rates.
+  claim are_in_order(@bands)
+    and have_the_same_taxes(@bands, @charges)
+    and every band in @bands { has_its_lines(band, @charges) }
+  claim every band in @bands { is_taxed(band) }
 
 pub Bill is Json
 
-pub fn Bill.new(lines: [Line], overall: Discount) -> Bill {
-  claim result.charges == lines.map(line => line.charge())
+pub spec fn is_bill_for(bill: Bill, lines: [Line], overall: Discount) -> Bool {
+  bill.charges.size == lines.size
+    and (every i in 0..lines.size { is_charge_for(bill.charges[i], lines[i]) })
+    and is_taken_off(bill.discount, overall, bill.discountable)
+}
 
-  // The overall discount is worked out without the expenses, and shared out without them.
-  claim result.discountable == result.subtotal - expense_total(result.charges)
+pub fn Bill.new(lines: [Line], overall: Discount) -> Bill {
+  claim is_bill_for(result, lines, overall)
+  claim result.charges == lines.map(line => line.charge())
   claim result.discount == overall.off(result.discountable)
-  claim every band in result.bands { has_its_lines(band, result.charges) and is_taxed(band) }
-  claim every band in result.bands { has_its_share(band, result.discount, result.discountable) }
-  claim are_in_order(result.bands) and have_the_same_taxes(result.bands, result.charges)
-  claim have_their_odd_cents(result.bands, result.discount, result.discountable)
 
   // However large the discounts are, the freelancer gets her expenses back.
   claim result.due >= expense_total(result.charges)

@@ -2,11 +2,13 @@
 // it's also what is frozen when the invoice is issued.
 import json { Json }
 import time { Date }
-import ./bill { Bill }
+import ./bill { Bill, is_bill_for }
 import ./invoice { Invoice }
 import ./measures
 import ./paging { Sheet, is_carried_through, paginate }
 
+// One that's read back is tested against these claims. They leave out where the sheets break, so
+// that old invoices can still be read after the measures change.
 pub type Document {
   pub readonly invoice: Invoice,
   pub readonly date: Date,
@@ -15,15 +17,17 @@ pub type Document {
 }
   claim @bill.charges.size == @invoice.lines.size
   claim every sheet in @sheets { sheet.start <= sheet.end <= @invoice.lines.size }
+  claim is_bill_for(@bill, @invoice.lines, @invoice.discount)
+  claim is_carried_through(@sheets, @bill.charges.map(charge => charge.amount))
+  claim @sheets.last() is some(last)
+    and last.end == @invoice.lines.size
+    and last.carried == @bill.subtotal
+  claim if @invoice.date is some(chosen) { @date == chosen }
 
 pub Document is Json
 
 pub fn Document.new(take invoice: Invoice, today: Date) -> Document {
   claim result.invoice == invoice and result.bill == Bill(invoice.lines, invoice.discount)
-  claim is_carried_through(result.sheets, result.bill.charges.map(charge => charge.amount))
-  claim result.sheets.last() is some(last)
-    and last.end == invoice.lines.size
-    and last.carried == result.bill.subtotal
 
   bill = Bill(invoice.lines, invoice.discount)
   heights = invoice.lines.map(measures.line_height)

@@ -1,9 +1,97 @@
+import time { Date }
+import ./invoice { Invoice, Party }
+import ./line { Line, Tax, Terms }
+
 // The first release saved this. Don't write it again: people have invoices like these, and if a
 // change to the rules can't read them, it needs a new version of the saved type.
 const first_ledger: Str = embed "golden/first-ledger.json"
+
+const today = Date { year: 2027, month: 1, day: 8 }
+
+const one_hour = Invoice {
+  id: "a",
+  sender: Party { name: "Ada" },
+  client: Party { name: "Bo" },
+  lines: [
+    Line { id: 1, description: "Work", terms: Terms { price: 100.00, tax: Tax { rate: 20 } } },
+  ],
+}
+
+fn is_read_with(text: Str, was: Str, now: Str) -> Bool {
+  expect text.contains(was) and json.try_decode<Ledger>(text) is not none
+  json.try_decode<Ledger>(text.replace(was, now)) is not none
+}
+
+fn one_hour_saved() -> Text {
+  var books = Ledger()
+  books.add(Issued { number: "A1", document: Document(one_hour, today) })
+  json.encode(books)
+}
 
 test "what the first release saved is read back whole" {
   books = json.decode_saved<Ledger>(first_ledger)
   expect books.issued.map(entry => entry.document.bill.due) == [7798.86, 306.95]
   expect json.encode(books) == first_ledger
+}
+
+test "any document that's made is read back" (typed: Invoice) {
+  made = Document(typed, today)
+  expect json.try_decode<Document>(json.encode(made)) == made
+}
+
+test "the largest figures are read back" {
+  lines = List.filled_by(6, id => Line {
+    id,
+    quantity: 99_999.99,
+    terms: Terms { price: 9_999_999.99, tax: Tax { rate: 99.999, is_included: id < 2 } },
+    discount: if id == 0 { :percent(99.999) } else { :nothing },
+  })
+
+  made = Document(Invoice { id: "a", lines, discount: :percent(33.333) }, today)
+  expect json.try_decode<Document>(json.encode(made)) == made
+}
+
+test "an invoice that no longer adds up isn't read" {
+  (was, now) = each(
+    (`"carried":100.00`, `"carried":900.00`),
+    (`"price":100.00`, `"price":900.00`),
+    (`"end":1`, `"end":0`),
+    (`"kind":"hours"`, `"kind":"expense"`),
+    (`"discount":"nothing"}`, `"discount":{"percent":10}}`),
+    (`"discount":"nothing",`, `"discount":{"amount":10},`),
+    (`"days_to_pay"`, `"date":"2027-01-09","days_to_pay"`),
+    (`"sheets":[`, `"sheets":[],"unread":[`),
+    (
+      `"price":100.00,"tax":{"rate":20.000,"is_included":false`,
+      `"price":100.00,"tax":{"rate":20.000,"is_included":true`,
+    ),
+  )
+  expect not is_read_with(one_hour_saved().replace(`"date":null,`, ""), was, now)
+}
+
+// Nothing else on the invoice depends on a line's id or the days to pay.
+test "no figure that's part of a sum can be changed by itself" {
+  set_time_limit(120s)
+  var changed = 0
+  for at, byte in first_ledger.bytes {
+    if not byte.is_digit() { continue }
+    (before, after) = (first_ledger[..at], first_ledger[at..])
+    if not before.ends_with(`":`)
+        or before.ends_with(`"id":`)
+        or before.ends_with(`"days_to_pay":`) {
+      continue
+    }
+
+    expect json.try_decode<Ledger>("{before}1{after}") is none
+    changed += 1
+  }
+
+  expect changed > 150
+}
+
+test "an odd cent can't be moved to another rate, even if the sums are made to agree" {
+  moved = first_ledger
+    .replace(`"discount":0.01,"net":93.45`, `"discount":0.02,"net":93.44`)
+    .replace(`"discount":0.02,"net":84.02`, `"discount":0.01,"net":84.03`)
+  expect json.try_decode<Ledger>(moved) is none
 }

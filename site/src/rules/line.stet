@@ -35,15 +35,27 @@ pub data Charge { full: Money, discount: Money, amount: Money, tax: Tax, is_expe
 
 pub Charge is Json
 
+pub spec fn is_taken_off(taken: Money, discount: Discount, base: Money) -> Bool {
+  match discount {
+    :nothing => taken == 0
+    :percent(percent) => money.is_rounded(taken.units, base.units, percent.units, 100_000)
+    :amount(amount) => taken == min(amount, base)
+  }
+}
+
+// A line is its quantity times its price, less its discount unless it's an expense.
+pub spec fn is_charge_for(charge: Charge, line: Line) -> Bool {
+  money.is_rounded(charge.full.units, line.terms.price.units, line.quantity.units, 100)
+    and charge.tax == line.terms.tax
+    and charge.is_expense == (line.terms.kind == :expense)
+    and (charge.is_expense or is_taken_off(charge.discount, line.discount, charge.full))
+}
+
 // Returns how much comes off `base`. No discount takes off more than there is.
 pub fn Discount.off(self, base: Money) -> Money {
   require base >= 0
   claim 0 <= result <= base
-  claim match self {
-    :nothing => result == 0
-    :percent(percent) => money.is_rounded(result.units, base.units * percent.units, 100_000)
-    :amount(amount) => result == min(amount, base)
-  }
+  claim is_taken_off(result, self, base)
 
   match self {
     :nothing => 0
@@ -57,8 +69,7 @@ pub fn Line.is_expense(self) -> Bool { @terms.kind == :expense }
 pub fn Line.is_blank(self) -> Bool { @description.is_blank() and @terms.price == 0 }
 
 pub fn Line.charge(self) -> Charge {
-  claim money.is_rounded(result.full.units, @terms.price.units * @quantity.units, 100)
-  claim result.tax == @terms.tax and result.is_expense == (@terms.kind == :expense)
+  claim is_charge_for(result, self)
   claim if @terms.kind == :expense {
     result.amount == result.full
   } else {

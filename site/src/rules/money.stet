@@ -14,13 +14,14 @@ pub type Percent = Thousandths where 0 <= it <= 100
 // This is 100% in a Percent's units.
 pub const whole = 100_000
 
-// Whether `cents` is the whole number nearest to a fraction, with a half going up.
-pub spec fn is_rounded(cents: Int, numerator: Int, denominator: Int) -> Bool {
-  -denominator < 2 * (cents * denominator - numerator) <= denominator
+// Whether `cents` is the whole number nearest to a fraction of `amount`, with a half going up. The
+// product is left to this function, since it may not fit an Int when a saved invoice is tested.
+pub spec fn is_rounded(cents: Int, amount: Int, numerator: Int, denominator: Int) -> Bool {
+  -denominator < 2 * (cents * denominator - amount * numerator) <= denominator
 }
 
 pub fn times(price: Price, quantity: Quantity) -> Money {
-  claim result >= 0 and is_rounded(result.units, price.units * quantity.units, 100)
+  claim result >= 0 and is_rounded(result.units, price.units, quantity.units, 100)
 
   Money.units((price.units * quantity.units + 50) / 100)
 }
@@ -28,7 +29,7 @@ pub fn times(price: Price, quantity: Quantity) -> Money {
 pub fn percent_of(amount: Money, percent: Percent) -> Money {
   require amount >= 0
   claim 0 <= result <= amount
-  claim is_rounded(result.units, amount.units * percent.units, whole)
+  claim is_rounded(result.units, amount.units, percent.units, whole)
 
   fraction_of(amount, percent.units, whole)
 }
@@ -37,7 +38,7 @@ pub fn percent_of(amount: Money, percent: Percent) -> Money {
 pub fn tax_within(gross: Money, rate: Percent) -> Money {
   require gross >= 0
   claim 0 <= result <= gross
-  claim is_rounded(result.units, gross.units * rate.units, whole + rate.units)
+  claim is_rounded(result.units, gross.units, rate.units, whole + rate.units)
 
   fraction_of(gross, rate.units, whole + rate.units)
 }
@@ -45,7 +46,7 @@ pub fn tax_within(gross: Money, rate: Percent) -> Money {
 fn fraction_of(amount: Money, numerator: Int, denominator: Int) -> Money {
   require amount >= 0 and 0 <= numerator <= denominator and denominator > 0
   claim 0 <= result <= amount
-  claim is_rounded(result.units, amount.units * numerator, denominator)
+  claim is_rounded(result.units, amount.units, numerator, denominator)
 
   amount.mul_div(numerator, denominator, :half_up) else never
 }
