@@ -43,7 +43,7 @@ view IssueForm(document: Document, on.close) {
       return
     }
 
-    saved.issue(Issued { number, document }) catch failure {
+    saved.issue(Issued(number, document)) catch failure {
       @refusal = match failure {
         Refusal(:number_taken) => "There’s already an invoice {number}."
         Refusal(:already_issued) => "This invoice has just been issued in another tab."

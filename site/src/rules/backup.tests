@@ -4,6 +4,7 @@ import ./invoice { Invoice }
 import ./ledger { Issued }
 import ./line { Terms }
 import ./prices { SavedPrice }
+import ./samples { one_hour }
 
 test "her own work stays, and the example gives way" {
   design = SavedPrice { name: "Design", terms: Terms { price: 1.00 } }
@@ -18,10 +19,7 @@ test "her own work stays, and the example gives way" {
 
 test "a draft that was changed here and issued elsewhere isn't lost" {
   var issued = Ledger()
-  issued.add(Issued {
-    number: "1",
-    document: Document(Invoice { id: "a" }, Date { year: 2027, month: 1, day: 1 }),
-  })
+  issued.add(Issued("1", Document(one_hour, Date { year: 2027, month: 1, day: 1 })))
 
   var here = Desk { drafts: [Invoice { id: "a", subject: "newer" }] }
   Backup { desk: Desk {}, ledger: issued }.add_to(edit here)

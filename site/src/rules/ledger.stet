@@ -1,11 +1,23 @@
 // The invoices that have been issued. It can only be added to.
 import json { Json }
 import ./document { Document }
+import ./numbering { is_number }
+import ./problems { is_ready, problems_in }
 
 // This has its own copy of every word, figure and page break, and refers to nothing outside.
-pub data Issued { number: Text, document: Document }
+pub type Issued { pub readonly number: Text, pub readonly document: Document }
+  claim is_number(@number) and is_ready(@document)
+  claim every line in @document.invoice.lines { not line.is_blank() }
 
 pub Issued is Json
+
+pub fn Issued.new(number: Str, take document: Document) -> Issued {
+  require is_number(number) and problems_in(document).is_empty()
+  require document.invoice.lines.all(line => not line.is_blank())
+  claim result.number == number and result.document == document
+
+  Issued { number, document }
+}
 
 pub fn Issued.id(self) -> Str { @document.invoice.id }
 

@@ -1,31 +1,14 @@
-import time { Date }
-import ./invoice { Invoice, Party }
+import ./invoice { Invoice }
 import ./line { Line, Tax, Terms }
+import ./samples { issue_all, one_hour, today }
 
 // The first release saved this. Don't write it again: people have invoices like these, and if a
 // change to the rules can't read them, it needs a new version of the saved type.
 const first_ledger: Str = embed "golden/first-ledger.json"
 
-const today = Date { year: 2027, month: 1, day: 8 }
-
-const one_hour = Invoice {
-  id: "a",
-  sender: Party { name: "Ada" },
-  client: Party { name: "Bo" },
-  lines: [
-    Line { id: 1, description: "Work", terms: Terms { price: 100.00, tax: Tax { rate: 20 } } },
-  ],
-}
-
 fn is_read_with(text: Str, was: Str, now: Str) -> Bool {
   expect text.contains(was) and json.try_decode<Ledger>(text) is not none
   json.try_decode<Ledger>(text.replace(was, now)) is not none
-}
-
-fn one_hour_saved() -> Text {
-  var books = Ledger()
-  books.add(Issued { number: "A1", document: Document(one_hour, today) })
-  json.encode(books)
 }
 
 test "what the first release saved is read back whole" {
@@ -66,7 +49,20 @@ test "an invoice that no longer adds up isn't read" {
       `"price":100.00,"tax":{"rate":20.000,"is_included":true`,
     ),
   )
-  expect not is_read_with(one_hour_saved().replace(`"date":null,`, ""), was, now)
+  expect not is_read_with(json.encode(issue_all([one_hour])).replace(`"date":null,`, ""), was, now)
+}
+
+test "nor is one that couldn't have been issued" {
+  (was, now) = each(
+    (`"number":"A"`, `"number":""`),
+    (`"number":"A"`, `"number":"a"`),
+    (`"number":"A"`, `"number":"12345678901234567890"`),
+    (`"Ada"`, `" "`),
+    (`"Bo"`, `""`),
+    (`"Work"`, `""`),
+    (`"is_overfull":false`, `"is_overfull":true`),
+  )
+  expect not is_read_with(json.encode(issue_all([one_hour])), was, now)
 }
 
 // Nothing else on the invoice depends on a line's id or the days to pay.

@@ -6,11 +6,15 @@ import ./ledger { Issued, Ledger }
 // This is as much as the letterhead has room for.
 pub const max_length = 16
 
+pub fn is_number(text: Str) -> Bool {
+  1 <= text.size <= max_length
+    and text.bytes.all(byte => byte is 'A'..='Z' | '0'..='9' | '-' | '/' | '.')
+}
+
 // Letters become capitals, so that a-1 and A-1 can't be two invoices.
 pub fn read_number(typed: Str) -> Text? {
   number = typed.trim().upper_ascii()
-  is_plain = number.bytes.all(byte => byte is 'A'..='Z' | '0'..='9' | '-' | '/' | '.')
-  if is_plain and 1 <= number.size <= max_length { number } else { none }
+  if is_number(number) { number } else { none }
 }
 
 pub fn suggest(issued: Ledger, next: Document) -> Text {

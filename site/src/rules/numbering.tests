@@ -1,14 +1,15 @@
 import time { Date }
 import ./invoice { Invoice }
 import ./ledger { Refusal }
+import ./samples { one_hour }
 
 fn dated(id: Str, year: Int) -> Document {
-  Document(Invoice { id }, Date.of(year, 6, 1) else panic("that's a date"))
+  Document(Invoice { ..one_hour, id }, Date.of(year, 6, 1) else panic("that's a date"))
 }
 
 fn ledger_of(numbers: [Str]) -> Ledger {
   var books = Ledger()
-  for number in numbers { books.add(Issued { number, document: dated(number, 2027) }) }
+  for number in numbers { books.add(Issued(number, dated(number, 2027))) }
 
   books
 }
@@ -31,19 +32,13 @@ test "the example has numbers of its own" {
   var books = ledger_of(["A1"])
   sample = Document(example.draft, Date { year: 2027, month: 6, day: 1 })
   expect suggest(books, sample) == "EXAMPLE-1"
-  books.add(Issued { number: "EXAMPLE-1", document: sample })
+  books.add(Issued("EXAMPLE-1", sample))
   expect suggest(books, dated("next", 2027)) == "A2"
 }
 
 test "neither a number nor an invoice is issued twice" {
   var books = ledger_of(["A1"])
-  expect books.add(Issued {
-    number: "A1",
-    document: dated("other", 2027),
-  }) fails Refusal.number_taken
+  expect books.add(Issued("A1", dated("other", 2027))) fails Refusal.number_taken
 
-  expect books.add(Issued {
-    number: "A2",
-    document: dated("A1", 2027),
-  }) fails Refusal.already_issued
+  expect books.add(Issued("A2", dated("A1", 2027))) fails Refusal.already_issued
 }

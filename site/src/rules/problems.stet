@@ -1,6 +1,6 @@
 // What has to be put right before a draft is issued, since nothing can be afterward.
 import ./document { Document }
-import ./line { Discount }
+import ./line { Discount, Line }
 import ./money { Money }
 
 // Lines and sheets are named by their indexes.
@@ -13,7 +13,30 @@ pub type Problem =
   | discount_too_large
   | overfull(Size)
 
+pub spec fn is_ready(draft: Document) -> Bool {
+  lines = draft.invoice.lines
+  not draft.invoice.sender.name.is_blank()
+    and not draft.invoice.client.name.is_blank()
+    and (any line in lines { not line.is_blank() })
+    and (every i in 0..lines.size {
+      lines[i].is_blank() or is_complete(lines[i], draft.bill.charges[i].full)
+    })
+    and is_within(draft.invoice.discount, draft.bill.discountable)
+    and (every sheet in draft.sheets { not sheet.is_overfull })
+}
+
+spec fn is_complete(line: Line, full: Money) -> Bool {
+  not line.description.is_blank()
+    and (line.terms.kind == :expense or is_within(line.discount, full))
+}
+
+spec fn is_within(discount: Discount, base: Money) -> Bool {
+  if discount is :amount(amount) { amount <= base } else { true }
+}
+
 pub fn problems_in(draft: Document) -> List<Problem> {
+  claim result.is_empty() == is_ready(draft)
+
   invoice = draft.invoice
   var found = List<Problem>()
   if invoice.sender.name.is_blank() { found.push(:no_sender) }

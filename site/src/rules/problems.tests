@@ -27,3 +27,14 @@ test "a description can't be missing, or longer than a sheet" {
   draft.lines[2].description = "more\n".repeat(60)
   expect check(draft) == [:no_description(1), :overfull(1)]
 }
+
+// The dialog looks for problems in the draft, and then issues it without its blank lines.
+test "a draft that's ready is still ready without its blank lines" (rows: List<u8>, notes: u8) {
+  lines = rows.map(count => Line {
+    id: 0,
+    description: "more\n".repeat(if count % 3 == 0 { 0 } else { count % 50 }),
+  })
+
+  draft = Invoice { ..example.draft, lines, notes: "more\n".repeat(notes % 50) }
+  if check(draft).is_empty() { expect check(draft.without_blank_lines()).is_empty() }
+}
