@@ -105,11 +105,11 @@ pub spec fn is_taxed(band: Band) -> Bool {
   }
 }
 
-spec fn discountable_at(tax: Tax, charges: [Charge]) -> Money {
+pub spec fn discountable_at(tax: Tax, charges: [Charge]) -> Money {
   charges.sum(charge => if charge.tax == tax and not charge.is_expense { charge.amount } else { 0 })
 }
 
-spec fn expenses_at(tax: Tax, charges: [Charge]) -> Money {
+pub spec fn expenses_at(tax: Tax, charges: [Charge]) -> Money {
   charges.sum(charge => if charge.tax == tax and charge.is_expense { charge.full } else { 0 })
 }
 

@@ -94,3 +94,16 @@ test "neither the order of the lines nor a blank one changes the amount due" {
   expect Bill([low, high], :amount(0.01)).due == due
   expect Bill([blank, high, low], :amount(0.01)).due == due
 }
+
+// With so few prices and rates, most of these bills have a tie.
+test "reversing any small bill or dropping its blank lines leaves the amount due" (
+  codes: List<u8>,
+  cents: u8,
+) {
+  taxes = [added(100), included(100), added(50), added(0)]
+  lines = codes.map(code => sold(Kind.all[code % 3], 1, Money(code / 3 % 3), taxes[code / 9 % 4]))
+  overall = Discount.amount(Money.units(cents))
+  due = Bill(lines, overall).due
+  expect Bill(lines.reversed(), overall).due == due
+  expect Bill(lines.filter(line => not line.is_blank()), overall).due == due
+}
