@@ -2,6 +2,7 @@
 import json { Json }
 import ./edits { Edit }
 import ./invoice { Invoice }
+import ./line { Line, Terms }
 import ./prices { SavedPrice }
 
 // `paid` has the ids of issued invoices.
@@ -26,9 +27,34 @@ pub fn Desk.set_paid(edit self, id: Str, is_paid: Bool) {
   if is_paid { @paid.push(id) }
 }
 
+// A line takes the new terms only if it had the old price's name and all of its terms. Nothing else
+// on the draft changes.
+spec fn is_repriced(before: Invoice, after: Invoice, replaced: SavedPrice, terms: Terms) -> Bool {
+  after == Invoice { ..before, lines: after.lines }
+    and after.lines.size == before.lines.size
+    and every i in 0..before.lines.size {
+      after.lines[i] == repriced(before.lines[i], replaced, terms)
+    }
+}
+
+spec fn repriced(line: Line, replaced: SavedPrice, terms: Terms) -> Line {
+  follows = line.terms == replaced.terms and replaced.names(line)
+  if follows { Line { ..line, terms } } else { line }
+}
+
 // Saves a price in place of the one called `name`, if there's one. The drafts' lines that used that
 // follow it, and the result is how many of them changed.
 pub fn Desk.save_price(edit self, name: Str, price: SavedPrice) -> Int {
+  spec found = (old @prices).find_where(other => other.is_named(name))
+  claim @paid == old @paid and @drafts.size == old @drafts.size
+  claim if found is some(at) {
+    @prices == (old @prices).with_item_at(at, price) and every i in 0..@drafts.size {
+      is_repriced((old @drafts)[i], @drafts[i], (old @prices)[at], price.terms)
+    }
+  } else {
+    @prices == old @prices + [price] and @drafts == old @drafts
+  }
+
   index = @prices.find_where(other => other.is_named(name)) else {
     @prices.push(price)
     return 0
@@ -36,12 +62,25 @@ pub fn Desk.save_price(edit self, name: Str, price: SavedPrice) -> Int {
 
   before = replace(edit @prices[index], price)
   var changed = 0
-  for edit draft in @drafts {
-    for edit line in draft.lines {
-      if not before.is_used_by(line) or line.terms == price.terms { continue }
-      line.terms = price.terms
-      changed += 1
+  for edit draft in @drafts { changed += reprice(edit draft, before, price.terms) }
+
+  changed
+}
+
+fn reprice(edit draft: Invoice, replaced: SavedPrice, terms: Terms) -> Int {
+  claim is_repriced(old draft, draft, replaced, terms)
+
+  var changed = 0
+  for at, edit line in draft.lines {
+    invariant every i in 0..at {
+      draft.lines[i] == repriced((old draft).lines[i], replaced, terms)
     }
+
+    invariant every i in at..draft.lines.size { draft.lines[i] == (old draft).lines[i] }
+
+    if not replaced.is_used_by(line) or line.terms == terms { continue }
+    line.terms = terms
+    changed += 1
   }
 
   changed

@@ -14,9 +14,11 @@ pub fn price_of(sold: Line) -> SavedPrice {
   SavedPrice { name: sold.description.cut('\n').0.trim(), terms: sold.terms }
 }
 
+pub fn SavedPrice.names(self, sold: Line) -> Bool { @is_named(price_of(sold).name) }
+
 // A line stops using a saved price when she types another name, price or tax over it.
 pub fn SavedPrice.is_used_by(self, sold: Line) -> Bool {
-  sold.terms == @terms and @is_named(price_of(sold).name)
+  sold.terms == @terms and @names(sold)
 }
 
 // Returns the prices to offer for a line's description. Once it's using one, there are none.
