@@ -1,10 +1,5 @@
-import time { Date }
-import ./document { Document }
-import ./invoice { Invoice }
-import ./ledger { Issued }
 import ./line { Terms }
-import ./prices { SavedPrice }
-import ./samples { one_hour }
+import ./samples { issue_all, one_hour }
 
 test "her own work stays, and the example gives way" {
   design = SavedPrice { name: "Design", terms: Terms { price: 1.00 } }
@@ -13,15 +8,48 @@ test "her own work stays, and the example gives way" {
   (own, other) = (Invoice { id: "a", subject: "newer" }, Invoice { id: "b" })
   var here = Desk { drafts: [example.draft, own], prices: [example.saved_prices[0], own_ink] }
   there = Desk { drafts: [Invoice { id: "a" }, other], prices: [design, old_ink], paid: ["c"] }
-  Backup { desk: there, ledger: Ledger() }.add_to(edit here)
+  Backup { desk: there, ledger: Ledger() }.add_to(edit here, Ledger())
   expect here == Desk { drafts: [own, other], prices: [own_ink, design], paid: ["c"] }
 }
 
 test "a draft that was changed here and issued elsewhere isn't lost" {
-  var issued = Ledger()
-  issued.add(Issued("1", Document(one_hour, Date { year: 2027, month: 1, day: 1 })))
-
+  issued = issue_all([one_hour])
   var here = Desk { drafts: [Invoice { id: "a", subject: "newer" }] }
-  Backup { desk: Desk {}, ledger: issued }.add_to(edit here)
+  Backup { desk: Desk {}, ledger: issued }.add_to(edit here, Ledger())
   expect here.drafts[0].subject == "newer" and not issued.has_invoice(here.drafts[0].id)
+}
+
+test "nor is it lost if the other browser kept a version too, and issued that" {
+  issued = issue_all([one_hour, Invoice { ..one_hour, id: "a-kept" }])
+  var here = Desk { drafts: [Invoice { id: "a", subject: "mine" }] }
+  Backup { desk: Desk {}, ledger: issued }.add_to(edit here, Ledger())
+  expect here.drafts[0].subject == "mine" and not issued.has_invoice(here.drafts[0].id)
+}
+
+test "a kept draft doesn't shut out the one that the other browser kept" {
+  var here = Desk { drafts: [Invoice { id: "a", subject: "mine" }] }
+  there = Desk { drafts: [Invoice { id: "a-kept", subject: "theirs" }] }
+  Backup { desk: there, ledger: issue_all([one_hour]) }.add_to(edit here, Ledger())
+  expect here.drafts.map(draft => draft.subject) == ["mine", "theirs"]
+}
+
+test "a draft that was issued as it stands, apart from blank lines, doesn't stay a draft" {
+  issued = issue_all([one_hour])
+  var here = Desk {
+    drafts: [Invoice { ..one_hour, lines: one_hour.lines + [one_hour.blank_line(:goods)] }],
+  }
+
+  Backup { desk: Desk {}, ledger: issued }.add_to(edit here, Ledger())
+  expect here.drafts.all(draft => issued.has_invoice(draft.id))
+}
+
+test "an old backup and then a new one don't bring back an early draft of an issued invoice" {
+  issued = issue_all([one_hour])
+  var here = Desk {}
+  Backup { desk: Desk { drafts: [Invoice { id: "a" }] }, ledger: Ledger() }.add_to(
+    edit here,
+    issued,
+  )
+  Backup { desk: Desk {}, ledger: issued }.add_to(edit here, issued)
+  expect here.drafts.all(draft => issued.has_invoice(draft.id))
 }

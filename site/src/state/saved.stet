@@ -59,8 +59,9 @@ pub fn everything() -> Backup { Backup { desk: @desk_slot.value, ledger: @books 
 pub fn restore(found: Backup) {
   missing = found.ledger.issued.filter(entry => not @books.has_number(entry.number))
   if not has_room_for(json.encode(missing) + json.encode(found.desk)) { fail NotSaved {} }
+  before = copy @books
   @ledger_slot.change(it => it.merge(found.ledger))
-  @desk_slot.change(desk => found.add_to(edit desk))
+  @desk_slot.change(desk => found.add_to(edit desk, before))
 }
 
 // A slot shows a change even if it couldn't save it. An invoice would then be printed with a number
