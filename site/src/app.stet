@@ -5,12 +5,23 @@ import widgets/shortcuts
 import widgets/tabs
 import widgets/toasts
 import widgets/tooltips
+import ./state/archive
 import ./screens/invoices { Invoices }
 import ./screens/price_list { PriceList }
 import ./screens/workspace { DraftWorkspace, IssuedWorkspace }
 import ./state/current { Screen }
 import ./state/editor { Direction }
 import ./state/saved
+
+// No handler, action or task changes or loses an issued invoice, since these are the page's only
+// ways to write to storage. `archive.change` keeps every one, and the others write under other
+// keys.
+claim never uses Storage.set except [
+  archive.change,
+  saved.change_desk,
+  saved.has_room_for,
+  current.choose,
+]
 
 const config = site.Config { base: "./" }
 

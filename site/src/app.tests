@@ -1,5 +1,5 @@
-import test_tabs { css, open_tab, role }
-import ./helpers { due, issue, write_invoice }
+import test_tabs { css, in_row, open_tab, role }
+import ./helpers { due, issue, stored_invoices, write_invoice }
 
 with test_tabs
 
@@ -63,4 +63,28 @@ test "every screen fits a phone and a tablet" {
 test "clicking and typing at random never breaks the page" {
   set_time_limit(180s)
   open_tab("/").run_random_steps(80)
+}
+
+test "clicking and typing at random never changes or loses an issued invoice" {
+  set_time_limit(300s)
+  tab = open_tab("/")
+  write_invoice(tab, "Bo", "10")
+  tab.click("Save the price of line 1")
+  issue(tab)
+  sheets = tab.texts(css(".sheet"))
+  expect stored_invoices(tab).size == 1
+
+  // Each round also watches over whatever the ones before it issued.
+  for _ in 0..5 {
+    kept = stored_invoices(tab)
+    always(
+      () => stored_invoices(tab).join("\n").starts_with(kept.join("\n")),
+      () => tab.run_random_steps(20),
+    )
+  }
+
+  tab.reload()
+  tab.click("All invoices")
+  tab.click(in_row("2027-001", "Bo"))
+  expect tab.texts(css(".sheet")) == sheets
 }

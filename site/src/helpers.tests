@@ -1,5 +1,5 @@
 // Steps and questions that the page tests share.
-import json
+import json { Json }
 import test_tabs { BrowserTab, css, open_tab }
 import ./rules/desk { Desk }
 import ./rules/invoice { Invoice }
@@ -41,4 +41,13 @@ pub fn backup_of(tab: BrowserTab) -> List<u8> {
   tab.click("All invoices")
   tab.click("Download a backup")
   tab.downloads()[0].body
+}
+
+data StoredLedger is Json { issued: List<json.RawJson> }
+
+// Returns the text of each issued invoice, just as the browser has it.
+pub fn stored_invoices(tab: BrowserTab) -> List<Text> {
+  text = tab.stored(:unsent, "ledger") else return []
+  stored = json.try_decode<StoredLedger>(text) else return []
+  stored.issued.map(entry => Text(entry.text()))
 }

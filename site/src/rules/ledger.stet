@@ -35,7 +35,7 @@ pub type Ledger { pub readonly issued: List<Issued> }
 
 pub Ledger is Json
 
-spec fn keeps(before: Ledger, after: Ledger) -> Bool {
+pub spec fn keeps(before: Ledger, after: Ledger) -> Bool {
   before.issued.size <= after.issued.size
     and every i in 0..before.issued.size { after.issued[i] == before.issued[i] }
 }

@@ -17,9 +17,7 @@ pub fn price_of(sold: Line) -> SavedPrice {
 pub fn SavedPrice.names(self, sold: Line) -> Bool { @is_named(price_of(sold).name) }
 
 // A line stops using a saved price when she types another name, price or tax over it.
-pub fn SavedPrice.is_used_by(self, sold: Line) -> Bool {
-  sold.terms == @terms and @names(sold)
-}
+pub fn SavedPrice.is_used_by(self, sold: Line) -> Bool { sold.terms == @terms and @names(sold) }
 
 // Returns the prices to offer for a line's description. Once it's using one, there are none.
 pub fn suggestions(saved: [SavedPrice], sold: Line) -> List<SavedPrice> {

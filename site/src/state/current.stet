@@ -19,6 +19,8 @@ pub var screen = Screen.sheet
 
 live chosen = storage.slot("open", Text(""), area: :session, shows_notice: false)
 
+fn choose(other_id: Str) { @chosen.set(other_id) }
+
 // If the one that was chosen has gone, the newest draft takes its place, or else the newest
 // invoice.
 pub live id: Text = {
@@ -30,7 +32,7 @@ pub live id: Text = {
 task stay_with_it {
   restart on @id
 
-  @chosen.set(@id)
+  choose(@id)
 }
 
 pub live typed: Invoice? = saved.drafts.first_where(other => other.id == @id)
@@ -55,7 +57,7 @@ pub fn start(fresh: Invoice) {
 }
 
 pub fn open(other_id: Str) {
-  @chosen.set(other_id)
+  choose(other_id)
   show(:sheet)
 }
 

@@ -9,6 +9,7 @@ import ../rules/example
 import ../rules/invoice { Invoice }
 import ../rules/ledger { Issued, Ledger }
 import ../rules/prices { SavedPrice }
+import ./archive
 
 // The area :unsent is the one that outlasts a crash of the browser.
 live desk_slot = storage.slot(
@@ -17,41 +18,41 @@ live desk_slot = storage.slot(
   area: :unsent,
 )
 
-live ledger_slot = storage.slot("ledger", Ledger(), area: :unsent)
-
-pub live books: Ledger = @ledger_slot.value
+pub live books: Ledger = archive.books
 pub live drafts = @desk_slot.value.drafts.filter(draft => not @books.has_invoice(draft.id))
 pub live price_list = @desk_slot.value.prices
 pub live paid = @desk_slot.value.paid
-pub live is_damaged = @desk_slot.is_unreadable or @ledger_slot.is_unreadable
+pub live is_damaged = @desk_slot.is_unreadable or archive.is_damaged
 
 // The issued ones come first, and then the drafts, each from oldest to newest.
 pub live invoices: List<Invoice> = @books.issued.map(entry => entry.document.invoice) + @drafts
 
 pub data NotSaved {}
 
-pub fn add_draft(draft: Invoice) { @desk_slot.change(desk => desk.add_draft(draft)) }
-
-pub fn remove_draft(id: Str) { @desk_slot.change(desk => desk.remove_draft(id)) }
-
-pub fn change_draft(id: Str, change: Edit) {
-  @desk_slot.change(desk => desk.change_draft(id, change))
+fn change_desk<R: Owned>(make_change: pure fn(edit Desk) -> R) -> R {
+  @desk_slot.change(make_change)
 }
 
-pub fn set_paid(id: Str, is_paid: Bool) { @desk_slot.change(desk => desk.set_paid(id, is_paid)) }
+pub fn add_draft(draft: Invoice) { change_desk(desk => desk.add_draft(draft)) }
+
+pub fn remove_draft(id: Str) { change_desk(desk => desk.remove_draft(id)) }
+
+pub fn change_draft(id: Str, change: Edit) { change_desk(desk => desk.change_draft(id, change)) }
+
+pub fn set_paid(id: Str, is_paid: Bool) { change_desk(desk => desk.set_paid(id, is_paid)) }
 
 // Returns how many lines in drafts followed the change.
 pub fn save_price(name: Str, price: SavedPrice) -> Int {
-  @desk_slot.change(desk => desk.save_price(name, price))
+  change_desk(desk => desk.save_price(name, price))
 }
 
-pub fn remove_price(name: Str) { @desk_slot.change(desk => desk.remove_price(name)) }
+pub fn remove_price(name: Str) { change_desk(desk => desk.remove_price(name)) }
 
 // The draft only goes once the issued invoice is safe.
 pub fn issue(entry: Issued) {
   if not has_room_for(json.encode(entry)) { fail NotSaved {} }
-  @ledger_slot.change(it => it.add(entry))
-  if not @ledger_slot.has_failed { remove_draft(entry.id()) }
+  archive.change(it => it.add(entry))
+  if not archive.has_failed { remove_draft(entry.id()) }
 }
 
 pub fn everything() -> Backup { Backup { desk: @desk_slot.value, ledger: @books } }
@@ -60,13 +61,15 @@ pub fn restore(found: Backup) {
   missing = found.ledger.issued.filter(entry => not @books.has_number(entry.number))
   if not has_room_for(json.encode(missing) + json.encode(found.desk)) { fail NotSaved {} }
   before = copy @books
-  @ledger_slot.change(it => it.merge(found.ledger))
-  @desk_slot.change(desk => found.add_to(edit desk, before))
+  archive.change(it => it.merge(found.ledger))
+  change_desk(desk => found.add_to(edit desk, before))
 }
 
 // A slot shows a change even if it couldn't save it. An invoice would then be printed with a number
 // that's given out again after a reload, so the room for it is tried first.
 fn has_room_for(text: Str) -> Bool {
+  claim before Storage.set(area, _, _) { area == :local }
+
   fits = Storage.set(:local, "trying for room in the ledger", text)
   _ = Storage.set(:local, "trying for room in the ledger", none)
   fits
