@@ -73,3 +73,16 @@ pub fn Ledger.merge(edit self, other: Ledger) {
 
   self = merged
 }
+
+data Unread is Json { issued: List<json.RawJson> }
+
+// Returns the sound invoices in a saved ledger that can't be read as a whole.
+pub fn salvage(text: Str) -> Ledger {
+  var sound = Ledger()
+  unread = json.try_decode<Unread>(text) else return sound
+  for entry in unread.issued {
+    sound.add(json.decode_saved<Issued>(entry.text())) catch _ { continue }
+  }
+
+  sound
+}

@@ -91,3 +91,13 @@ test "an odd cent can't be moved to another rate, even if the sums are made to a
     .replace(`"discount":0.02,"net":84.02`, `"discount":0.01,"net":84.03`)
   expect json.try_decode<Ledger>(moved) is none
 }
+
+fn numbers_in(text: Str) -> List<Text> { salvage(text).issued.map(entry => entry.number) }
+
+test "the sound invoices are salvaged from a damaged ledger" {
+  expect salvage(first_ledger) == json.decode_saved<Ledger>(first_ledger)
+  expect numbers_in(first_ledger.replace("7798.86", "7798.87")) == ["2027-001"]
+  expect numbers_in(first_ledger.replace("306.95", "null")) == ["EXAMPLE-1"]
+  expect numbers_in(first_ledger.replace("2027-001", "EXAMPLE-1")) == ["EXAMPLE-1"]
+  expect numbers_in(each("", "[]")).is_empty()
+}

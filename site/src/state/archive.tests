@@ -1,5 +1,5 @@
 import random
-import test_tabs { BrowserTab, css, open_tab }
+import test_tabs { BrowserTab, css, open_tab, role }
 import ../helpers { backup_of, issue, restore_in, stored_invoices, write_invoice }
 
 with test_tabs
@@ -94,4 +94,57 @@ test "in whatever order two tabs work, every issued invoice is stored and shown 
       expect tab.texts(css(".sheet")) == printout.sheets
     }
   }
+}
+
+fn issue_one_hour(tab: BrowserTab) {
+  write_invoice(tab, "Cy", "100")
+  tab.type("Tax rate of line 1", "20")
+  issue(tab)
+}
+
+fn damage(tab: BrowserTab, was: Str, now: Str) -> Text {
+  text = (tab.stored(:unsent, "ledger") else panic("it was saved")).replace(was, now)
+  tab.store(:unsent, "ledger", text)
+  text
+}
+
+test "an invoice that doesn't add up is neither shown after a reload nor restored" {
+  set_time_limit(180s)
+  (was, now) = each(
+    (`"carried":100.00`, `"carried":900.00`),
+    (`"price":100.00`, `"price":900.00`),
+    (`"end":1`, `"end":0`),
+  )
+  (home, away) = (open_tab("/"), open_tab("/", browser: "away"))
+  issue_one_hour(home)
+  restore_in(away, backup_of(home).replace(was, now))
+  expect away.has_text(css(".toast"), "can’t be read as a backup")
+    and stored_invoices(away).is_empty()
+
+  expect home.is_visible("2027-001")
+  _ = damage(home, was, now)
+  home.reload()
+  expect home.has_text(role(:alert), "can’t be read") and not home.is_visible("Issued")
+  home.click("All invoices")
+  expect not home.is_visible("2027-001")
+}
+
+test "one damaged invoice doesn't take the others with it, and a backup brings it back" {
+  set_time_limit(180s)
+  tab = open_tab("/")
+  issue_one_hour(tab)
+  write_invoice(tab, "Bo", "10")
+  issue(tab)
+  (sound, contents) = (stored_invoices(tab), backup_of(tab))
+  damaged = damage(tab, `"price":100.00`, `"price":900.00`)
+  if each(true, false) { tab.reload() }
+  expect tab.is_visible("2027-002")
+
+  write_invoice(tab, "Di", "30")
+  issue(tab)
+  expect tab.title() == "Invoice 2027-003 for Di" and stored_invoices(tab).has(sound[1])
+  expect tab.stored(:unsent, "ledger.unread") == damaged
+
+  restore_in(tab, contents)
+  expect stored_invoices(tab).size == 3 and stored_invoices(tab).has(sound[0])
 }
