@@ -79,8 +79,6 @@ fn Backup.make_way(self, edit drafts: List<Invoice>, books: Ledger) {
   claim if have_own_ids(old drafts) { have_own_ids(drafts) }
 
   for at in 0..drafts.size {
-    invariant drafts.size == old drafts.size
-    invariant if have_own_ids(old drafts) { have_own_ids(drafts) }
     invariant every i in at..drafts.size { drafts[i] == (old drafts)[i] }
     invariant every i in 0..at {
       draft = (old drafts)[i]

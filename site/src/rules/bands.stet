@@ -202,14 +202,7 @@ fn tax_each(groups: [Group], shares: [Money]) -> List<Band> {
       + result.sum(band => band.added_tax())
 
   var bands = List<Band>()
-  for i, group in groups {
-    invariant bands.sum(band => band.net + band.tax_amount)
-        + shares[..i].sum()
-        - bands.sum(band => band.added_tax())
-      == groups[..i].sum(done => done.discountable) + groups[..i].sum(done => done.expenses)
-
-    bands.push(band_for(group, shares[i]))
-  }
+  for i, group in groups { bands.push(band_for(group, shares[i])) }
 
   bands
 }

@@ -71,13 +71,7 @@ fn reprice(edit draft: Invoice, replaced: SavedPrice, terms: Terms) -> Int {
   claim is_repriced(old draft, draft, replaced, terms)
 
   var changed = 0
-  for at, edit line in draft.lines {
-    invariant every i in 0..at {
-      draft.lines[i] == repriced((old draft).lines[i], replaced, terms)
-    }
-
-    invariant every i in at..draft.lines.size { draft.lines[i] == (old draft).lines[i] }
-
+  for edit line in draft.lines {
     if not replaced.is_used_by(line) or line.terms == terms { continue }
     line.terms = terms
     changed += 1

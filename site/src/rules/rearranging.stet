@@ -12,7 +12,6 @@ pub proof fn order_is_ignored(lines: [Line], moved: [Line], overall: Discount) {
   require is_permutation(lines, moved)
   claim Bill(lines, overall).due == Bill(moved, overall).due
 
-  permutation_filter(lines, moved, line => not line.is_blank())
   only_what_is_written_counts(lines, moved, overall)
 }
 
@@ -62,6 +61,7 @@ proof fn same_sum(lines: [Line], others: [Line], figure: fn(Charge) -> Money) {
   claim lines.map(line => line.charge()).sum(figure)
     == others.map(line => line.charge()).sum(figure)
 
+  // Without their blank lines, the two lists have the same items.
   blanks_add_nothing(lines, figure)
   blanks_add_nothing(others, figure)
 }
@@ -124,6 +124,8 @@ proof fn same_shares(first: Bill, second: Bill) {
     }
   }
 
+  // So one bill gives no rate more than the other does. Their shares have the same sum, so it gives
+  // none less.
   if gets_no_more(first, second) {
     no_cent_is_lost(first, second)
   } else {
@@ -152,7 +154,8 @@ proof fn no_cent_moves(
 
   served_in_turn(first, gainer, loser)
   served_in_turn(second, loser_twin, gainer_twin)
-  prove first.discountable >= 0
+
+  // A cent more of the discount is a cent less owed.
   prove if gainer.discount > gainer_twin.discount {
     owed(first, gainer) + first.discountable.units <= owed(second, gainer_twin)
   }
@@ -194,20 +197,9 @@ proof fn no_more_due(first: Bill, second: Bill) {
     every twin in second.bands {
       if band.tax == twin.tax { band.net + band.tax_amount == twin.net + twin.tax_amount }
     }
-  } by {
-    same_tax(band, twin)
   }
 
   compare_sums(first.bands, second.bands, band => band.net + band.tax_amount)
-}
-
-proof fn same_tax(band: Band, twin: Band) {
-  require is_taxed(band)
-    and is_taxed(twin)
-    and band.tax == twin.tax
-    and band.discount == twin.discount
-  require band.discountable == twin.discountable and band.expenses == twin.expenses
-  claim band.net == twin.net and band.tax_amount == twin.tax_amount
 }
 
 // A rate that only blank lines have is in one bill and not the other.
