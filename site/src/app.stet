@@ -5,10 +5,10 @@ import widgets/shortcuts
 import widgets/tabs
 import widgets/toasts
 import widgets/tooltips
-import ./state/archive
 import ./screens/invoices { Invoices }
 import ./screens/price_list { PriceList }
 import ./screens/workspace { DraftWorkspace, IssuedWorkspace }
+import ./state/archive
 import ./state/current { Screen }
 import ./state/editor { Direction }
 import ./state/saved

@@ -1,8 +1,8 @@
 // The figures that an invoice prints, from its lines down to the amount due.
 import json { Json }
 import ./bands {
-  Band, are_in_order, have_the_same_taxes, have_their_odd_cents, bands_for, discountable_total,
-  expense_total, has_its_lines, has_its_share, is_taxed,
+  Band, are_in_order, bands_for, discountable_total, expense_total, has_its_lines, has_its_share,
+  have_the_same_taxes, have_their_odd_cents, is_taxed,
 }
 import ./line { Charge, Discount, Line, is_charge_for, is_taken_off }
 import ./money { Money }

@@ -66,6 +66,8 @@ pub fn Ledger.merge(edit self, other: Ledger) {
     every entry in other.issued { @issued.has(entry) }
   }
 
+  claim every entry in @issued { (old @issued).has(entry) or other.issued.has(entry) }
+
   var merged = copy self
   for entry in other.issued {
     if not merged.issued.has(entry) { merged.add(entry) }

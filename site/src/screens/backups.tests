@@ -26,6 +26,16 @@ test "a backup never replaces an issued invoice" {
   expect away.texts(css("tbody td:last-child")) == ["€7,798.86"]
 }
 
+test "a draft that was changed here and issued elsewhere is listed beside the invoice" {
+  (home, away) = (open_tab("/"), open_tab("/", browser: "away"))
+  issue(home)
+  away.click("Remove line 14")
+  contents = backup_of(home)
+  restore_in(away, contents)
+  restore_in(away, contents)
+  expect away.texts(css("tbody td:last-child")) == ["€7,508.86", "€7,798.86"]
+}
+
 test "a file that isn't a backup is turned away" {
   tab = open_tab("/")
   restore_in(tab, "[]")
