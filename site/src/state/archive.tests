@@ -148,3 +148,27 @@ test "one damaged invoice doesn't take the others with it, and a backup brings i
   restore_in(tab, contents)
   expect stored_invoices(tab).size == 3 and stored_invoices(tab).has(sound[0])
 }
+
+// Only Chromium has a real limit on storage, and asking for a size moves the test there.
+fn fill_storage(tab: BrowserTab, leaving: Size) {
+  _ = tab.bounding_box(css("html"))
+  used = ["desk", "ledger"].sum(key => tab.stored(:unsent, key)?.size else 0)
+  tab.store(:local, "filler", "x".repeat(5 * 1024 * 1024 - used - leaving))
+}
+
+test "an invoice isn't issued if there's room for it, but not to set a damaged ledger aside" {
+  set_time_limit(180s)
+  tab = open_tab("/")
+  issue(tab)
+  damaged = damage(tab, "7798.86", "7798.87")
+  write_invoice(tab, "Bo", "10")
+  fill_storage(tab, 2500)
+  issue(tab)
+  expect tab.title() == "Draft invoice" and tab.stored(:unsent, "ledger") == damaged
+  expect tab.has_text(role(:dialog), "so it hasn’t been issued")
+
+  tab.store(:local, "filler", none)
+  tab.click("Issue and freeze")
+  tab.reload()
+  expect tab.title() == "Invoice 2027-001 for Bo"
+}
