@@ -172,3 +172,35 @@ test "an invoice isn't issued if there's room for it, but not to set a damaged l
   tab.reload()
   expect tab.title() == "Invoice 2027-001 for Bo"
 }
+
+test "however little room there is, an invoice is shown as issued exactly when it's stored" {
+  set_time_limit(300s)
+  (is_restored, is_spoiled) = each((false, false), (false, true), (true, true))
+  (tab, away) = (open_tab("/"), open_tab("/", browser: "away"))
+  if is_spoiled { tab.store(:unsent, "ledger", "x".repeat(600)) }
+  var contents = List<u8>()
+  if is_restored {
+    away.click("More")
+    away.click("Delete the draft")
+    issue_one_hour(away)
+    contents = backup_of(away)
+  } else {
+    write_invoice(tab, "Cy", "100")
+    tab.click("Issue")
+  }
+
+  for step in 0..100 {
+    fill_storage(tab, 1000 + step * (if is_spoiled { 100 } else { 8 }))
+    if is_restored { restore_in(tab, contents) } else { tab.click("Issue and freeze") }
+    is_stored = stored_invoices(tab).size == 1
+    expect tab.has_text(css("[role=tabpanel]"), "2027-001") == is_stored
+    expect tab.has_text(css("body"), "Restored") == (is_restored and is_stored)
+    if is_stored {
+      expect step > 0
+      break
+    }
+  }
+
+  expect stored_invoices(tab).size == 1
+  expect (tab.stored(:unsent, "ledger.unread") is not none) == is_spoiled
+}
