@@ -6,7 +6,8 @@ import ../rules/figures { date_text }
 import ../rules/ledger { Issued, Refusal }
 import ../rules/numbering
 import ../rules/problems { Problem, problems_in }
-import ../state/saved { NotSaved }
+import ../state/archive { NotSaved }
+import ../state/saved
 
 // `finished` is the draft without its blank lines. `on.mend` is given the id of the field to go to.
 pub view IssueDialog(draft: Document, finished: Document, on.close, on.mend: Text) {

@@ -6,7 +6,8 @@ import widgets/toasts
 import ../rules/backup { Backup }
 import ../rules/ledger { Refusal }
 import ../state/calendar
-import ../state/saved { NotSaved }
+import ../state/archive { NotSaved }
+import ../state/saved
 
 pub view Backups() {
   <footer class="row">

@@ -10,22 +10,38 @@ live stored_text = storage.slot("ledger", Text(""), from_text: read_as_is, area:
 // One damaged invoice makes the whole slot unreadable, and mustn't take the others with it.
 pub live books: Ledger = @slot.found else ledger.salvage(@stored_text.value)
 pub live is_damaged = @slot.is_unreadable
-pub live has_failed = @slot.has_failed
+
+pub data NotSaved {}
 
 fn read_as_is(text: Str) -> Text? { text }
 
 // Each caller's change has to be proved to keep the invoices that are there.
-pub fn change<E>(make_change: pure fn(edit Ledger) fails E) fails E {
+pub fn change<E>(make_change: pure fn(edit Ledger) fails E) fails E | NotSaved {
   shown = copy @books
-  @slot.change(it => extend(edit it, shown, make_change))
+  before = @slot.change(it => extend(edit it, shown, make_change))
+  if @slot.has_failed {
+    // A slot shows a change even if it couldn't save it. An invoice would then be printed with a
+    // number that's given out again after a reload.
+    @slot.change(it => it = copy before)
+    fail NotSaved {}
+  }
 }
 
-fn extend<E>(edit newest: Ledger, shown: Ledger, make_change: pure fn(edit Ledger) fails E)
-    fails E {
+// Returns the ledger as it was before the change.
+fn extend<E>(
+  edit newest: Ledger,
+  shown: Ledger,
+  make_change: pure fn(edit Ledger) fails E,
+) -> Ledger fails E {
   claim keeps(old newest, newest)
   claim if (old newest).issued.is_empty() { keeps(shown, newest) }
+  claim if succeeds {
+    result == if (old newest).issued.is_empty() { shown } else { old newest }
+  }
 
   // A slot that can't be read starts from an empty ledger.
   if newest.issued.is_empty() { newest = shown }
+  before = copy newest
   make_change(edit newest)
+  before
 }

@@ -9,7 +9,7 @@ import ../rules/example
 import ../rules/invoice { Invoice }
 import ../rules/ledger { Issued, Ledger }
 import ../rules/prices { SavedPrice }
-import ./archive
+import ./archive { NotSaved }
 
 // The area :unsent is the one that outlasts a crash of the browser.
 live desk_slot = storage.slot(
@@ -26,8 +26,6 @@ pub live is_damaged = @desk_slot.is_unreadable or archive.is_damaged
 
 // The issued ones come first, and then the drafts, each from oldest to newest.
 pub live invoices: List<Invoice> = @books.issued.map(entry => entry.document.invoice) + @drafts
-
-pub data NotSaved {}
 
 fn change_desk<R: Owned>(make_change: pure fn(edit Desk) -> R) -> R {
   @desk_slot.change(make_change)
@@ -52,7 +50,7 @@ pub fn remove_price(name: Str) { change_desk(desk => desk.remove_price(name)) }
 pub fn issue(entry: Issued) {
   if not has_room_for(json.encode(entry)) { fail NotSaved {} }
   archive.change(it => it.add(entry))
-  if not archive.has_failed { remove_draft(entry.id()) }
+  remove_draft(entry.id())
 }
 
 pub fn everything() -> Backup { Backup { desk: @desk_slot.value, ledger: @books } }
@@ -65,8 +63,8 @@ pub fn restore(found: Backup) {
   change_desk(desk => found.add_to(edit desk, before))
 }
 
-// A slot shows a change even if it couldn't save it. An invoice would then be printed with a number
-// that's given out again after a reload, so the room for it is tried first.
+// The room is tried first, since a slot whose save has failed stops following the other tabs, and
+// since a restore has two slots to save.
 fn has_room_for(text: Str) -> Bool {
   claim before Storage.set(area, _, _) { area == :local }
 
