@@ -72,19 +72,20 @@ test "a bill of nothing but expenses gets no discount" {
 
 expect Bill([], :amount(5.00)).due == 0
 
-test "the amount due is within rounding of one that's worked out in floats" (
+test "the amount due is within rounding of one that's worked out exactly" (
   lines: List<Line>,
   off: Percent,
 ) {
   bill = Bill(lines, :percent(off))
-  var exact = 0.0
+  (all, cent) = (100_000, 100_000 * 100_000)
+  var exact = i128(0)
   for charge in bill.charges {
-    kept = if charge.is_expense { 1.0 } else { 1.0 - F64(off) / 100.0 }
-    taxed = if charge.tax.is_included { 1.0 } else { 1.0 + F64(charge.tax.rate) / 100.0 }
-    exact += F64(charge.amount) * kept * taxed
+    kept = if charge.is_expense { all } else { all - off.units }
+    taxed = if charge.tax.is_included { all } else { all + charge.tax.rate.units }
+    exact += i128(charge.amount.units) * kept * taxed
   }
 
-  expect (F64(bill.due) - exact).abs() <= 0.01 + 0.025 * F64(bill.bands.size)
+  expect (i128(bill.due.units) * cent - exact).abs() <= cent + cent * 5 / 2 * bill.bands.size
 }
 
 test "neither the order of the lines nor a blank one changes the amount due" {
