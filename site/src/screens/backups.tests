@@ -41,3 +41,18 @@ test "a file that isn't a backup is turned away" {
   restore_in(tab, "[]")
   expect tab.has_text(css(".toast"), "can’t be read as a backup")
 }
+
+test "an old backup leaves no unseen draft of an issued invoice to follow a price" {
+  set_time_limit(120s)
+  tab = open_tab("/")
+  contents = backup_of(tab)
+  tab.click("Sheet")
+  issue(tab)
+  restore_in(tab, contents)
+  tab.reload()
+  tab.click("Saved prices")
+  tab.click("Change Design")
+  tab.type("Price for one", "1")
+  tab.click("Save")
+  expect tab.texts(css(".toast")) == ["Saved the price of “Design”. ×"]
+}
