@@ -16,6 +16,7 @@ pub fn Backup.add_to(self, edit here: Desk, books: Ledger) {
   claim every draft in old here.drafts { @spares(draft, here.drafts, books) }
   claim if have_own_ids(old here.drafts) { have_own_ids(here.drafts) }
   claim every draft in @desk.drafts { has_id(here.drafts, draft.id) }
+  claim every draft in here.drafts { not @is_issued(draft.id, books) }
   claim are_restored(old here.prices, here.prices, @desk.prices)
   claim every id: Text {
     here.paid.has(id) == ((old here.paid).has(id) or @desk.paid.has(id))
@@ -62,6 +63,10 @@ spec fn gives_way(own: SavedPrice, found: SavedPrice) -> Bool {
 }
 
 fn has_id(drafts: [Invoice], id: Str) -> Bool { drafts.any(draft => draft.id == id) }
+
+fn Backup.is_issued(self, id: Str, books: Ledger) -> Bool {
+  books.has_invoice(id) or @ledger.has_invoice(id)
+}
 
 fn Backup.has_issued(self, draft: Invoice) -> Bool {
   finished = draft.without_blank_lines()
