@@ -15,7 +15,7 @@ pub Backup is Json { is_saved = true }
 pub fn Backup.add_to(self, edit here: Desk, books: Ledger) {
   claim every draft in old here.drafts { @spares(draft, here.drafts, books) }
   claim if have_own_ids(old here.drafts) { have_own_ids(here.drafts) }
-  claim every draft in @desk.drafts { has_id(here.drafts, draft.id) }
+  claim every draft in @desk.drafts { @is_issued(draft.id, books) or has_id(here.drafts, draft.id) }
   claim every draft in here.drafts { not @is_issued(draft.id, books) }
   claim are_restored(old here.prices, here.prices, @desk.prices)
   claim every id: Text {
@@ -25,6 +25,7 @@ pub fn Backup.add_to(self, edit here: Desk, books: Ledger) {
   here.drafts.retain(draft => draft != example.draft)
   @make_way(edit here.drafts, books)
   add_drafts(edit here.drafts, @desk.drafts)
+  here.drafts.retain(draft => not @is_issued(draft.id, books))
   add_prices(edit here.prices, @desk.prices)
   add_paid(edit here.paid, @desk.paid)
 }
