@@ -53,3 +53,15 @@ test "an old backup and then a new one don't bring back an early draft of an iss
   Backup { desk: Desk {}, ledger: issued }.add_to(edit here, issued)
   expect here.drafts.all(draft => issued.has_invoice(draft.id))
 }
+
+test "two browsers that swap backups each end up with both versions of a draft, once" {
+  var home = Desk { drafts: [Invoice { id: "a", subject: "older" }] }
+  var away = Desk { drafts: [Invoice { id: "a", subject: "newer" }] }
+  for _ in 0..3 {
+    Backup { desk: away, ledger: Ledger() }.add_to(edit home, Ledger())
+    Backup { desk: home, ledger: Ledger() }.add_to(edit away, Ledger())
+  }
+
+  expect home.drafts.map(draft => draft.subject) == ["older", "newer"]
+  expect away.drafts.map(draft => draft.subject) == ["newer", "older"]
+}

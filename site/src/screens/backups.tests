@@ -56,3 +56,14 @@ test "an old backup leaves no unseen draft of an issued invoice to follow a pric
   tab.click("Save")
   expect tab.texts(css(".toast")) == ["Saved the price of “Design”. ×"]
 }
+
+test "a draft that she typed over the example is restored, even where the example was touched" {
+  set_time_limit(120s)
+  (home, away) = (open_tab("/"), open_tab("/", browser: "away"))
+  home.click("Remove line 14")
+  if each(true, false) { away.click("Navy") } else { issue(away) }
+  contents = backup_of(home)
+  restore_in(away, contents)
+  restore_in(away, contents)
+  expect away.texts(css("tbody td:last-child")) == ["€7,508.86", "€7,798.86"]
+}
