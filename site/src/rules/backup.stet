@@ -15,7 +15,7 @@ pub Backup is Json { is_saved = true }
 pub fn Backup.add_to(self, edit here: Desk, books: Ledger) {
   claim every draft in old here.drafts { @spares(draft, here.drafts, books) }
   claim if have_own_ids(old here.drafts) { have_own_ids(here.drafts) }
-  claim every draft in @desk.drafts { @is_issued(draft.id, books) or has_id(here.drafts, draft.id) }
+  claim every draft in @desk.drafts { @is_done_with(draft, books) or has_words(here.drafts, draft) }
   claim every draft in here.drafts { not @is_issued(draft.id, books) }
   claim are_restored(old here.prices, here.prices, @desk.prices)
   claim every id: Text {
@@ -35,7 +35,7 @@ pub fn Backup.add_to(self, edit here: Desk, books: Ledger) {
 spec fn Backup.spares(self, draft: Invoice, after: [Invoice], books: Ledger) -> Bool {
   books.has_invoice(draft.id)
     or draft == example.draft
-    or @has_issued(draft)
+    or has_as_it_stands(@ledger, draft)
     or any kept in after { @is_kept_as(draft, kept, books) }
 }
 
@@ -65,13 +65,24 @@ spec fn gives_way(own: SavedPrice, found: SavedPrice) -> Bool {
 
 fn has_id(drafts: [Invoice], id: Str) -> Bool { drafts.any(draft => draft.id == id) }
 
+fn has_words(drafts: [Invoice], wanted: Invoice) -> Bool {
+  drafts.any(draft => draft == Invoice { ..wanted, id: draft.id })
+}
+
+// An issued invoice's early draft mustn't come back to be billed again. But the example has the
+// same id in every browser, so that id doesn't show that a draft is an early one.
+fn Backup.is_done_with(self, draft: Invoice, books: Ledger) -> Bool {
+  if draft.id != example.draft.id { return @is_issued(draft.id, books) }
+  draft == example.draft or @ledger.has_invoice(draft.id) or has_as_it_stands(books, draft)
+}
+
 fn Backup.is_issued(self, id: Str, books: Ledger) -> Bool {
   books.has_invoice(id) or @ledger.has_invoice(id)
 }
 
-fn Backup.has_issued(self, draft: Invoice) -> Bool {
+fn has_as_it_stands(books: Ledger, draft: Invoice) -> Bool {
   finished = draft.without_blank_lines()
-  @ledger.issued.any(entry => entry.document.invoice == finished)
+  books.issued.any(entry => entry.document.invoice == finished)
 }
 
 // A draft that was issued elsewhere but changed here lives on as another draft.
@@ -79,7 +90,9 @@ fn Backup.make_way(self, edit drafts: List<Invoice>, books: Ledger) {
   claim drafts.size == old drafts.size
   claim every i in 0..drafts.size {
     draft = (old drafts)[i]
-    books.has_invoice(draft.id) or @has_issued(draft) or @is_kept_as(draft, drafts[i], books)
+    books.has_invoice(draft.id)
+      or has_as_it_stands(@ledger, draft)
+      or @is_kept_as(draft, drafts[i], books)
   }
 
   claim if have_own_ids(old drafts) { have_own_ids(drafts) }
@@ -88,11 +101,18 @@ fn Backup.make_way(self, edit drafts: List<Invoice>, books: Ledger) {
     invariant every i in at..drafts.size { drafts[i] == (old drafts)[i] }
     invariant every i in 0..at {
       draft = (old drafts)[i]
-      books.has_invoice(draft.id) or @has_issued(draft) or @is_kept_as(draft, drafts[i], books)
+      books.has_invoice(draft.id)
+        or has_as_it_stands(@ledger, draft)
+        or @is_kept_as(draft, drafts[i], books)
     }
 
     id = drafts[at].id
-    if books.has_invoice(id) or not @ledger.has_invoice(id) or @has_issued(drafts[at]) { continue }
+    if books.has_invoice(id)
+        or not @ledger.has_invoice(id)
+        or has_as_it_stands(@ledger, drafts[at]) {
+      continue
+    }
+
     drafts[at].id = @unused_id(id, drafts, books)
   }
 }
