@@ -10,8 +10,9 @@ pub data Backup { desk: Desk, ledger: Ledger }
 
 pub Backup is Json { is_saved = true }
 
-// Adds what the desk lacks. Where both have a draft or a price, the desk's own stays, unless it's
-// only the example that the page came with. `books` is this browser's ledger before the restore.
+// Adds what the desk lacks. Where the two have different versions of a draft, nothing shows which
+// is newer, so both are kept. Where both have a price, the desk's own stays, unless it's only the
+// example's. `books` is this browser's ledger before the restore.
 pub fn Backup.add_to(self, edit here: Desk, books: Ledger) {
   claim every draft in old here.drafts { @spares(draft, here.drafts, books) }
   claim if have_own_ids(old here.drafts) { have_own_ids(here.drafts) }
@@ -24,8 +25,8 @@ pub fn Backup.add_to(self, edit here: Desk, books: Ledger) {
 
   here.drafts.retain(draft => draft != example.draft)
   @make_way(edit here.drafts, books)
-  add_drafts(edit here.drafts, @desk.drafts)
   here.drafts.retain(draft => not @is_issued(draft.id, books))
+  @add_drafts(edit here.drafts, books)
   add_prices(edit here.prices, @desk.prices)
   add_paid(edit here.paid, @desk.paid)
 }
@@ -66,6 +67,7 @@ spec fn gives_way(own: SavedPrice, found: SavedPrice) -> Bool {
 fn has_id(drafts: [Invoice], id: Str) -> Bool { drafts.any(draft => draft.id == id) }
 
 fn has_words(drafts: [Invoice], wanted: Invoice) -> Bool {
+  // allow(repeated-copy): a desk has few drafts.
   drafts.any(draft => draft == Invoice { ..wanted, id: draft.id })
 }
 
@@ -132,13 +134,17 @@ fn Backup.unused_id(self, taken: Str, drafts: [Invoice], books: Ledger) -> Text 
   id
 }
 
-fn add_drafts(edit drafts: List<Invoice>, found: [Invoice]) {
+fn Backup.add_drafts(self, edit drafts: List<Invoice>, books: Ledger) {
   claim (old drafts).is_prefix_of(drafts)
   claim if have_own_ids(old drafts) { have_own_ids(drafts) }
-  claim every draft in found { has_id(drafts, draft.id) }
+  claim every draft in @desk.drafts { @is_done_with(draft, books) or has_words(drafts, draft) }
+  claim every i in (old drafts).size..drafts.size { not @is_issued(drafts[i].id, books) }
 
-  for draft in found {
-    if not has_id(drafts, draft.id) { drafts.push(draft) }
+  for draft in @desk.drafts {
+    if @is_done_with(draft, books) or has_words(drafts, draft) { continue }
+    is_taken = has_id(drafts, draft.id) or books.has_invoice(draft.id)
+    id = if is_taken { @unused_id(draft.id, drafts, books) } else { draft.id }
+    drafts.push(Invoice { ..draft, id })
   }
 }
 

@@ -7,9 +7,11 @@ test "her own work stays, and the example gives way" {
     (SavedPrice { name: "Ink", terms: Terms {} }, SavedPrice { ..design, name: "ink" })
   (own, other) = (Invoice { id: "a", subject: "newer" }, Invoice { id: "b" })
   var here = Desk { drafts: [example.draft, own], prices: [example.saved_prices[0], own_ink] }
-  there = Desk { drafts: [Invoice { id: "a" }, other], prices: [design, old_ink], paid: ["c"] }
+  older = Invoice { id: "a", subject: "older" }
+  there = Desk { drafts: [older, other], prices: [design, old_ink], paid: ["c"] }
   Backup { desk: there, ledger: Ledger() }.add_to(edit here, Ledger())
-  expect here == Desk { drafts: [own, other], prices: [own_ink, design], paid: ["c"] }
+  kept = Invoice { ..older, id: "a-kept" }
+  expect here == Desk { drafts: [own, kept, other], prices: [own_ink, design], paid: ["c"] }
 }
 
 test "a draft that was changed here and issued elsewhere isn't lost" {

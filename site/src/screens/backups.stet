@@ -4,6 +4,8 @@ import json
 import uploads
 import widgets/toasts
 import ../rules/backup { Backup }
+import ../rules/example
+import ../rules/invoice { Invoice }
 import ../rules/ledger { Refusal }
 import ../state/calendar
 import ../state/archive { NotSaved }
@@ -44,6 +46,13 @@ action restore(file: File) {
   }
 
   toasts.show("Restored what this browser was missing.", kind: :success)
+  if found.desk.drafts.any(draft => has_another_version(draft)) {
+    toasts.show("Where a draft differed, both versions were kept.", duration: 10s)
+  }
+}
+
+fn has_another_version(draft: Invoice) -> Bool {
+  draft != example.draft and saved.drafts.any(own => own.id == draft.id and own != draft)
 }
 
 fn refuse(reason: Str) {

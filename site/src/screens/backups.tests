@@ -61,9 +61,11 @@ test "a draft that she typed over the example is restored, even where the exampl
   set_time_limit(120s)
   (home, away) = (open_tab("/"), open_tab("/", browser: "away"))
   home.click("Remove line 14")
-  if each(true, false) { away.click("Navy") } else { issue(away) }
+  is_draft = each(true, false)
+  if is_draft { away.click("Navy") } else { issue(away) }
   contents = backup_of(home)
   restore_in(away, contents)
   restore_in(away, contents)
   expect away.texts(css("tbody td:last-child")) == ["€7,508.86", "€7,798.86"]
+  expect away.has_text(css(".toast"), "both versions were kept") == is_draft
 }
