@@ -1,5 +1,5 @@
 import test_tabs { css, open_tab }
-import ../helpers { backup_of, issue, restore_in }
+import ../helpers { backup_of, issue, restore_in, write_invoice }
 
 with test_tabs
 
@@ -68,4 +68,39 @@ test "a draft that she typed over the example is restored, even where the exampl
   restore_in(away, contents)
   expect away.texts(css("tbody td:last-child")) == ["€7,508.86", "€7,798.86"]
   expect away.has_text(css(".toast"), "both versions were kept") == is_draft
+}
+
+test "trying out the example in a new browser doesn't shut out her backup" {
+  set_time_limit(120s)
+  (home, away) = (open_tab("/"), open_tab("/", browser: "away"))
+  home.type("Your name", "Ada")
+  home.click("Remove line 14")
+  issue(home)
+  home.click("It has been paid")
+  issue(away)
+  contents = backup_of(home)
+  restore_in(away, contents)
+  restore_in(away, contents)
+  restore_in(home, backup_of(away))
+  for tab in [home, away] {
+    expect tab.texts(css("tbody .badge")).sorted() == ["Example", "Paid"]
+    expect tab.texts(css(".stats dd")) == ["—", "—", "€7,508.86"]
+    expect not tab.has_text(css(".toast"), "disagree")
+  }
+}
+
+test "one number that both browsers have given doesn't shut out the rest of her backup" {
+  set_time_limit(120s)
+  (home, away) = (open_tab("/"), open_tab("/", browser: "away"))
+  write_invoice(home, "Bo", "10")
+  issue(home)
+  home.click("It has been paid")
+  write_invoice(home, "Cy", "200")
+  issue(home)
+  write_invoice(away, "Di", "3000")
+  issue(away)
+  restore_in(away, backup_of(home))
+  expect away.texts(css(".row-link")) == ["Cy", "Di"]
+  expect away.texts(css(".stats dd")) == ["€3,200.00", "—", "—"]
+  expect away.has_text(css(".toast"), "apart from 2027-001.")
 }
