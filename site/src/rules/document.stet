@@ -37,5 +37,9 @@ pub fn Document.new(take invoice: Invoice, today: Date) -> Document {
   Document { invoice, date, bill, sheets }
 }
 
+pub fn Document.with_id(self, id: Str) -> Document {
+  Document { ..self, invoice: Invoice { ..@invoice, id } }
+}
+
 // This is none if it would be past the end of the calendar.
 pub fn Document.due_date(self) -> Date? { @date.plus_days(@invoice.days_to_pay) }

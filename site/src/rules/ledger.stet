@@ -21,6 +21,15 @@ pub fn Issued.new(number: Str, take document: Document) -> Issued {
 
 pub fn Issued.id(self) -> Str { @document.invoice.id }
 
+// An id only ties an invoice to its draft and its payment in one browser, and isn't printed.
+fn Issued.with_id(self, id: Str) -> Issued {
+  Issued { number: @number, document: @document.with_id(id) }
+}
+
+pub fn Issued.is_same(self, other: Issued) -> Bool {
+  @number == other.number and @with_id(other.id()) == other
+}
+
 pub type Ledger { pub readonly issued: List<Issued> }
   // No number is given twice, and no invoice is issued twice.
   // allow(slow-guard): a browser's storage has room for only a few thousand invoices.
@@ -48,6 +57,8 @@ pub fn Ledger.has_invoice(self, id: Str) -> Bool { @issued.any(entry => entry.id
 
 pub fn Ledger.has_number(self, number: Str) -> Bool { @issued.any(entry => entry.number == number) }
 
+pub fn Ledger.has_same(self, wanted: Issued) -> Bool { @issued.any(entry => entry.is_same(wanted)) }
+
 pub fn Ledger.add(edit self, entry: Issued) {
   claim fails
     == any other in old @issued { other.number == entry.number or other.id() == entry.id() }
@@ -66,6 +77,7 @@ pub fn Ledger.merge(edit self, other: Ledger) {
     every entry in other.issued { @issued.has(entry) }
   }
 
+  claim every entry in other.issued { (old self).has_number(entry.number) or @has_same(entry) }
   claim every entry in @issued { (old @issued).has(entry) or other.issued.has(entry) }
 
   var merged = copy self
