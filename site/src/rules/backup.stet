@@ -2,8 +2,8 @@
 import json { Json }
 import ./desk { Desk }
 import ./example
-import ./invoice { Invoice }
-import ./ledger { Ledger }
+import ./invoice { Invoice, kept_suffix }
+import ./ledger { Issued, Ledger }
 import ./prices { SavedPrice }
 
 pub data Backup { desk: Desk, ledger: Ledger }
@@ -12,39 +12,41 @@ pub Backup is Json { is_saved = true }
 
 // Adds what the desk lacks. Where the two have different versions of a draft, nothing shows which
 // is newer, so both are kept. Where both have a price, the desk's own stays, unless it's only the
-// example's. `books` is this browser's ledger before the restore.
-pub fn Backup.add_to(self, edit here: Desk, books: Ledger) {
-  claim every draft in old here.drafts { @spares(draft, here.drafts, books) }
+// example's. `books` is this browser's ledger before the restore, and `merged` is it afterward.
+pub fn Backup.add_to(self, edit here: Desk, books: Ledger, merged: Ledger) {
+  claim every draft in old here.drafts { is_spared(draft, here.drafts, books, merged) }
   claim if have_own_ids(old here.drafts) { have_own_ids(here.drafts) }
-  claim every draft in @desk.drafts { @is_done_with(draft, books) or has_words(here.drafts, draft) }
-  claim every draft in here.drafts { not @is_issued(draft.id, books) }
+  claim every draft in @desk.drafts {
+    @is_done_with(draft, merged) or has_words(here.drafts, draft)
+  }
+
+  claim every draft in here.drafts { not merged.has_invoice(draft.id) }
   claim are_restored(old here.prices, here.prices, @desk.prices)
   claim every id: Text {
-    here.paid.has(id) == ((old here.paid).has(id) or @desk.paid.has(id))
+    here.paid.has(id) == ((old here.paid).has(id) or @marks_paid(id, merged.issued))
   }
 
   here.drafts.retain(draft => draft != example.draft)
-  @make_way(edit here.drafts, books)
-  here.drafts.retain(draft => not @is_issued(draft.id, books))
-  @add_drafts(edit here.drafts, books)
+  @make_way(edit here.drafts, books, merged)
+  here.drafts.retain(draft => not merged.has_invoice(draft.id))
+  @add_drafts(edit here.drafts, merged)
   add_prices(edit here.prices, @desk.prices)
-  add_paid(edit here.paid, @desk.paid)
+  @add_paid(edit here.paid, merged.issued)
 }
 
 // A draft that she could see is still there, word for word, under an id that no issued invoice
 // hides. The exceptions are the untouched example, and a draft that was issued just as it stands.
-spec fn Backup.spares(self, draft: Invoice, after: [Invoice], books: Ledger) -> Bool {
+spec fn is_spared(draft: Invoice, after: [Invoice], books: Ledger, merged: Ledger) -> Bool {
   books.has_invoice(draft.id)
     or draft == example.draft
-    or has_as_it_stands(@ledger, draft)
-    or any kept in after { @is_kept_as(draft, kept, books) }
+    or has_as_it_stands(merged, draft)
+    or any kept in after { is_kept_as(draft, kept, merged) }
 }
 
-spec fn Backup.is_kept_as(self, draft: Invoice, kept: Invoice, books: Ledger) -> Bool {
+spec fn is_kept_as(draft: Invoice, kept: Invoice, merged: Ledger) -> Bool {
   kept == Invoice { ..draft, id: kept.id }
-    and not books.has_invoice(kept.id)
-    and not @ledger.has_invoice(kept.id)
-    and (kept.id == draft.id or @ledger.has_invoice(draft.id))
+    and not merged.has_invoice(kept.id)
+    and (kept.id == draft.id or merged.has_invoice(draft.id))
 }
 
 spec fn have_own_ids(drafts: [Invoice]) -> Bool {
@@ -64,22 +66,31 @@ spec fn gives_way(own: SavedPrice, found: SavedPrice) -> Bool {
   example.saved_prices.has(own) and own.is_named(found.name)
 }
 
+spec fn Backup.marks_paid(self, id: Str, issued: [Issued]) -> Bool {
+  any own in issued { own.id() == id and @has_paid(own) }
+}
+
+// The backup may have this invoice under another id, or another invoice under this id.
+fn Backup.has_paid(self, own: Issued) -> Bool {
+  @ledger.issued.any(entry => entry.is_same(own) and @desk.paid.has(entry.id()))
+}
+
 fn has_id(drafts: [Invoice], id: Str) -> Bool { drafts.any(draft => draft.id == id) }
 
 fn has_words(drafts: [Invoice], wanted: Invoice) -> Bool {
-  // allow(repeated-copy): a desk has few drafts.
+  // allow(repeated-copy): only a restore asks this, once for each draft.
   drafts.any(draft => draft == Invoice { ..wanted, id: draft.id })
 }
 
-// An issued invoice's early draft mustn't come back to be billed again. But the example has the
-// same id in every browser, so that id doesn't show that a draft is an early one.
-fn Backup.is_done_with(self, draft: Invoice, books: Ledger) -> Bool {
-  if draft.id != example.draft.id { return @is_issued(draft.id, books) }
-  draft == example.draft or @ledger.has_invoice(draft.id) or has_as_it_stands(books, draft)
-}
-
-fn Backup.is_issued(self, id: Str, books: Ledger) -> Bool {
-  books.has_invoice(id) or @ledger.has_invoice(id)
+// An issued invoice's early draft mustn't come back to be billed again. But two browsers can each
+// give the example's id, or a kept one, to different work. So such a draft is known by its words.
+fn Backup.is_done_with(self, draft: Invoice, merged: Ledger) -> Bool {
+  if draft == example.draft or @ledger.has_invoice(draft.id) { return true }
+  if draft.id == example.draft.id or draft.id.ends_with(kept_suffix) {
+    has_words(merged.issued.map(entry => entry.document.invoice), draft.without_blank_lines())
+  } else {
+    merged.has_invoice(draft.id)
+  }
 }
 
 fn has_as_it_stands(books: Ledger, draft: Invoice) -> Bool {
@@ -88,13 +99,13 @@ fn has_as_it_stands(books: Ledger, draft: Invoice) -> Bool {
 }
 
 // A draft that was issued elsewhere but changed here lives on as another draft.
-fn Backup.make_way(self, edit drafts: List<Invoice>, books: Ledger) {
+fn Backup.make_way(self, edit drafts: List<Invoice>, books: Ledger, merged: Ledger) {
   claim drafts.size == old drafts.size
   claim every i in 0..drafts.size {
     draft = (old drafts)[i]
     books.has_invoice(draft.id)
-      or has_as_it_stands(@ledger, draft)
-      or @is_kept_as(draft, drafts[i], books)
+      or has_as_it_stands(merged, draft)
+      or is_kept_as(draft, drafts[i], merged)
   }
 
   claim if have_own_ids(old drafts) { have_own_ids(drafts) }
@@ -104,46 +115,37 @@ fn Backup.make_way(self, edit drafts: List<Invoice>, books: Ledger) {
     invariant every i in 0..at {
       draft = (old drafts)[i]
       books.has_invoice(draft.id)
-        or has_as_it_stands(@ledger, draft)
-        or @is_kept_as(draft, drafts[i], books)
+        or has_as_it_stands(merged, draft)
+        or is_kept_as(draft, drafts[i], merged)
     }
 
     id = drafts[at].id
-    if books.has_invoice(id)
-        or not @ledger.has_invoice(id)
-        or has_as_it_stands(@ledger, drafts[at]) {
-      continue
-    }
-
-    drafts[at].id = @unused_id(id, drafts, books)
+    if books.has_invoice(id) or not merged.has_invoice(id) { continue }
+    if not has_as_it_stands(merged, drafts[at]) { drafts[at].id = @unused_id(id, drafts, merged) }
   }
 }
 
-fn Backup.unused_id(self, taken: Str, drafts: [Invoice], books: Ledger) -> Text {
-  claim not (has_id(drafts, result) or books.has_invoice(result))
-  claim not (has_id(@desk.drafts, result) or @ledger.has_invoice(result))
+fn Backup.unused_id(self, taken: Str, drafts: [Invoice], merged: Ledger) -> Text {
+  claim not (has_id(drafts, result) or has_id(@desk.drafts, result) or merged.has_invoice(result))
 
   var id = Text(taken)
-  while has_id(drafts, id)
-      or books.has_invoice(id)
-      or has_id(@desk.drafts, id)
-      or @ledger.has_invoice(id) {
-    id += "-kept"
+  while has_id(drafts, id) or has_id(@desk.drafts, id) or merged.has_invoice(id) {
+    id += kept_suffix
   }
 
   id
 }
 
-fn Backup.add_drafts(self, edit drafts: List<Invoice>, books: Ledger) {
+fn Backup.add_drafts(self, edit drafts: List<Invoice>, merged: Ledger) {
   claim (old drafts).is_prefix_of(drafts)
   claim if have_own_ids(old drafts) { have_own_ids(drafts) }
-  claim every draft in @desk.drafts { @is_done_with(draft, books) or has_words(drafts, draft) }
-  claim every i in (old drafts).size..drafts.size { not @is_issued(drafts[i].id, books) }
+  claim every draft in @desk.drafts { @is_done_with(draft, merged) or has_words(drafts, draft) }
+  claim every i in (old drafts).size..drafts.size { not merged.has_invoice(drafts[i].id) }
 
   for draft in @desk.drafts {
-    if @is_done_with(draft, books) or has_words(drafts, draft) { continue }
-    is_taken = has_id(drafts, draft.id) or books.has_invoice(draft.id)
-    id = if is_taken { @unused_id(draft.id, drafts, books) } else { draft.id }
+    if @is_done_with(draft, merged) or has_words(drafts, draft) { continue }
+    is_taken = has_id(drafts, draft.id) or merged.has_invoice(draft.id)
+    id = if is_taken { @unused_id(draft.id, drafts, merged) } else { draft.id }
     drafts.push(Invoice { ..draft, id })
   }
 }
@@ -159,10 +161,12 @@ fn add_prices(edit saved: List<SavedPrice>, found: [SavedPrice]) {
   }
 }
 
-fn add_paid(edit paid: List<Text>, found: [Text]) {
-  claim every id: Text { paid.has(id) == ((old paid).has(id) or found.has(id)) }
+fn Backup.add_paid(self, edit paid: List<Text>, issued: [Issued]) {
+  claim every id: Text {
+    paid.has(id) == ((old paid).has(id) or @marks_paid(id, issued))
+  }
 
-  for id in found {
-    if not paid.has(id) { paid.push(id) }
+  for own in issued {
+    if @has_paid(own) and not paid.has(own.id()) { paid.push(own.id()) }
   }
 }

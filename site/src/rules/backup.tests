@@ -1,6 +1,12 @@
 import ./line { Terms }
 import ./samples { issue_all, one_hour }
 
+fn Backup.restore(self, edit here: Desk, books: Ledger) {
+  var merged = copy books
+  merged.merge(@ledger)
+  @add_to(edit here, books, merged)
+}
+
 test "her own work stays, and the example gives way" {
   design = SavedPrice { name: "Design", terms: Terms { price: 1.00 } }
   (own_ink, old_ink) =
@@ -9,7 +15,8 @@ test "her own work stays, and the example gives way" {
   var here = Desk { drafts: [example.draft, own], prices: [example.saved_prices[0], own_ink] }
   older = Invoice { id: "a", subject: "older" }
   there = Desk { drafts: [older, other], prices: [design, old_ink], paid: ["c"] }
-  Backup { desk: there, ledger: Ledger() }.add_to(edit here, Ledger())
+  issued = issue_all([Invoice { ..one_hour, id: "c" }])
+  Backup { desk: there, ledger: issued }.restore(edit here, Ledger())
   kept = Invoice { ..older, id: "a-kept" }
   expect here == Desk { drafts: [own, kept, other], prices: [own_ink, design], paid: ["c"] }
 }
@@ -17,21 +24,21 @@ test "her own work stays, and the example gives way" {
 test "a draft that was changed here and issued elsewhere isn't lost" {
   issued = issue_all([one_hour])
   var here = Desk { drafts: [Invoice { id: "a", subject: "newer" }] }
-  Backup { desk: Desk {}, ledger: issued }.add_to(edit here, Ledger())
+  Backup { desk: Desk {}, ledger: issued }.restore(edit here, Ledger())
   expect here.drafts[0].subject == "newer" and not issued.has_invoice(here.drafts[0].id)
 }
 
 test "nor is it lost if the other browser kept a version too, and issued that" {
   issued = issue_all([one_hour, Invoice { ..one_hour, id: "a-kept" }])
   var here = Desk { drafts: [Invoice { id: "a", subject: "mine" }] }
-  Backup { desk: Desk {}, ledger: issued }.add_to(edit here, Ledger())
+  Backup { desk: Desk {}, ledger: issued }.restore(edit here, Ledger())
   expect here.drafts[0].subject == "mine" and not issued.has_invoice(here.drafts[0].id)
 }
 
 test "a kept draft doesn't shut out the one that the other browser kept" {
   var here = Desk { drafts: [Invoice { id: "a", subject: "mine" }] }
   there = Desk { drafts: [Invoice { id: "a-kept", subject: "theirs" }] }
-  Backup { desk: there, ledger: issue_all([one_hour]) }.add_to(edit here, Ledger())
+  Backup { desk: there, ledger: issue_all([one_hour]) }.restore(edit here, Ledger())
   expect here.drafts.map(draft => draft.subject) == ["mine", "theirs"]
 }
 
@@ -41,18 +48,18 @@ test "a draft that was issued as it stands, apart from blank lines, doesn't stay
     drafts: [Invoice { ..one_hour, lines: one_hour.lines + [one_hour.blank_line(:goods)] }],
   }
 
-  Backup { desk: Desk {}, ledger: issued }.add_to(edit here, Ledger())
+  Backup { desk: Desk {}, ledger: issued }.restore(edit here, Ledger())
   expect here.drafts.all(draft => issued.has_invoice(draft.id))
 }
 
 test "an old backup and then a new one don't bring back an early draft of an issued invoice" {
   issued = issue_all([one_hour])
   var here = Desk {}
-  Backup { desk: Desk { drafts: [Invoice { id: "a" }] }, ledger: Ledger() }.add_to(
+  Backup { desk: Desk { drafts: [Invoice { id: "a" }] }, ledger: Ledger() }.restore(
     edit here,
     issued,
   )
-  Backup { desk: Desk {}, ledger: issued }.add_to(edit here, issued)
+  Backup { desk: Desk {}, ledger: issued }.restore(edit here, issued)
   expect here.drafts.all(draft => issued.has_invoice(draft.id))
 }
 
@@ -60,10 +67,18 @@ test "two browsers that swap backups each end up with both versions of a draft, 
   var home = Desk { drafts: [Invoice { id: "a", subject: "older" }] }
   var away = Desk { drafts: [Invoice { id: "a", subject: "newer" }] }
   for _ in 0..3 {
-    Backup { desk: away, ledger: Ledger() }.add_to(edit home, Ledger())
-    Backup { desk: home, ledger: Ledger() }.add_to(edit away, Ledger())
+    Backup { desk: away, ledger: Ledger() }.restore(edit home, Ledger())
+    Backup { desk: home, ledger: Ledger() }.restore(edit away, Ledger())
   }
 
   expect home.drafts.map(draft => draft.subject) == ["older", "newer"]
   expect away.drafts.map(draft => draft.subject) == ["newer", "older"]
+}
+
+test "a kept draft isn't taken for an early draft of what this browser kept and issued" {
+  var here = Desk {}
+  there = Desk { drafts: [Invoice { id: "a-kept", subject: "theirs" }] }
+  books = issue_all([Invoice { ..one_hour, id: "a-kept" }])
+  Backup { desk: there, ledger: Ledger() }.restore(edit here, books)
+  expect here.drafts.map(draft => draft.subject) == ["theirs"]
 }

@@ -9,6 +9,9 @@ pub data Party { name: Text = "", details: Text = "" }
 
 pub type Days = Int where 0 <= it <= 999
 
+// A restore adds this to an id that's taken.
+pub const kept_suffix = "-kept"
+
 pub data Invoice {
   key id: Text,
   sender: Party = Party {},

@@ -1,6 +1,7 @@
 // The invoices that have been issued. It can only be added to.
 import json { Json }
 import ./document { Document }
+import ./invoice { kept_suffix }
 import ./numbering { is_number }
 import ./problems { is_ready, problems_in }
 
@@ -69,23 +70,24 @@ pub fn Ledger.add(edit self, entry: Issued) {
   @issued.push(entry)
 }
 
-// Adds the other ledger's invoices that this one lacks. If the two disagree about one, it adds
-// none.
+// Adds each of the other ledger's invoices whose number is free. One whose id is taken gets another.
 pub fn Ledger.merge(edit self, other: Ledger) {
-  claim if fails { identical(self, old self) }
-  claim if succeeds {
-    every entry in other.issued { @issued.has(entry) }
-  }
-
   claim every entry in other.issued { (old self).has_number(entry.number) or @has_same(entry) }
-  claim every entry in @issued { (old @issued).has(entry) or other.issued.has(entry) }
+  claim every entry in @issued { (old @issued).has(entry) or other.has_same(entry) }
 
-  var merged = copy self
   for entry in other.issued {
-    if not merged.issued.has(entry) { merged.add(entry) }
+    if @has_number(entry.number) { continue }
+    @issued.push(entry.with_id(@free_id(entry.id(), other)))
   }
+}
 
-  self = merged
+fn Ledger.free_id(self, wanted: Str, other: Ledger) -> Text {
+  claim not @has_invoice(result)
+
+  var id = Text(wanted)
+  while @has_invoice(id) or (id != wanted and other.has_invoice(id)) { id += kept_suffix }
+
+  id
 }
 
 data Unread is Json { issued: List<json.RawJson> }

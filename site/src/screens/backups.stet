@@ -6,7 +6,6 @@ import widgets/toasts
 import ../rules/backup { Backup }
 import ../rules/example
 import ../rules/invoice { Invoice }
-import ../rules/ledger { Refusal }
 import ../state/calendar
 import ../state/archive { NotSaved }
 import ../state/saved
@@ -38,14 +37,26 @@ action restore(file: File) {
   found = json.try_decode<Backup>(await Files.read_text(file) else "")
     else return refuse("That file can’t be read as a backup.")
 
-  saved.restore(found) catch failure {
-    return refuse(match failure {
-      Refusal(_) => "The backup and this browser disagree about an issued invoice."
-      NotSaved(_) => "This browser has no room for the backup."
-    })
+  saved.restore(found) catch NotSaved(_) {
+    return refuse("This browser has no room for the backup.")
   }
 
-  toasts.show("Restored what this browser was missing.", kind: :success)
+  report(found)
+}
+
+fn report(found: Backup) {
+  clashes = found.ledger.issued.filter(entry => not saved.books.has_same(entry))
+  if clashes.is_empty() {
+    toasts.show("Restored what this browser was missing.", kind: :success)
+  } else {
+    numbers = clashes.map(entry => entry.number).join(", ")
+    toasts.show(
+      "Restored the backup, apart from {numbers}. Where the two disagree about an issued invoice, this browser’s stays. So keep the file.",
+      kind: :warning,
+      duration: 0s,
+    )
+  }
+
   if found.desk.drafts.any(draft => has_another_version(draft)) {
     toasts.show("Where a draft differed, both versions were kept.", duration: 10s)
   }

@@ -60,7 +60,8 @@ pub fn restore(found: Backup) {
   if not has_room_for(json.encode(missing) + json.encode(found.desk)) { fail NotSaved {} }
   before = copy @books
   archive.change(it => it.merge(found.ledger))
-  change_desk(desk => found.add_to(edit desk, before))
+  merged = copy @books
+  change_desk(desk => found.add_to(edit desk, before, merged))
 }
 
 // The room is tried first, since a slot whose save has failed stops following the other tabs, and
