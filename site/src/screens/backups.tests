@@ -104,3 +104,16 @@ test "one number that both browsers have given doesn't shut out the rest of her 
   expect away.texts(css(".stats dd")) == ["€3,200.00", "—", "—"]
   expect away.has_text(css(".toast"), "apart from 2027-001.")
 }
+
+test "one damaged invoice doesn't shut out the rest of her backup" {
+  set_time_limit(120s)
+  (home, away) = (open_tab("/"), open_tab("/", browser: "away"))
+  write_invoice(home, "Bo", "10")
+  issue(home)
+  write_invoice(home, "Cy", "200")
+  issue(home)
+  restore_in(away, backup_of(home).replace(`"price":10.00`, `"price":90.00`))
+  expect away.texts(css(".row-link")) == ["Cy"]
+  expect away.texts(css(".toast"))
+    == ["Some of that file can’t be read as a backup, and was left out. ×"]
+}
