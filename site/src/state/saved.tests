@@ -1,5 +1,6 @@
 import test_tabs { css, open_tab, role }
-import ../helpers { write_invoice }
+import ../helpers { backup_of, restore_in, write_invoice }
+import ../rules/samples { issue_all, one_hour }
 
 with test_tabs
 
@@ -25,4 +26,46 @@ test "one damaged draft doesn't take the other drafts, the prices and the paymen
   expect tab.texts(css(".stats dd")) == ["—", "—", "€10.00"]
   tab.click("Saved prices")
   expect tab.is_visible("Change Work")
+}
+
+// Two drafts, two prices, two issued invoices and their two payments.
+const items = [`"Dora"`, `"Dirk"`, `"Pens"`, `"Paper"`, `"Ida"`, `"Ivo"`, `["i"`, `"j"]`]
+
+fn all_but(lost: Str) -> Backup {
+  begun = [("d", "Dora"), ("e", "Dirk")].filter(it => not lost.contains(it.1))
+  issued = [("i", "Ida"), ("j", "Ivo")].filter(it => not lost.contains(it.1))
+  names = ["Pens", "Paper"].filter(name => not lost.contains(name))
+  kept = Desk {
+    drafts: begun.map(((id, subject)) => Invoice { ..one_hour, id, subject }),
+    prices: names.map(name => SavedPrice { name, terms: one_hour.lines[0].terms }),
+    paid: ["i", "j"].filter(id => not lost.contains("\"{id}\"")).map(id => Text(id)),
+  }
+
+  Backup {
+    desk: kept,
+    ledger: issue_all(issued.map(((id, subject)) => Invoice { ..one_hour, id, subject })),
+  }
+}
+
+// Puts a number in the place of the item's quoted text.
+fn spoil(text: Str, item: Str) -> Text {
+  parts = item.split('"').list()
+  text.replace(item, "{parts[0]}0{parts[2]}")
+}
+
+test "whichever item is damaged, in storage or in a backup, all the others are kept" {
+  set_time_limit(180s)
+  (item, whole) = (each(items), all_but(""))
+  var expected = all_but(item)
+  tab = open_tab("/")
+  if each(true, false) {
+    tab.store(:unsent, "desk", spoil(json.encode(whole.desk), item))
+    tab.store(:unsent, "ledger", spoil(json.encode(whole.ledger), item))
+  } else {
+    restore_in(tab, spoil(json.encode(whole), item))
+    expected.desk.paid.retain(id => expected.ledger.has_invoice(id))
+  }
+
+  expect tab.has_text(css("body"), "can’t be read")
+  expect json.try_decode<Backup>(backup_of(tab).utf8_lossy()) == expected
 }
