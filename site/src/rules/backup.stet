@@ -10,6 +10,14 @@ pub data Backup { desk: Desk, ledger: Ledger }
 
 pub Backup is Json { is_saved = true }
 
+data Unread is Json { desk: json.RawJson, ledger: json.RawJson }
+
+// Returns the sound parts of a backup that can't be read as a whole.
+pub fn salvage(text: Str) -> Backup? {
+  unread = try json.try_decode<Unread>(text)
+  Backup { desk: desk.salvage(unread.desk.text()) else Desk {}, ledger: ledger.salvage(unread.ledger.text()) }
+}
+
 // Adds what the desk lacks. Where the two have different versions of a draft, nothing shows which
 // is newer, so both are kept. Where both have a price, the desk's own stays, unless it's only the
 // example's. `books` is this browser's ledger before the restore, and `merged` is it afterward.

@@ -81,3 +81,19 @@ fn reprice(edit draft: Invoice, replaced: SavedPrice, terms: Terms) -> Int {
 }
 
 pub fn Desk.remove_price(edit self, name: Str) { @prices.retain(price => price.name != name) }
+
+data Unread is Json {
+  drafts: List<json.RawJson> = [],
+  prices: List<json.RawJson> = [],
+  paid: List<json.RawJson> = [],
+}
+
+// Returns the sound parts of a saved desk that can't be read as a whole.
+pub fn salvage(text: Str) -> Desk? {
+  unread = try json.try_decode<Unread>(text)
+  Desk { drafts: sound(unread.drafts), prices: sound(unread.prices), paid: sound(unread.paid) }
+}
+
+fn sound<T: Json + Owned>(items: [json.RawJson]) -> List<T> {
+  items.filter_map(item => json.try_decode<T>(item.text()))
+}

@@ -1,11 +1,13 @@
 // The prices that she's saved for use on later invoices.
 import fields
+import json { Json }
 import text_search
 import ./line { Line, Terms }
 
 pub data SavedPrice { key name: Text, terms: Terms }
 
 pub SavedPrice is fields.Fields
+pub SavedPrice is Json
 
 pub fn SavedPrice.is_named(self, name: Str) -> Bool { text_search.equals_no_case(@name, name) }
 

@@ -34,27 +34,31 @@ fn download() {
 action restore(file: File) {
   queue if running
 
-  found = json.try_decode<Backup>(await Files.read_text(file) else "")
-    else return refuse("That file can’t be read as a backup.")
+  text = await Files.read_text(file) else ""
+  whole = json.try_decode<Backup>(text)
+  found = whole else backup.salvage(text) else return refuse("That file can’t be read as a backup.")
 
   saved.restore(found) catch NotSaved(_) {
     return refuse("This browser has no room for the backup.")
   }
 
-  report(found)
+  report(found, whole is not none)
 }
 
-fn report(found: Backup) {
+fn report(found: Backup, is_whole: Bool) {
   clashes = found.ledger.issued.filter(entry => not saved.books.has_same(entry))
-  if clashes.is_empty() {
+  if is_whole and clashes.is_empty() {
     toasts.show("Restored what this browser was missing.", kind: :success)
-  } else {
+  }
+
+  if not is_whole {
+    warn("Some of that file can’t be read as a backup, and was left out.")
+  }
+
+  if not clashes.is_empty() {
     numbers = clashes.map(entry => entry.number).join(", ")
-    toasts.show(
-      "Restored the backup, apart from {numbers}. Where the two disagree about an issued invoice, this browser’s stays. So keep the file.",
-      kind: :warning,
-      duration: 0s,
-    )
+    reason = "Where the two disagree about an issued invoice, this browser’s stays."
+    warn("Restored the backup, apart from {numbers}. {reason} So keep the file.")
   }
 
   if found.desk.drafts.any(draft => has_another_version(draft)) {
@@ -65,6 +69,9 @@ fn report(found: Backup) {
 fn has_another_version(draft: Invoice) -> Bool {
   draft != example.draft and saved.drafts.any(own => own.id == draft.id and own != draft)
 }
+
+// This stays until she dismisses it.
+fn warn(text: Str) { toasts.show(text, kind: :warning, duration: 0s) }
 
 fn refuse(reason: Str) {
   toasts.show("{reason} Nothing was changed.", kind: :error, duration: 10s)

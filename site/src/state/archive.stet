@@ -13,7 +13,7 @@ pub live is_damaged = @slot.is_unreadable
 
 pub data NotSaved {}
 
-fn read_as_is(text: Str) -> Text? { text }
+pub fn read_as_is(text: Str) -> Text? { text }
 
 // Each caller's change has to be proved to keep the invoices that are there.
 pub fn change<E>(make_change: pure fn(edit Ledger) fails E) fails E | NotSaved {

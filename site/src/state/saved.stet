@@ -11,24 +11,31 @@ import ../rules/ledger { Issued, Ledger }
 import ../rules/prices { SavedPrice }
 import ./archive { NotSaved }
 
+const first_desk = Desk { drafts: [example.draft], prices: example.saved_prices }
+
 // The area :unsent is the one that outlasts a crash of the browser.
-live desk_slot = storage.slot(
-  "desk",
-  Desk { drafts: [example.draft], prices: example.saved_prices },
-  area: :unsent,
-)
+live desk_slot = storage.slot("desk", first_desk, area: :unsent)
+live desk_text = storage.slot("desk", Text(""), from_text: archive.read_as_is, area: :unsent)
+
+// One damaged item makes the whole slot unreadable, and mustn't take the others with it.
+live work: Desk = @desk_slot.found else desk.salvage(@desk_text.value) else first_desk
 
 pub live books: Ledger = archive.books
-pub live drafts = @desk_slot.value.drafts.filter(draft => not @books.has_invoice(draft.id))
-pub live price_list = @desk_slot.value.prices
-pub live paid = @desk_slot.value.paid
+pub live drafts = @work.drafts.filter(draft => not @books.has_invoice(draft.id))
+pub live price_list = @work.prices
+pub live paid = @work.paid
 pub live is_damaged = @desk_slot.is_unreadable or archive.is_damaged
 
 // The issued ones come first, and then the drafts, each from oldest to newest.
 pub live invoices: List<Invoice> = @books.issued.map(entry => entry.document.invoice) + @drafts
 
 fn change_desk<R: Owned>(make_change: pure fn(edit Desk) -> R) -> R {
-  @desk_slot.change(make_change)
+  salvaged: Desk? = if @desk_slot.is_unreadable { copy @work } else { none }
+  @desk_slot.change(it => {
+    // A slot that can't be read starts from its default.
+    if salvaged is some(sound) and it == first_desk { it = copy sound }
+    make_change(edit it)
+  })
 }
 
 pub fn add_draft(draft: Invoice) { change_desk(desk => desk.add_draft(draft)) }
@@ -53,7 +60,7 @@ pub fn issue(entry: Issued) {
   remove_draft(entry.id())
 }
 
-pub fn everything() -> Backup { Backup { desk: @desk_slot.value, ledger: @books } }
+pub fn everything() -> Backup { Backup { desk: @work, ledger: @books } }
 
 pub fn restore(found: Backup) {
   missing = found.ledger.issued.filter(entry => not @books.has_number(entry.number))

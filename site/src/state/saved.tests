@@ -15,14 +15,18 @@ test "one damaged draft doesn't take the other drafts, the prices and the paymen
   write_invoice(tab, "Di", "30")
   damaged = (tab.stored(:unsent, "desk") else panic("it was saved")).replace("77.00", "-77.00")
   tab.store(:unsent, "desk", damaged)
-  if each(true, false) { tab.reload() }
+  is_reloaded = each(true, false)
+  if is_reloaded { tab.reload() }
   expect tab.has_text(role(:alert), "can’t be read") and tab.value("Client") == "Di"
 
   tab.type("Client", "Ed")
   tab.reload()
   expect tab.stored(:unsent, "desk.unread") == damaged
   tab.click("All invoices")
-  expect tab.texts(css(".row-link")) == ["Ed", "Korn & Kruste Bakery", "Bo"]
+
+  // A tab that was open all along still has the draft as it was, and saves it again.
+  survivors = if is_reloaded { "Ed" } else { "Ed, Cy" }
+  expect tab.texts(css(".row-link")).join(", ") == "{survivors}, Korn & Kruste Bakery, Bo"
   expect tab.texts(css(".stats dd")) == ["—", "—", "€10.00"]
   tab.click("Saved prices")
   expect tab.is_visible("Change Work")
@@ -62,6 +66,7 @@ test "whichever item is damaged, in storage or in a backup, all the others are k
     tab.store(:unsent, "desk", spoil(json.encode(whole.desk), item))
     tab.store(:unsent, "ledger", spoil(json.encode(whole.ledger), item))
   } else {
+    tab.store(:unsent, "desk", json.encode(Desk {}))
     restore_in(tab, spoil(json.encode(whole), item))
     expected.desk.paid.retain(id => expected.ledger.has_invoice(id))
   }
