@@ -149,6 +149,19 @@ test "one damaged invoice doesn't take the others with it, and a backup brings i
   expect stored_invoices(tab).size == 3 and stored_invoices(tab).has(sound[0])
 }
 
+test "a damaged invoice's number isn't suggested for another client" {
+  set_time_limit(120s)
+  tab = open_tab("/")
+  early_backup = backup_of(tab)
+  issue_one_hour(tab)
+  _ = damage(tab, `"price":100.00`, `"price":900.00`)
+  tab.reload()
+  if each(false, true) { restore_in(tab, early_backup) }
+  write_invoice(tab, "Di", "30")
+  issue(tab)
+  expect tab.title() == "Invoice 2027-002 for Di"
+}
+
 // Only Chromium has a real limit on storage, and asking for a size moves the test there.
 fn fill_storage(tab: BrowserTab, leaving: Size) {
   _ = tab.bounding_box(css("html"))
