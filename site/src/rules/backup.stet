@@ -15,7 +15,10 @@ data Unread is Json { desk: json.RawJson, ledger: json.RawJson }
 // Returns the sound parts of a backup that can't be read as a whole.
 pub fn salvage(text: Str) -> Backup? {
   unread = try json.try_decode<Unread>(text)
-  Backup { desk: desk.salvage(unread.desk.text()) else Desk {}, ledger: ledger.salvage(unread.ledger.text()) }
+  Backup {
+    desk: desk.salvage(unread.desk.text()) else Desk {},
+    ledger: ledger.salvage(unread.ledger.text()),
+  }
 }
 
 // Adds what the desk lacks. Where the two have different versions of a draft, nothing shows which

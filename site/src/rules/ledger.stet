@@ -70,7 +70,8 @@ pub fn Ledger.add(edit self, entry: Issued) {
   @issued.push(entry)
 }
 
-// Adds each of the other ledger's invoices whose number is free. One whose id is taken gets another.
+// Adds each of the other ledger's invoices whose number is free. One whose id is taken gets
+// another.
 pub fn Ledger.merge(edit self, other: Ledger) {
   claim every entry in other.issued { (old self).has_number(entry.number) or @has_same(entry) }
   claim every entry in @issued { (old @issued).has(entry) or other.has_same(entry) }

@@ -17,8 +17,9 @@ pub fn read_number(typed: Str) -> Text? {
   if is_number(number) { number } else { none }
 }
 
-pub fn suggest(issued: Ledger, next: Document) -> Text {
-  claim not issued.has_number(result)
+// `lost` has the numbers that were given to invoices which can no longer be read.
+pub fn suggest(issued: Ledger, next: Document, lost: [Text]) -> Text {
+  claim not issued.has_number(result) and not lost.has(result)
 
   var number = first_guess(issued.issued, next)
   while issued.has_number(number) { number = successor(number, next.date.year) }

@@ -14,16 +14,16 @@ fn ledger_of(numbers: [Str]) -> Ledger {
   books
 }
 
-fn after(number: Str, year: Int) -> Text { suggest(ledger_of([number]), dated("next", year)) }
+fn after(number: Str, year: Int) -> Text { suggest(ledger_of([number]), dated("next", year), []) }
 
-expect suggest(Ledger(), dated("first", 2027)) == "2027-001"
+expect suggest(Ledger(), dated("first", 2027), []) == "2027-001"
 expect after("2027-009", 2027) == "2027-010"
 expect after("2027-009", 2028) == "2028-001"
 expect after("14/2027", 2027) == "15/2027"
 expect after("14/2027", 2028) == "01/2028"
 expect after("INV99", 2028) == "INV100"
 expect after("FIRST", 2027) == "FIRST-2"
-expect suggest(ledger_of(["A3", "A2", "A1"]), dated("next", 2027)) == "A4"
+expect suggest(ledger_of(["A3", "A2", "A1"]), dated("next", 2027), []) == "A4"
 
 expect read_number(" inv-7 ") == "INV-7"
 expect read_number(each("", " ", "A 1", "12345678901234567")) is none
@@ -31,9 +31,9 @@ expect read_number(each("", " ", "A 1", "12345678901234567")) is none
 test "the example has numbers of its own" {
   var books = ledger_of(["A1"])
   sample = Document(example.draft, Date { year: 2027, month: 6, day: 1 })
-  expect suggest(books, sample) == "EXAMPLE-1"
+  expect suggest(books, sample, []) == "EXAMPLE-1"
   books.add(Issued("EXAMPLE-1", sample))
-  expect suggest(books, dated("next", 2027)) == "A2"
+  expect suggest(books, dated("next", 2027), []) == "A2"
 }
 
 test "neither a number nor an invoice is issued twice" {
