@@ -34,7 +34,7 @@ pub view IssueDialog(draft: Document, finished: Document, on.close, on.mend: Tex
 }
 
 view IssueForm(document: Document, on.close) {
-  var typed = numbering.suggest(saved.books, document, [])
+  var typed = numbering.suggest(saved.books, document, archive.lost_numbers())
   var refusal: Text? = none
 
   fn issue() {

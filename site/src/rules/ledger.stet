@@ -103,3 +103,8 @@ pub fn salvage(text: Str) -> Ledger {
 
   sound
 }
+
+// Returns the numbers in a saved ledger, even one that's no longer JSON.
+pub fn numbers_given(text: Str) -> List<Text> {
+  text.split_text(`"number":"`).list()[1..].map(rest => Text(rest.cut('"').0))
+}

@@ -22,7 +22,7 @@ pub fn suggest(issued: Ledger, next: Document, lost: [Text]) -> Text {
   claim not issued.has_number(result) and not lost.has(result)
 
   var number = first_guess(issued.issued, next)
-  while issued.has_number(number) { number = successor(number, next.date.year) }
+  while issued.has_number(number) or lost.has(number) { number = successor(number, next.date.year) }
 
   number
 }

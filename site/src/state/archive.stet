@@ -15,6 +15,13 @@ pub data NotSaved {}
 
 pub fn read_as_is(text: Str) -> Text? { text }
 
+// A slot sets its damaged text aside at the next save, so these are looked for in both places.
+pub fn lost_numbers() -> List<Text> {
+  set_aside = Storage.get(:unsent, "ledger.unread") else ""
+  ledger.numbers_given(@stored_text.value + set_aside)
+    .filter(number => not @books.has_number(number))
+}
+
 // Each caller's change has to be proved to keep the invoices that are there.
 pub fn change<E>(make_change: pure fn(edit Ledger) fails E) fails E | NotSaved {
   shown = copy @books
