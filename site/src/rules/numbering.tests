@@ -42,3 +42,9 @@ test "neither a number nor an invoice is issued twice" {
 
   expect books.add(Issued("A2", dated("A1", 2027))) fails Refusal.already_issued
 }
+
+test "an invoice that's dated last year doesn't start this year's numbers again" {
+  var books = ledger_of(["2027-040"])
+  books.add(Issued("2026-099", dated("late", 2026)))
+  expect suggest(books, dated("next", 2027), []) == "2027-041"
+}
