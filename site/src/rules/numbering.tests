@@ -48,3 +48,17 @@ test "an invoice that's dated last year doesn't start this year's numbers again"
   books.add(Issued("2026-099", dated("late", 2026)))
   expect suggest(books, dated("next", 2027), []) == "2027-041"
 }
+
+test "in whatever order the years come, each follows on from its own last number" (
+  codes: List<u8>,
+) {
+  var books = ledger_of(["2027-040"]), counts = [0, 40, 0]
+  for step, code in codes {
+    year = 2026 + Int(code % 3)
+    next = dated("{step}", year)
+    counts[code % 3] += 1
+    number = suggest(books, next, [])
+    expect number == "{year}-{counts[code % 3].zero_pad(3)}"
+    books.add(Issued(number, next))
+  }
+}
