@@ -31,14 +31,22 @@ pub fn suggest(issued: Ledger, next: Document, lost: [Text]) -> Text {
 fn first_guess(earlier: [Issued], next: Document) -> Text {
   if example.is_example(next.invoice) { return "EXAMPLE-1" }
   year = next.date.year
-  last = earlier.last_where(entry => not example.is_example(entry.document.invoice))
-    else return "{year}-001"
+  last = earlier.last_where(is_own) else return "{year}-001"
   last_year = last.document.date.year
-  if year == last_year or not pieces(last.number).has("{last_year}") { return last.number }
+  if not is_numbered_in(last, last_year) { return last.number }
+  if earlier.last_where(entry => is_own(entry) and is_numbered_in(entry, year)) is some(latest) {
+    return latest.number
+  }
 
   // A number that has the year in it starts again with each year.
   renewed = pieces(last.number).map(piece => if piece == "{last_year}" { "{year}" } else { piece })
   with_counter(renewed.join(""), year, _ => 1)
+}
+
+fn is_own(entry: Issued) -> Bool { not example.is_example(entry.document.invoice) }
+
+fn is_numbered_in(entry: Issued, year: Int) -> Bool {
+  entry.document.date.year == year and pieces(entry.number).has("{year}")
 }
 
 fn successor(number: Str, year: Int) -> Text { with_counter(number, year, count => count + 1) }
