@@ -6,6 +6,7 @@ test "a price is read however it's punctuated" {
 expect read_price("1,000") == 1000.00
 expect read_price("") == 0.00
 expect read_price("12.") == 12.00
+expect read_price("12€50") is none
 
 test "a price that's doubtful or out of range is refused" {
   typed = each("1.000", "0,125", "1.005", "1,2,3", "12 50", "-5", "1e3", "ten", "10000000", "1.2.3")
