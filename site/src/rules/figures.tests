@@ -37,3 +37,13 @@ test "what's printed reads back" (price: Price, quantity: Quantity, percent: Per
 test "no text makes a reader panic" (typed: Text) {
   _ = (read_quantity(typed), read_discount(typed), read_percent(typed))
 }
+
+test "no reader passes over a character between two digits, unless it's a separator" {
+  for code in 0..0x3000 {
+    letter = Char.of(code) else panic("these are all characters")
+    if ".,: 0123456789".contains("{letter}") { continue }
+    typed = "1{letter}5"
+    expect read_price(typed) is none and read_quantity(typed) is none
+    expect read_percent(typed) is none and read_discount(typed) is none
+  }
+}
