@@ -34,9 +34,9 @@ pub fn date_text(date: Date) -> Text { "{date.day} {month_names[date.month - 1]}
 
 // Reads 1,234.50, 1.234,50 or €1234.5. An empty field is zero.
 pub fn read_price(typed: Str) -> Price? {
-  var text = Text(typed)
-  for sign in ["€", "$", "£", "₹"] { text = text.replace(sign, "") }
-
+  signed = typed.trim()
+  sign = ["€", "$", "£", "₹"].first_where(it => signed.contains(it)) else ""
+  text = signed.strip_prefix(sign) else signed.strip_suffix(sign) else signed
   Price.of(try Money.read(try plain_number(text)))
 }
 
