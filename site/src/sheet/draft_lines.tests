@@ -1,4 +1,4 @@
-import test_tabs { BrowserTab, css, open_tab }
+import test_tabs { BrowserTab, css, open_tab, role, wait }
 import ../helpers { due, press_keys }
 
 with test_tabs
@@ -97,4 +97,11 @@ test "a line is moved by the keys, unless Escape calls it off" {
   expect amount(tab, 1) == "570.00"
   press_keys(tab, "space down down space")
   expect [1, 2, 3].map(position => amount(tab, position)) == ["1,757.50", "969.00", "570.00"]
+}
+
+test "the keyboard can find out why an expense has no discount" {
+  tab = open_tab("/")
+  tab.press_in("Price of line 7 includes tax", "tab")
+  wait(1s)
+  expect tab.texts(role(:tooltip)) == ["A passed-on expense is never discounted"]
 }
