@@ -60,6 +60,15 @@ test "every screen fits a phone and a tablet" {
   }
 }
 
+test "on every screen, whatever has a tip can be reached by the keyboard" {
+  tab = open_tab("/")
+  expect tab.count(css("[data-tip]")) > 0
+  for control in ["Sheet", "Preview", "All invoices", "Saved prices"] {
+    tab.click(control)
+    expect tab.count(css("[data-tip]:not(button, [tabindex='0'])")) == 0
+  }
+}
+
 test "clicking and typing at random never breaks the page" {
   set_time_limit(180s)
   open_tab("/").run_random_steps(80)
