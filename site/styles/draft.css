@@ -19,7 +19,7 @@
 .draft :is(input, textarea):hover, .draft textarea:placeholder-shown, .draft .overall { --wash: var(--tint) }
 .draft :is(input, textarea):focus { --wash: #fff5cc; box-shadow: 0 0 0 2px var(--wash), 0 3.5px 0 0 var(--ink) }
 .draft input[aria-invalid="true"]:focus { --wash: #ffe0da; color: #a3210f }
-.draft :is(select, button):focus-visible { outline: 2px solid var(--ink); outline-offset: 1px }
+.draft :is(select, button, .at-cost):focus-visible { outline: 2px solid var(--ink); outline-offset: 1px }
 
 /* The date's field lies over its print, and only shows when it's wanted. */
 .draft .facts dd { position: relative }

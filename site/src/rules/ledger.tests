@@ -104,4 +104,6 @@ test "the sound invoices are salvaged from a damaged ledger" {
 
 expect numbers_given(first_ledger[..first_ledger.size - 9]) == ["EXAMPLE-1", "2027-001"]
 expect numbers_given("").is_empty()
-expect numbers_given(json.encode(issue_all([Invoice { ..one_hour, notes: `"number":"B"` }]))) == ["A"]
+
+expect numbers_given(json.encode(issue_all([Invoice { ..one_hour, notes: `"number":"B"` }])))
+  == ["A"]

@@ -103,7 +103,9 @@ view PriceCell(line: Line, name: Str, look: Style, on.done) {
 view DiscountCell(line: Line, name: Str, charge: Charge, look: Style, on.done) {
   <div class="discount">
     if charge.is_expense {
-      <span class="at-cost" data-tip="A passed-on expense is never discounted">"at cost"</span>
+      <span class="at-cost" tabindex="0" data-tip="A passed-on expense is never discounted">
+        "at cost"
+      </span>
     } else {
       <FigureField
         id="discount-{line.id}"
