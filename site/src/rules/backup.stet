@@ -33,6 +33,7 @@ pub fn Backup.add_to(self, edit here: Desk, books: Ledger, merged: Ledger) {
 
   claim every draft in here.drafts { not merged.has_invoice(draft.id) }
   claim are_restored(old here.prices, here.prices, @desk.prices)
+  claim every price in @desk.prices { has_arrived(price, here.prices) }
   claim every id: Text {
     here.paid.has(id) == ((old here.paid).has(id) or @marks_paid(id, merged.issued))
   }
@@ -71,6 +72,13 @@ spec fn are_restored(before: [SavedPrice], after: [SavedPrice], found: [SavedPri
   (every own in before {
     after.has(own) or any price in found { gives_way(own, price) }
   }) and (every price in after { before.has(price) or found.has(price) })
+}
+
+// A price of hers in the backup is only left out for another of hers by that name.
+spec fn has_arrived(price: SavedPrice, after: [SavedPrice]) -> Bool {
+  example.saved_prices.has(price) or any own in after {
+    (own == price or own.is_named(price.name)) and not example.saved_prices.has(own)
+  }
 }
 
 spec fn gives_way(own: SavedPrice, found: SavedPrice) -> Bool {
@@ -163,6 +171,7 @@ fn Backup.add_drafts(self, edit drafts: List<Invoice>, merged: Ledger) {
 
 fn add_prices(edit saved: List<SavedPrice>, found: [SavedPrice]) {
   claim are_restored(old saved, saved, found)
+  claim every price in found { has_arrived(price, saved) }
 
   for price in found {
     invariant are_restored(old saved, saved, found)

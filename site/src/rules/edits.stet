@@ -18,8 +18,18 @@ pub type Edit =
   | style(Style)
   | restore(Invoice)
 
+spec fn is_aimed_at(change: Edit, line: Line) -> Bool {
+  match change {
+    :replace(changed) => changed.id == line.id
+    :remove(id) => id == line.id
+    :restore(_) => true
+    else => false
+  }
+}
+
 pub fn apply(edit invoice: Invoice, change: Edit) {
   claim invoice.id == old invoice.id
+  claim every line in old invoice.lines { invoice.lines.has(line) or is_aimed_at(change, line) }
 
   match change {
     :insert(index, lines) => insert(edit invoice.lines, index, lines)

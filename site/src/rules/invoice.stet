@@ -31,6 +31,10 @@ pub Invoice is Json
 
 // Pressing Enter leaves an empty line at the end, which isn't for the client to see.
 pub fn Invoice.without_blank_lines(self) -> Invoice {
+  claim result == Invoice { ..self, lines: result.lines }
+  claim result.lines
+    == @lines.filter(line => line.terms.price != 0 or not line.description.is_blank())
+
   Invoice { ..self, lines: @lines.filter(line => not line.is_blank()) }
 }
 
