@@ -217,3 +217,23 @@ test "however little room there is, an invoice is shown as issued exactly when i
   expect stored_invoices(tab).size == 1
   expect (tab.stored(:unsent, "ledger.unread") is not none) == is_spoiled
 }
+
+test "taking back a change that wasn't saved never erases another tab's invoice" {
+  set_time_limit(180s)
+  (first, second) = (open_tab("/"), open_tab("/"))
+  first.store(:unsent, "ledger", "x".repeat(5000))
+  write_invoice(first, "Bo", "10")
+  write_invoice(second, "Cy", "20")
+  fill_storage(first, 2500)
+  issue(first)
+  expect first.has_text(role(:dialog), "so it hasn’t been issued")
+
+  second.store(:local, "filler", none)
+  issue(second)
+  kept = stored_invoices(second)
+  first.click("Issue and freeze")
+  expect kept.size == 1 and stored_invoices(first) == kept and first.title() == "Draft invoice"
+  first.reload()
+  issue(first)
+  expect first.title() == "Invoice 2027-002 for Bo"
+}
