@@ -1,6 +1,6 @@
 // Counts the lines that a text wraps to, without asking the browser. The sheet is set in Arial or
-// a font with the same widths, so page breaks can be worked out here, tested and frozen. Every
-// guess is on the wide side, which at worst leaves a blank line at the foot of a sheet.
+// a font with the same widths, so page breaks can be worked out here, tested and frozen. For all
+// but some rare letters the guess is on the wide side, which leaves a little room on a sheet.
 
 // A box of text on the sheet. All three are in pixels.
 pub data TextBox { width: Size, font_size: Size, line_height: Size }

@@ -6,8 +6,8 @@ import widgets/toasts
 import ../rules/backup { Backup }
 import ../rules/example
 import ../rules/invoice { Invoice }
-import ../state/calendar
 import ../state/archive { NotSaved }
+import ../state/calendar
 import ../state/saved
 
 pub view Backups() {
