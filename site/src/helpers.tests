@@ -22,6 +22,12 @@ pub fn issue(tab: BrowserTab) {
   tab.click("Issue and freeze")
 }
 
+pub fn issue_as(tab: BrowserTab, number: Str) {
+  tab.click("Issue")
+  tab.type("Invoice number", number)
+  tab.click("Issue and freeze")
+}
+
 // Types a new invoice of one line, with no tax.
 pub fn write_invoice(tab: BrowserTab, client: Str, price: Str) {
   tab.click("New invoice")
