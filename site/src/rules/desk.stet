@@ -19,6 +19,9 @@ pub fn Desk.change_draft(edit self, id: Str, change: Edit) {
 pub fn Desk.remove_draft(edit self, id: Str) { @drafts.retain(draft => draft.id != id) }
 
 pub fn Desk.add_draft(edit self, added: Invoice) {
+  claim self == Desk { ..old self, drafts: @drafts }
+  claim @drafts == old @drafts or @drafts == old @drafts + [added]
+
   if not @drafts.any(draft => draft.id == added.id) { @drafts.push(added) }
 }
 

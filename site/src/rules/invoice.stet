@@ -46,6 +46,8 @@ pub fn Invoice.blank_line(self, kind: Kind) -> Line {
 
 // Starts a blank invoice that keeps what she'd otherwise type every time.
 pub fn Invoice.next(self, id: Str) -> Invoice {
+  claim result.sender == @sender and result.payment == @payment and result.style == @style
+
   Invoice {
     id,
     sender: @sender,

@@ -2,6 +2,7 @@
 import page
 import storage
 import widgets/toasts
+import ../rules/details
 import ../rules/document { Document }
 import ../rules/example
 import ../rules/invoice { Invoice }
@@ -45,11 +46,17 @@ pub fn start_blank() {
   own = saved.invoices.filter(other => not example.is_example(other))
   model = own.first_where(other => other.id == @id) else own.last() else Invoice { id: "" }
   is_blank_already = @typed == model.next(@id)
-  if is_blank_already { show(:sheet) } else { start(model.next(page.uuid())) }
+  if is_blank_already { show(:sheet) } else { start(with_latest_details(model).next(page.uuid())) }
   Window.focus(if model.sender.name.is_blank() { "text-sender_name" } else { "text-client_name" })
 }
 
-pub fn start_copy(original: Invoice) { start(Invoice { ..original, id: page.uuid(), date: none }) }
+pub fn start_copy(original: Invoice) {
+  start(Invoice { ..with_latest_details(original), id: page.uuid(), date: none })
+}
+
+fn with_latest_details(original: Invoice) -> Invoice {
+  details.brought_up_to_date(original, saved.books).invoice
+}
 
 pub fn start(fresh: Invoice) {
   saved.add_draft(fresh)

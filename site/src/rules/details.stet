@@ -1,0 +1,68 @@
+// Keeps her address and her bank details current, when a draft is started from an old invoice.
+import ./invoice { Invoice, Party }
+import ./ledger { Issued, Ledger }
+import ./style { Currency }
+
+// What a draft starts from. Where a text was replaced, this has the number of the invoice that it
+// came from.
+pub data Model { invoice: Invoice, address_from: Text? = none, payment_from: Text? = none }
+
+// `original` is a draft, or one of the invoices in `books`.
+pub fn brought_up_to_date(original: Invoice, books: Ledger) -> Model {
+  spec name = original.sender.name
+  spec currency = original.style.currency
+  spec is_issued = any entry in books.issued { entry.document.invoice == original }
+  claim if not books.has_invoice(original.id) { result == Model { invoice: original } }
+  claim result.invoice == Invoice {
+    ..original,
+    sender: Party { name, details: result.invoice.sender.details },
+    payment: result.invoice.payment,
+  }
+
+  claim if is_issued {
+    any at in 0..books.issued.size {
+      address = books.issued[at].document.invoice.sender.details
+      is_latest(books.issued, at, name, none)
+        and result.invoice.sender.details == address
+        and is_told(result.address_from, address != original.sender.details, books.issued[at])
+    }
+  }
+
+  claim if is_issued {
+    any at in 0..books.issued.size {
+      payment = books.issued[at].document.invoice.payment
+      is_latest(books.issued, at, name, currency)
+        and result.invoice.payment == payment
+        and is_told(result.payment_from, payment != original.payment, books.issued[at])
+    }
+  }
+
+  // She's never given the bank details of another name or currency.
+  claim result.invoice.payment == original.payment or any entry in books.issued {
+    source = entry.document.invoice
+    source.payment == result.invoice.payment
+      and source.sender.name == result.invoice.sender.name
+      and source.style.currency == result.invoice.style.currency
+  }
+
+  Model { invoice: original }
+}
+
+// The latest has the latest date, and in a tie it's the last that was issued or restored.
+spec fn is_latest(issued: [Issued], at: Size, name: Str, currency: Currency?) -> Bool {
+  at < issued.size and is_under(issued[at], name, currency) and every i in 0..issued.size {
+    if is_under(issued[i], name, currency) {
+      (issued[i].document.date, i) <= (issued[at].document.date, at)
+    }
+  }
+}
+
+spec fn is_told(told: Text?, has_changed: Bool, source: Issued) -> Bool {
+  if has_changed { told == source.number } else { told is none }
+}
+
+// With no currency, any will do.
+fn is_under(entry: Issued, name: Str, currency: Currency?) -> Bool {
+  frozen = entry.document.invoice
+  frozen.sender.name == name and (currency is none or currency == frozen.style.currency)
+}
