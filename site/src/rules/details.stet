@@ -45,7 +45,41 @@ pub fn brought_up_to_date(original: Invoice, books: Ledger) -> Model {
       and source.style.currency == result.invoice.style.currency
   }
 
-  Model { invoice: original }
+  var model = Model { invoice: original }
+  if not books.has_invoice(original.id) { return model }
+
+  if latest(books.issued, original.sender.name, none) is some(source)
+      and source.document.invoice.sender.details != original.sender.details {
+    model.invoice.sender.details = source.document.invoice.sender.details
+    model.address_from = source.number
+  }
+
+  if latest(books.issued, original.sender.name, original.style.currency) is some(source)
+      and source.document.invoice.payment != original.payment {
+    model.invoice.payment = source.document.invoice.payment
+    model.payment_from = source.number
+  }
+
+  model
+}
+
+fn latest(issued: [Issued], name: Str, currency: Currency?) -> read Issued? {
+  claim if result is some(entry) {
+    any at in 0..issued.size {
+      issued[at] == entry and is_latest(issued, at, name, currency)
+    }
+  } else {
+    every entry in issued { not is_under(entry, name, currency) }
+  }
+
+  var found: Size? = none
+  for at, entry in issued {
+    if not is_under(entry, name, currency) { continue }
+    if found is some(best) and entry.document.date < issued[best].document.date { continue }
+    found = at
+  }
+
+  issued[try found]
 }
 
 // The latest has the latest date, and in a tie it's the last that was issued or restored.

@@ -54,8 +54,21 @@ pub fn start_copy(original: Invoice) {
   start(Invoice { ..with_latest_details(original), id: page.uuid(), date: none })
 }
 
+// Tells her if that changes anything.
 fn with_latest_details(original: Invoice) -> Invoice {
-  details.brought_up_to_date(original, saved.books).invoice
+  model = details.brought_up_to_date(original, saved.books)
+  taken = match (model.address_from, model.payment_from) {
+    (none, none) => return model.invoice
+    (some(number), none) => "your address from invoice {number}"
+    (none, some(number)) => "“How to pay” from invoice {number}"
+    (some(first), some(second)) if first != second =>
+      "your address from invoice {first} and “How to pay” from invoice {second}"
+    (some(number), some(_)) => "your address and “How to pay” from invoice {number}"
+  }
+
+  notice = "Your details have changed, so this draft has {taken}."
+  toasts.show(notice, kind: :warning, duration: 10s)
+  model.invoice
 }
 
 pub fn start(fresh: Invoice) {

@@ -86,6 +86,7 @@ test "restoring an older invoice doesn't bring back her old account" {
   write_with(away, "Bo", "", "IBAN OLD")
   away.type("Date", "2027-01-05")
   issue(away)
+  home.click("Navy")  // The restore would remove an untouched example.
   write_with(home, "Cy", "", "IBAN NEW")
   issue_as(home, "2027-050")
   restore_in(home, backup_of(away))
