@@ -1,5 +1,5 @@
 import test_tabs { css, open_tab, role, wait }
-import ../helpers { due, issue }
+import ../helpers { due, issue, issue_as, write_invoice }
 
 with test_tabs
 
@@ -43,6 +43,20 @@ test "an invoice can't be issued without a number" {
   expect tab.has_text(role(:dialog), "A number has 1 to 16 letters")
   tab.click("Keep editing")
   expect tab.is_visible("Price of line 1")
+}
+
+test "after 14/27 she's offered 15/27, or 01/28 in the next year" {
+  set_time_limit(120s)
+  tab = open_tab("/")
+  write_invoice(tab, "Bo", "10")
+  issue_as(tab, "14/27")
+  tab.click("Copy as draft")
+  tab.click("Issue")
+  expect tab.value("Invoice number") == "15/27"
+  tab.click("Keep editing")
+  tab.type("Date", "2028-01-03")
+  tab.click("Issue")
+  expect tab.value("Invoice number") == "01/28"
 }
 
 test "two tabs that are both about to issue a draft issue it once" {

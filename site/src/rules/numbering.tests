@@ -25,6 +25,39 @@ expect after("INV99", 2028) == "INV100"
 expect after("FIRST", 2027) == "FIRST-2"
 expect suggest(ledger_of(["A3", "A2", "A1"]), dated("next", 2027), []) == "A4"
 
+test "a year in two digits isn't taken for the count" {
+  (number, this_year, next_year) =
+    each(("14/27", "15/27", "01/28"), ("27-014", "27-015", "28-001"), ("28/27", "29/27", "01/28"))
+  expect (after(number, 2027), after(number, 2028)) == (this_year, next_year)
+}
+
+test "if several runs could be the year, it's where it was before, or else the last" {
+  (numbers, this_year, next_year) = each(
+    ("26/27 27/27", "28/27", "01/28"),
+    ("27-26 27-27", "27-28", "28-01"),
+    ("2027-26 27-27", "27-28", "28-01"),
+    ("27-26 A27-27 B27-27", "B27-28", "B28-01"),
+    ("27-27", "28-27", "01-28"),
+    ("27-26 A1 27-27", "28-27", "01-28"),
+    ("1-1-27 27-27", "28-27", "01-28"),
+  )
+  books = ledger_of(numbers.words().list())
+  expect suggest(books, dated("next", 2027), []) == this_year
+  expect suggest(books, dated("next", 2028), []) == next_year
+}
+
+test "passing over the numbers that are taken or lost doesn't move the year" {
+  expect suggest(ledger_of(["27-27", "27-26"]), dated("next", 2027), ["27-28"]) == "27-29"
+  expect suggest(ledger_of(["26/27"]), dated("next", 2027), ["27/27"]) == "28/27"
+}
+
+// None of these has a year in two digits.
+expect after("2027-27", 2027) == "2027-28"
+expect after("2026-27", 2027) == "2026-28"
+expect after("INV-27", each(2027, 2028)) == "INV-28"
+expect after("14/027", 2027) == "14/028"
+expect after("14/26", 2027) == "14/27"
+
 expect read_number(" inv-7 ") == "INV-7"
 expect read_number(each("", " ", "A 1", "12345678901234567")) is none
 
