@@ -95,3 +95,29 @@ test "in whatever order the years come, each follows on from its own last number
     books.add(Issued(number, next))
   }
 }
+
+// YYYY or YY stands for the year, and # for the count.
+fn spelled(pattern: Str, year: Int, count: Int) -> Text {
+  pattern.replace("YYYY", "{year}").replace("YY", "{year}"[2..]).replace("#", count.zero_pad(2))
+}
+
+type YearsOn = Int where 0 <= it <= 2
+type Years = List<YearsOn> where it.size <= 12
+
+// The counts often meet the year's last two digits, and the years may cross a century.
+test "however she writes the year, it stays put, and each year has its own count" (years: Years) {
+  pattern = each("#/YY", "YY-#", "INV-YY.#", "A#/YY-B", "7-YY-#", "7-#/YY", "#/YYYY", "YYYY-#")
+  (first_year, first_count) = each((2027, 24), (2027, 26), (2099, 1), (2101, 1))
+  var books = Ledger(), counts = [first_count + 1, 0, 0]
+  for count in first_count..=first_count + 1 {
+    books.add(Issued(spelled(pattern, first_year, count), dated("typed {count}", first_year)))
+  }
+
+  for step, years_on in years {
+    next = dated("{step}", first_year + years_on)
+    counts[years_on] += 1
+    number = suggest(books, next, [])
+    expect number == spelled(pattern, next.date.year, counts[years_on])
+    books.add(Issued(number, next))
+  }
+}
