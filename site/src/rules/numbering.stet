@@ -21,54 +21,80 @@ pub fn read_number(typed: Str) -> Text? {
 pub fn suggest(issued: Ledger, next: Document, lost: [Text]) -> Text {
   claim not issued.has_number(result) and not lost.has(result)
 
-  var number = first_guess(issued.issued, next)
-  while issued.has_number(number) or lost.has(number) { number = successor(number, next.date.year) }
+  var guess = first_guess(issued.issued, next)
+  while issued.has_number(guess.number) or lost.has(guess.number) {
+    guess = guess.with_counter(count => count + 1)
+  }
 
-  number
+  guess.number
 }
 
+// A number for an invoice of this year, and which of its pieces stands for the year.
+data Numbered { number: Text, year: Int, year_at: Size? = none }
+
 // Trying out the example uses up none of her own numbers.
-fn first_guess(earlier: [Issued], next: Document) -> Text {
-  if example.is_example(next.invoice) { return "EXAMPLE-1" }
+fn first_guess(issued: [Issued], next: Document) -> Numbered {
   year = next.date.year
-  last = earlier.last_where(is_own) else return "{year}-001"
-  last_year = last.document.date.year
-  if not is_numbered_in(last, last_year) { return last.number }
-  if earlier.last_where(entry => is_own(entry) and is_numbered_in(entry, year)) is some(latest) {
-    return latest.number
+  if example.is_example(next.invoice) { return Numbered { number: "EXAMPLE-1", year } }
+  earlier = own_numbers(issued)
+  last = earlier.last() else return Numbered { number: "{year}-001", year, year_at: 1 }
+  at = last.year_at else return Numbered { number: last.number, year }
+  if earlier.last_where(other => other.year == year and other.year_at is not none) is some(latest) {
+    return latest
   }
 
   // A number that has the year in it starts again with each year.
-  renewed = pieces(last.number).map(piece => if piece == "{last_year}" { "{year}" } else { piece })
-  with_counter(renewed.join(""), year, _ => 1)
+  var parts = pieces(last.number).map(part => if part == "{last.year}" { "{year}" } else { part })
+  if parts[at] == two_digits(last.year) { parts[at] = two_digits(year) }
+  Numbered { number: parts.join(""), year, year_at: at }.with_counter(_ => 1)
 }
 
-fn is_own(entry: Issued) -> Bool { not example.is_example(entry.document.invoice) }
+fn own_numbers(issued: [Issued]) -> List<Numbered> {
+  var found = List<Numbered>()
+  for entry in issued {
+    if example.is_example(entry.document.invoice) { continue }
+    year = entry.document.date.year
+    year_at = find_year(pieces(entry.number), year, found.last()?.year_at)
+    found.push(Numbered { number: entry.number, year, year_at })
+  }
 
-fn is_numbered_in(entry: Issued, year: Int) -> Bool {
-  entry.document.date.year == year and pieces(entry.number).has("{year}")
+  found
 }
 
-fn successor(number: Str, year: Int) -> Text { with_counter(number, year, count => count + 1) }
+// `was_at` is where the year was in her previous number.
+fn find_year(parts: [Text], year: Int, was_at: Size?) -> Size? {
+  if parts.find("{year}") is some(at) { return at }
 
-// The counter is the last run of digits, unless that's the year and there's another.
-fn with_counter(number: Str, year: Int, count: fn(Int) -> Int) -> Text {
-  var parts = pieces(number)
-  found = parts.find_last_where(part => part[0].is_digit() and part != "{year}")
-    else parts.find_last_where(part => part[0].is_digit())
-  at = found else return "{number}-2"
+  // 2026-27 has its year in four digits, even if she only issues it in January 2027.
+  if parts.has("{year - 1}") or parts.has("{year + 1}") or parts.count(is_run) < 2 { return none }
+  short = two_digits(year)
+  if was_at is some(at) and parts.get(at) == short { return at }
+  parts.find_last_where(part => part == short)
+}
+
+fn two_digits(year: Int) -> Text { (year % 100).zero_pad(2) }
+
+// The counter is the last run of digits that isn't the year, or failing that the last of all.
+fn Numbered.with_counter(self, count: fn(Int) -> Int) -> Numbered {
+  var parts = pieces(@number)
+  runs = List.filled_by(parts.size, at => at).filter(at => is_run(parts[at]))
+  found = runs.last_where(at => at != @year_at and parts[at] != "{@year}") else runs.last()
+  at = found else return Numbered { ..self, number: "{@number}-2" }
   counter = parts[at].to_int() else panic("a number has at most 17 digits")
   parts[at] = count(counter).zero_pad(parts[at].size)
-  parts.join("")
+  Numbered { ..self, number: parts.join("") }
 }
 
-// Cuts a number into its runs of digits, and what's between them.
+// Cuts a number into its runs of digits, and what's around them. The first piece is what comes
+// before any digit, even if that's nothing, so that a prefix doesn't move the runs.
 fn pieces(number: Str) -> List<Text> {
-  var parts = List<Text>()
+  var parts: List<Text> = [""]
   for letter in number.chars {
-    if parts.last()?.bytes.first()?.is_digit() != letter.is_digit() { parts.push("") }
+    if is_run(parts[parts.size - 1]) != letter.is_digit() { parts.push("") }
     parts[parts.size - 1].push_char(letter)
   }
 
   parts
 }
+
+fn is_run(piece: Text) -> Bool { not piece.is_empty() and piece[0].is_digit() }

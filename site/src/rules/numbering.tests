@@ -51,6 +51,8 @@ test "passing over the numbers that are taken or lost doesn't move the year" {
   expect suggest(ledger_of(["26/27"]), dated("next", 2027), ["27/27"]) == "28/27"
 }
 
+expect after("1001/27", 2027) == "1002/27"
+
 // None of these has a year in two digits.
 expect after("2027-27", 2027) == "2027-28"
 expect after("2026-27", 2027) == "2026-28"
