@@ -63,3 +63,42 @@ test "rows from a spreadsheet become lines, all of them or none" {
   tab.click("Undo")
   expect tab.texts(css(".amount")) == ["0.00"]
 }
+
+test "a row is read whose spaces are no-break ones" {
+  tab = open_tab("/")
+  tab.click("New invoice")
+  tab.paste("Description of line 1", "Logo\t1\t1\u{202F}250,00\u{A0}€\t20\u{A0}%")
+  expect due(tab) == "€1,500.00"
+  for typed in ["12\u{A0}50", "12\u{202F}50", "12'50", "12€50"] {
+    tab.type("Price of line 1", typed)
+    expect tab.attribute("Price of line 1", "aria-invalid") == "true" and due(tab) == "€1,500.00"
+  }
+}
+
+const rows_in_francs = "Logo\t2\tCHF 25.00\nSite\t1\t1’250.00 CHF"
+
+test "an invoice in francs reads prices and discounts in francs" {
+  tab = open_tab("/")
+  tab.click("New invoice")
+  tab.type("Currency", "CHF")
+  tab.paste("Description of line 1", rows_in_francs)
+  expect due(tab) == "CHF 1,300.00"
+  tab.type("Overall discount", "CHF100")
+  expect due(tab) == "CHF 1,200.00"
+  tab.type("Price of line 1", "CHF 30.00")
+  tab.type("Discount on line 2", "50 CHF")
+  expect due(tab) == "CHF 1,160.00"
+}
+
+test "an invoice in euros reads euros, and refuses francs" {
+  tab = open_tab("/")
+  tab.click("New invoice")
+  tab.paste("Description of line 1", rows_in_francs)
+  expect tab.has_text(css(".toast"), "row 1 can’t be read") and due(tab) == "€0.00"
+  tab.type("Price of line 1", "CHF 25")
+  expect due(tab) == "€0.00"
+  tab.type("Price of line 1", "EUR 25")
+  tab.type("Discount on line 1", "CHF 5")
+  tab.type("Overall discount", "CHF 5")
+  expect tab.value("Price of line 1") == "25.00" and due(tab) == "€25.00"
+}
