@@ -47,3 +47,35 @@ test "no reader passes over a character between two digits, unless it's a separa
     expect read_percent(typed) is none and read_discount(typed) is none
   }
 }
+
+// Returns every text of up to four of these tokens.
+fn texts_of(tokens: [Str]) -> List<Text> {
+  var texts: List<Text> = [""]
+  for _ in 0..4 {
+    texts = [""] + texts.flat_map(text => tokens.map(token => "{text}{token}"))
+  }
+
+  texts
+}
+
+test "wherever it is, a no-break space is read as a space" {
+  space = each("\u{A0}", "\u{202F}")
+  for plain in texts_of([" ", "1", "250", ":30", ",", ".", "%", "€", "h", "-"]) {
+    typed = plain.replace(" ", space)
+    expect read_price(typed) == read_price(plain)
+    expect read_quantity(typed) == read_quantity(plain)
+    expect read_percent(typed) == read_percent(plain)
+    expect read_discount(typed) == read_discount(plain)
+  }
+}
+
+test "apostrophes may separate thousands" (price: Price, quantity: Quantity) {
+  (apostrophe, point) = (each("'", "’", "‘"), each(".", ","))
+  expect read_price(money_text(price).replace(",", apostrophe).replace(".", point)) == price
+  expect read_quantity(quantity_text(quantity).replace(",", apostrophe)) == quantity
+}
+
+test "an apostrophe is refused anywhere else" {
+  typed = each("12'50", "'250", "250'", "1''250", "1234'567", "0'250", "1.2'5", "1'2500")
+  expect read_price(typed.replace("'", each("'", "’", "‘"))) is none
+}

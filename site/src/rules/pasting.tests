@@ -13,3 +13,8 @@ expect pasted("Call\t2\t40\t80") fails UnreadableRow { row: 1 }
 
 expect is_from_spreadsheet("Call\t0:45")
 expect not is_from_spreadsheet(each("•\tTwo calls", "12\n13", "\t", ""))
+
+test "a cell that has only spaces is empty, whichever kind they are" {
+  text = "Call\t_\t_\t_\t_\n_\t_".replace("_", each(" ", "\u{A0}", "\u{202F}"))
+  expect pasted(text) == ["Call 1.00 50.00 0.000"] and not is_from_spreadsheet(text)
+}

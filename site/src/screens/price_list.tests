@@ -67,3 +67,9 @@ test "a new price needs a name of its own and figures that can be read" {
   tab.click("Save")
   expect tab.texts(css("tbody tr"))[0] == "Ad Expense 0% included 5.50"
 }
+
+test "a saved price may have no-break spaces and apostrophes" {
+  tab = open_tab("/")
+  change_design(tab, "1’250.00\u{A0}", "20\u{202F}%")
+  expect tab.texts(css("tbody tr"))[1] == "Design Hours 20% added 1,250.00"
+}

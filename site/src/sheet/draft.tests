@@ -1,5 +1,6 @@
 import test_tabs { css, open_tab, wait }
 import ../helpers { due, press_keys }
+import ../rules/style { Currency }
 
 with test_tabs
 
@@ -61,4 +62,31 @@ test "a draft that's left open overnight takes the new date" {
   expect tab.value("Date") == "2027-03-01"
   wait(16h)
   expect tab.value("Date") == "2027-03-02"
+}
+
+test "every field for a figure takes no-break spaces" {
+  set_time_limit(120s)
+  tab = open_tab("/")
+  tab.click("New invoice")
+  fields = [
+    "Days to pay", "Quantity of line 1", "Price of line 1", "Discount on line 1",
+    "Tax rate of line 1", "Overall discount",
+  ]
+  expect tab.count(css(".draft input:not([type=date])")) == fields.size
+  for field in fields { tab.type(field, "\u{A0}20\u{202F}") }
+  tab.press("tab")
+  expect fields.map(field => tab.value(field)) == ["20", "20", "20.00", "20.00", "20%", "20.00"]
+}
+
+test "in every currency, the amount that the page prints can be typed as a price" {
+  set_time_limit(120s)
+  tab = open_tab("/")
+  tab.click("New invoice")
+  tab.type("Quantity of line 1", "2")
+  tab.type("Price of line 1", "1")
+  for index, currency in Currency.all {
+    tab.type("Currency", currency.code)
+    tab.type("Price of line 1", due(tab))
+    expect due(tab) == "{currency.sign}{2.pow(index + 2).with_commas()}.00"
+  }
 }
