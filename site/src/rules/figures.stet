@@ -1,6 +1,7 @@
 // Reads figures as people type them, and writes them as the sheet prints them. The browser's
 // language plays no part, so an issued invoice reads the same everywhere.
 import time { Date }
+import ./invoice { Days }
 import ./line { Discount }
 import ./money { Hundredths, Money, Percent, Price, Quantity, Thousandths }
 
@@ -34,7 +35,7 @@ pub fn date_text(date: Date) -> Text { "{date.day} {month_names[date.month - 1]}
 
 // Reads 1,234.50, 1.234,50 or €1234.5. An empty field is zero.
 pub fn read_price(typed: Str) -> Price? {
-  signed = typed.trim()
+  signed = plainly_spaced(typed)
   sign = ["€", "$", "£", "₹"].first_where(it => signed.contains(it)) else ""
   text = signed.strip_prefix(sign) else signed.strip_suffix(sign) else signed
   Price.of(try Money.read(try plain_number(text)))
@@ -42,7 +43,8 @@ pub fn read_price(typed: Str) -> Price? {
 
 // Also reads hours and minutes, such as 1:30, to the nearest hundredth of an hour.
 pub fn read_quantity(typed: Str) -> Quantity? {
-  text = typed.trim().strip_suffix("h") else typed
+  spaced = plainly_spaced(typed)
+  text = spaced.strip_suffix("h") else spaced
   (hours, some(minutes_text)) =
     text.trim().cut(':') else return Quantity.of(try Hundredths.read(try plain_number(text)))
 
@@ -53,14 +55,15 @@ pub fn read_quantity(typed: Str) -> Quantity? {
 }
 
 pub fn read_percent(typed: Str) -> Percent? {
-  text = (typed.trim().strip_suffix("%") else typed).trim().replace(",", ".")
+  spaced = plainly_spaced(typed)
+  text = (spaced.strip_suffix("%") else spaced).trim().replace(",", ".")
   if not is_digits(text.replace(".", "")) { return none }
   Percent.of(try Thousandths.read("0{text}"))
 }
 
 // A discount is a percentage if it ends in %, and otherwise an amount. It may have a minus sign.
 pub fn read_discount(typed: Str) -> Discount? {
-  signed = typed.trim()
+  signed = plainly_spaced(typed)
   text = signed.strip_prefix("-") else signed.strip_prefix("−") else signed
   if text.ends_with("%") {
     percent = try read_percent(text)
@@ -69,6 +72,13 @@ pub fn read_discount(typed: Str) -> Discount? {
 
   amount = try read_price(text)
   if amount == 0 { :nothing } else { :amount(amount) }
+}
+
+pub fn read_days(typed: Str) -> Days? { Days.of(try "0{plainly_spaced(typed)}".parse_digits(10)) }
+
+// Every reader starts here, since a spreadsheet's no-break spaces look like any other.
+fn plainly_spaced(typed: Str) -> Text {
+  typed.replace("\u{A0}", " ").replace("\u{202F}", " ").trim()
 }
 
 // Respells a number of at most two places with a point and no grouping. Something like 1.000 is
@@ -83,8 +93,10 @@ fn plain_number(typed: Str) -> Text? {
   "0{try ungrouped(spaced)}.{fraction}"
 }
 
-// Joins groups of thousands, such as "12 500", and refuses any other spaces.
-fn ungrouped(text: Str) -> Text? {
+// Joins groups of thousands, such as "12 500" or "12'500", and refuses any other space or
+// apostrophe.
+fn ungrouped(grouped: Str) -> Text? {
+  text = grouped.replace("'", " ").replace("’", " ").replace("‘", " ")
   groups = text.split(' ').list()
   is_grouped = 1 <= groups[0].size <= 3
     and not text.starts_with("0")

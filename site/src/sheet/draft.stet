@@ -2,7 +2,9 @@
 import time { Date }
 import extra/sortable
 import ../rules/document { Document }
-import ../rules/figures { date_text, discount_text, minus_text, money_text, read_discount }
+import ../rules/figures {
+  date_text, discount_text, minus_text, money_text, read_days, read_discount,
+}
 import ../rules/invoice { Days, Invoice, Party, Passage, past_clients }
 import ../rules/measures
 import ../state/editor
@@ -113,7 +115,7 @@ view DaysField(days: Days) {
     aria-label="Days to pay"
     inputmode="numeric"
     text="{days}"
-    read={typed => Days.of(try "0{typed.trim()}".parse_digits(10))}
+    read={read_days}
     advice="Type a number of days, or 0 for payment on receipt."
     on.enter={editor.apply(:days(value))}
   />
