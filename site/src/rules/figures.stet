@@ -4,6 +4,7 @@ import time { Date }
 import ./invoice { Days }
 import ./line { Discount }
 import ./money { Hundredths, Money, Percent, Price, Quantity, Thousandths }
+import ./style { Currency }
 
 const month_names = [
   "January", "February", "March", "April", "May", "June", "July", "August", "September", "October",
@@ -33,12 +34,21 @@ pub fn discount_text(discount: Discount) -> Text {
 
 pub fn date_text(date: Date) -> Text { "{date.day} {month_names[date.month - 1]} {date.year}" }
 
-// Reads 1,234.50, 1.234,50 or €1234.5. An empty field is zero.
-pub fn read_price(typed: Str) -> Price? {
+// Reads 1,234.50, 1.234,50 or €1234.5. An empty field is zero. `currency` is the invoice's, and a
+// saved price has none.
+pub fn read_price(typed: Str, currency: Currency?) -> Price? {
   signed = plainly_spaced(typed)
-  sign = ["€", "$", "£", "₹"].first_where(it => signed.contains(it)) else ""
+  sign = sign_in(signed, currency) else ""
   text = signed.strip_prefix(sign) else signed.strip_suffix(sign) else signed
   Price.of(try Money.read(try plain_number(text)))
+}
+
+// The invoice's own code or sign counts if there's a figure with it. Those are looked for first,
+// and in that order, since CA$ has a $ in it and ZAR an R. The other four signs do on any invoice.
+fn sign_in(text: Str, currency: Currency?) -> Text? {
+  own: List<Text> = if currency is some(it) { [it.code, it.sign.trim()] } else { [] }
+  own.first_where(sign => text.contains(sign) and text != sign)
+    else ["€", "$", "£", "₹"].first_where(sign => text.contains(sign))
 }
 
 // Also reads hours and minutes, such as 1:30, to the nearest hundredth of an hour.
@@ -62,7 +72,7 @@ pub fn read_percent(typed: Str) -> Percent? {
 }
 
 // A discount is a percentage if it ends in %, and otherwise an amount. It may have a minus sign.
-pub fn read_discount(typed: Str) -> Discount? {
+pub fn read_discount(typed: Str, currency: Currency) -> Discount? {
   signed = plainly_spaced(typed)
   text = signed.strip_prefix("-") else signed.strip_prefix("−") else signed
   if text.ends_with("%") {
@@ -70,7 +80,7 @@ pub fn read_discount(typed: Str) -> Discount? {
     return if percent == 0 { :nothing } else { :percent(percent) }
   }
 
-  amount = try read_price(text)
+  amount = try read_price(text, currency)
   if amount == 0 { :nothing } else { :amount(amount) }
 }
 

@@ -4,32 +4,36 @@ import ./figures { read_percent, read_price, read_quantity }
 import ./line { Line, Terms }
 import ./money { Percent }
 import ./prices { SavedPrice }
+import ./style { Currency }
 
 // Rows count from 1.
 pub data UnreadableRow { row: Int }
 
 // A tab alone doesn't say so, since a word processor's lists have them too.
-pub fn is_from_spreadsheet(text: Str) -> Bool {
-  clipboard_text.read(text).any(cells => cells.size > 1 and cells[1..].any(cell => is_figure(cell)))
+pub fn is_from_spreadsheet(text: Str, currency: Currency) -> Bool {
+  clipboard_text.read(text)
+    .any(cells => cells.size > 1 and cells[1..].any(cell => is_figure(cell, currency)))
 }
 
-fn is_figure(cell: Str) -> Bool {
-  not cell.is_blank() and (read_quantity(cell) is not none or read_price(cell) is not none)
+fn is_figure(cell: Str, currency: Currency) -> Bool {
+  not cell.is_blank()
+    and (read_quantity(cell) is not none or read_price(cell, currency) is not none)
 }
 
 // A row has a description, and may go on with a quantity, a price and a tax rate. What it leaves
 // out comes from the saved price of that name, or else from `usual`.
-pub fn read_rows(text: Str, saved: [SavedPrice], usual: Terms) -> List<Line> {
+pub fn read_rows(text: Str, saved: [SavedPrice], usual: Terms, currency: Currency) -> List<Line> {
   var lines = List<Line>()
   for index, cells in clipboard_text.read(text) {
     if cells.all(cell => cell.is_blank()) { continue }
-    lines.push(read_row(cells, saved, usual) else fail UnreadableRow { row: index + 1 })
+    pasted = read_row(cells, saved, usual, currency) else fail UnreadableRow { row: index + 1 }
+    lines.push(pasted)
   }
 
   lines
 }
 
-fn read_row(cells: [Text], saved: [SavedPrice], usual: Terms) -> Line? {
+fn read_row(cells: [Text], saved: [SavedPrice], usual: Terms, currency: Currency) -> Line? {
   description = cells[0].trim()
   terms = saved.first_where(price => price.is_named(description))?.terms else usual
   var pasted = Line { id: 0, description, terms }
@@ -38,7 +42,7 @@ fn read_row(cells: [Text], saved: [SavedPrice], usual: Terms) -> Line? {
     if cell.is_blank() { continue }
     match column {
       1 => pasted.quantity = try read_quantity(cell)
-      2 => pasted.terms.price = try read_price(cell)
+      2 => pasted.terms.price = try read_price(cell, currency)
       3 => pasted.terms.tax.rate = try read_rate(cell)
       else => return none
     }

@@ -1,7 +1,7 @@
 import ./example
 
 fn pasted(text: Str) -> List<Text> {
-  lines = read_rows(text, example.saved_prices, Terms { price: 50.00 })
+  lines = read_rows(text, example.saved_prices, Terms { price: 50.00 }, :eur)
   lines.map(it => "{it.description} {it.quantity} {it.terms.price} {it.terms.tax.rate}")
 }
 
@@ -11,10 +11,11 @@ expect pasted("Call\t0:45\r\n\t\r\ndesign\t2\r\nInk\t\t3,50\t7%\r\n")
 expect pasted("Call\t1\nInk\tsome") fails UnreadableRow { row: 2 }
 expect pasted("Call\t2\t40\t80") fails UnreadableRow { row: 1 }
 
-expect is_from_spreadsheet("Call\t0:45")
-expect not is_from_spreadsheet(each("•\tTwo calls", "12\n13", "\t", ""))
+expect is_from_spreadsheet("Call\t0:45", :eur)
+expect is_from_spreadsheet("Logo\t\tCHF 25.00", :chf)
+expect not is_from_spreadsheet(each("•\tTwo calls", "12\n13", "\t", ""), :eur)
 
 test "a cell that has only spaces is empty, whichever kind they are" {
   text = "Call\t_\t_\t_\t_\n_\t_".replace("_", each(" ", "\u{A0}", "\u{202F}"))
-  expect pasted(text) == ["Call 1.00 50.00 0.000"] and not is_from_spreadsheet(text)
+  expect pasted(text) == ["Call 1.00 50.00 0.000"] and not is_from_spreadsheet(text, :eur)
 }

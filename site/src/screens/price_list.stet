@@ -93,7 +93,8 @@ view PriceDialog(price: SavedPrice, on.close) {
       is_included: @is_included,
     }
 
-    terms = Terms { kind: @kind, price: read_price(@amount) else return wording.price_advice, tax }
+    figure = read_price(@amount, none) else return wording.price_advice
+    terms = Terms { kind: @kind, price: figure, tax }
     pricing.save(price.name, SavedPrice { name: new_name, terms })
     on.close()
     none

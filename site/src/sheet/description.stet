@@ -6,13 +6,14 @@ import ../rules/line { Line }
 import ../rules/measures
 import ../rules/pasting
 import ../rules/prices { price_of, suggestions }
+import ../rules/style { Currency }
 import ../state/editor
 import ../state/pricing
 import ../state/saved
 import ./fields { TextField }
 import ./wording
 
-pub view DescriptionCell(index: Size, line: Line, name: Str) {
+pub view DescriptionCell(index: Size, line: Line, name: Str, currency: Currency) {
   <div class="description">
     <TextField
       id="description-{line.id}"
@@ -24,9 +25,9 @@ pub view DescriptionCell(index: Size, line: Line, name: Str) {
       options={suggestions(saved.price_list, line)}
       on.enter={editor.apply(:replace(Line { ..line, description: value }))}
       on.paste={
-        if not pasting.is_from_spreadsheet(event.text) { return }
+        if not pasting.is_from_spreadsheet(event.text, currency) { return }
         event.prevent_default()
-        paste_rows(event.text, index, line)
+        paste_rows(event.text, index, line, currency)
       }
       on.pick={
         editor.apply(:replace(Line { ..line, description: value.name, terms: value.terms }))
@@ -42,8 +43,8 @@ pub view DescriptionCell(index: Size, line: Line, name: Str) {
 }
 
 // The rows go below the line that they're pasted into, or above it if it's still blank.
-fn paste_rows(text: Str, index: Size, target: Line) {
-  lines = pasting.read_rows(text, saved.price_list, target.terms) catch unreadable {
+fn paste_rows(text: Str, index: Size, target: Line, currency: Currency) {
+  lines = pasting.read_rows(text, saved.price_list, target.terms, currency) catch unreadable {
     columns = "a description, a quantity, a price and a tax rate with a % sign"
     toasts.show(
       "Nothing was pasted, since row {unreadable.row} can’t be read. The columns are {columns}.",

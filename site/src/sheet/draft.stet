@@ -132,7 +132,7 @@ view OverallDiscount(document: Document) {
         aria-label="Overall discount"
         placeholder={wording.discount_hint(document.invoice.style)}
         text={discount_text(document.invoice.discount)}
-        read={read_discount}
+        read={read_discount(_, document.invoice.style.currency)}
         advice={wording.discount_advice}
         on.enter={editor.apply(:discount(value))}
       />

@@ -20,7 +20,7 @@ pub view LineFields(index: Size, line: Line, charge: Charge, look: Style) {
 
   <div class="line-grid line">
     <div class="position">{index + 1}</div>
-    <DescriptionCell index={index} line={line} name={name}/>
+    <DescriptionCell index={index} line={line} name={name} currency={look.currency}/>
     <QuantityCell line={line} name={name}/>
     <PriceCell line={line} name={name} look={look} on.done={go_on()}/>
     <DiscountCell line={line} name={name} charge={charge} look={look} on.done={go_on()}/>
@@ -84,7 +84,7 @@ view PriceCell(line: Line, name: Str, look: Style, on.done) {
       aria-label="Price of {name}"
       inputmode="decimal"
       text={money_text(line.terms.price)}
-      read={figures.read_price}
+      read={figures.read_price(_, look.currency)}
       advice={wording.price_advice}
       on.enter={put(Line { ..line, terms: Terms { ..line.terms, price: value } })}
       on.keydown.enter.prevent={on.done()}
@@ -112,7 +112,7 @@ view DiscountCell(line: Line, name: Str, charge: Charge, look: Style, on.done) {
         aria-label="Discount on {name}"
         placeholder={wording.discount_hint(look)}
         text={discount_text(line.discount)}
-        read={figures.read_discount}
+        read={figures.read_discount(_, look.currency)}
         advice={wording.discount_advice}
         on.enter={put(Line { ..line, discount: value })}
         on.keydown.enter.prevent={on.done()}
