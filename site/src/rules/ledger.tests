@@ -65,6 +65,10 @@ test "nor is one that couldn't have been issued" {
   expect not is_read_with(json.encode(issue_all([one_hour])), was, now)
 }
 
+test "an invoice whose client is one no-break space is still read" {
+  expect is_read_with(json.encode(issue_all([one_hour])), "Bo", "\u{A0}")
+}
+
 // Nothing else on the invoice depends on a line's id or the days to pay.
 test "no figure that's part of a sum can be changed by itself" {
   set_time_limit(120s)
