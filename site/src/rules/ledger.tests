@@ -69,6 +69,17 @@ test "an invoice whose client is one no-break space is still read" {
   expect is_read_with(json.encode(issue_all([one_hour])), "Bo", "\u{A0}")
 }
 
+test "only ASCII's spaces make a stored name or description blank" {
+  free = Invoice { ..one_hour, lines: [Line { id: 1, description: "Work" }] }
+  stored = json.encode(issue_all([free]))
+  word = each(`"Ada"`, `"Bo"`, `"Work"`)
+  for code in 0..=0x3000 {
+    letter = Char.of(code) else panic("these are all characters")
+    found = json.try_decode<Ledger>(stored.replace(word, json.encode("{letter}")))
+    expect (found is none) == (code is 9..=13 | 32)
+  }
+}
+
 // Nothing else on the invoice depends on a line's id or the days to pay.
 test "no figure that's part of a sum can be changed by itself" {
   set_time_limit(120s)
