@@ -2,7 +2,7 @@
 import json { Json }
 import text_search
 import time { Date }
-import ./line { Discount, Kind, Line, Tax, Terms }
+import ./line { Discount, Kind, Line, Tax, Terms, is_unfilled }
 import ./style { Style }
 
 pub data Party { name: Text = "", details: Text = "" }
@@ -33,7 +33,7 @@ pub Invoice is Json
 pub fn Invoice.without_blank_lines(self) -> Invoice {
   claim result == Invoice { ..self, lines: result.lines }
   claim result.lines
-    == @lines.filter(line => line.terms.price != 0 or not line.description.is_blank())
+    == @lines.filter(line => line.terms.price != 0 or not is_unfilled(line.description))
 
   Invoice { ..self, lines: @lines.filter(line => not line.is_blank()) }
 }

@@ -66,7 +66,11 @@ pub fn Discount.off(self, base: Money) -> Money {
 
 pub fn Line.is_expense(self) -> Bool { @terms.kind == :expense }
 
-pub fn Line.is_blank(self) -> Bool { @description.is_blank() and @terms.price == 0 }
+pub fn Line.is_blank(self) -> Bool { is_unfilled(@description) and @terms.price == 0 }
+
+// Stored invoices are held to this, so it must never count more characters than it does now.
+// Str.is_blank would also count Unicode's spaces.
+pub fn is_unfilled(text: Str) -> Bool { text.bytes.all(byte => byte is ' ' | '\t'..='\r') }
 
 pub fn Line.charge(self) -> Charge {
   claim is_charge_for(result, self)

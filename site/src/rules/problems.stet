@@ -1,6 +1,6 @@
 // What has to be put right before a draft is issued, since nothing can be afterward.
 import ./document { Document }
-import ./line { Discount, Line }
+import ./line { Discount, Line, is_unfilled }
 import ./money { Money }
 
 // Lines and sheets are named by their indexes.
@@ -15,8 +15,8 @@ pub type Problem =
 
 pub spec fn is_ready(draft: Document) -> Bool {
   lines = draft.invoice.lines
-  not draft.invoice.sender.name.is_blank()
-    and not draft.invoice.client.name.is_blank()
+  not is_unfilled(draft.invoice.sender.name)
+    and not is_unfilled(draft.invoice.client.name)
     and (any line in lines { not line.is_blank() })
     and (every i in 0..lines.size {
       lines[i].is_blank() or is_complete(lines[i], draft.bill.charges[i].full)
@@ -26,7 +26,7 @@ pub spec fn is_ready(draft: Document) -> Bool {
 }
 
 spec fn is_complete(line: Line, full: Money) -> Bool {
-  not line.description.is_blank()
+  not is_unfilled(line.description)
     and (line.terms.kind == :expense or is_within(line.discount, full))
 }
 
@@ -39,12 +39,12 @@ pub fn problems_in(draft: Document) -> List<Problem> {
 
   invoice = draft.invoice
   var found = List<Problem>()
-  if invoice.sender.name.is_blank() { found.push(:no_sender) }
-  if invoice.client.name.is_blank() { found.push(:no_client) }
+  if is_unfilled(invoice.sender.name) { found.push(:no_sender) }
+  if is_unfilled(invoice.client.name) { found.push(:no_client) }
   if invoice.lines.all(line => line.is_blank()) { found.push(:no_lines) }
   for i, line in invoice.lines {
     if line.is_blank() { continue }
-    if line.description.is_blank() { found.push(:no_description(i)) }
+    if is_unfilled(line.description) { found.push(:no_description(i)) }
     if not line.is_expense() and exceeds(line.discount, draft.bill.charges[i].full) {
       found.push(:line_discount_too_large(i))
     }
