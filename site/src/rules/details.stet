@@ -82,6 +82,19 @@ fn latest(issued: [Issued], name: Str, currency: Currency?) -> read Issued? {
   issued[try found]
 }
 
+// With no currency, any will do. The claims above rest on this, so it has its own.
+fn is_under(entry: Issued, name: Str, currency: Currency?) -> Bool {
+  spec has_name = entry.document.invoice.sender.name == name
+  claim if currency is some(wanted) {
+    result == (has_name and entry.document.invoice.style.currency == wanted)
+  } else {
+    result == has_name
+  }
+
+  frozen = entry.document.invoice
+  frozen.sender.name == name and (currency is none or currency == frozen.style.currency)
+}
+
 // The latest has the latest date, and in a tie it's the last that was issued or restored.
 spec fn is_latest(issued: [Issued], at: Size, name: Str, currency: Currency?) -> Bool {
   at < issued.size and is_under(issued[at], name, currency) and every i in 0..issued.size {
@@ -93,10 +106,4 @@ spec fn is_latest(issued: [Issued], at: Size, name: Str, currency: Currency?) ->
 
 spec fn is_told(told: Text?, has_changed: Bool, source: Issued) -> Bool {
   if has_changed { told == source.number } else { told is none }
-}
-
-// With no currency, any will do.
-fn is_under(entry: Issued, name: Str, currency: Currency?) -> Bool {
-  frozen = entry.document.invoice
-  frozen.sender.name == name and (currency is none or currency == frozen.style.currency)
 }
