@@ -132,15 +132,15 @@ pub fn bands_for(charges: [Charge], discount: Money) -> List<Band> {
   tax_each(groups, money.share(discount, groups.map(group => group.discountable)))
 }
 
-data Group { tax: Tax, discountable: Money, expenses: Money }
+pub data Group { tax: Tax, discountable: Money, expenses: Money }
   where discountable >= 0 and expenses >= 0
 
-spec fn is_group_of(group: Group, charges: [Charge]) -> Bool {
+pub spec fn is_group_of(group: Group, charges: [Charge]) -> Bool {
   group.discountable == discountable_at(group.tax, charges)
     and group.expenses == expenses_at(group.tax, charges)
 }
 
-fn group_by_tax(charges: [Charge]) -> List<Group> {
+pub fn group_by_tax(charges: [Charge]) -> List<Group> {
   claim result.sum(group => group.discountable) == discountable_total(charges)
   claim result.sum(group => group.expenses) == expense_total(charges)
   claim every group in result { is_group_of(group, charges) }
@@ -207,7 +207,7 @@ fn tax_each(groups: [Group], shares: [Money]) -> List<Band> {
   bands
 }
 
-fn band_for(group: Group, discount: Money) -> Band {
+pub fn band_for(group: Group, discount: Money) -> Band {
   claim is_taxed(result) and result.tax_amount >= 0
 
   Group { tax, discountable, expenses } = group

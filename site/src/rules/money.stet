@@ -43,6 +43,18 @@ pub fn tax_within(gross: Money, rate: Percent) -> Money {
   fraction_of(gross, rate.units, whole + rate.units)
 }
 
+// Whether `cents` is as much of `amount` as `part` is of `total`, to the nearest cent.
+pub spec fn is_in_proportion(cents: Money, amount: Money, part: Money, total: Money) -> Bool {
+  if total == 0 { cents == 0 } else { is_rounded(cents.units, amount.units, part.units, total.units) }
+}
+
+pub fn in_proportion(amount: Money, part: Money, total: Money) -> Money {
+  require amount >= 0 and 0 <= part <= total
+  claim is_in_proportion(result, amount, part, total)
+
+  if total == 0 { 0 } else { fraction_of(amount, part.units, total.units) }
+}
+
 fn fraction_of(amount: Money, numerator: Int, denominator: Int) -> Money {
   require amount >= 0 and 0 <= numerator <= denominator and denominator > 0
   claim 0 <= result <= amount
