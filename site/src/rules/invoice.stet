@@ -29,6 +29,13 @@ pub data Invoice {
 
 pub Invoice is Json
 
+// What an invoice and its credit notes both print around their lines.
+pub data Heading { sender: Party, client: Party, subject: Text, style: Style }
+
+pub fn Invoice.heading(self) -> Heading {
+  Heading { sender: @sender, client: @client, subject: @subject, style: @style }
+}
+
 // Pressing Enter leaves an empty line at the end, which isn't for the client to see.
 pub fn Invoice.without_blank_lines(self) -> Invoice {
   claim result == Invoice { ..self, lines: result.lines }

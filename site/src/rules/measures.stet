@@ -1,6 +1,6 @@
 // How tall each part of a sheet is, in CSS pixels. sheet.css draws the parts at these sizes.
 import ./bands { Band }
-import ./invoice { Invoice, Passage }
+import ./invoice { Heading, Invoice, Passage }
 import ./line { Line }
 import ./paging { Room }
 import ./wrapping { TextBox }
@@ -10,7 +10,7 @@ const client_name = TextBox { width: 400, font_size: 16, line_height: 22 }
 const address = TextBox { width: 400, font_size: 13, line_height: 18 }
 const subject = TextBox { width: 680, font_size: 16, line_height: 22 }
 pub const description = TextBox { width: 268, font_size: 13, line_height: 18 }
-const remark = TextBox { width: 280, font_size: 13, line_height: 18 }
+pub const remark = TextBox { width: 280, font_size: 13, line_height: 18 }
 
 const margins = 56 + 72
 const column_heads = 28
@@ -37,23 +37,32 @@ pub fn line_height(line: Line) -> Size {
 }
 
 pub fn room_for(invoice: Invoice, bands: [Band]) -> Room {
-  inside = invoice.style.paper.height - margins - column_heads - carry_row
+  remarks = caption + remark.height(invoice.payment) + gap / 2 + remark.height(invoice.notes)
+  room_around(invoice.heading(), remarks, bands)
+}
+
+// A credit note has its reason where an invoice has its bank details and notes.
+pub fn room_for_note(heading: Heading, reason: Str, bands: [Band]) -> Room {
+  room_around(heading, caption + remark.height(reason), bands)
+}
+
+fn room_around(heading: Heading, remarks: Size, bands: [Band]) -> Room {
+  inside = heading.style.paper.height - margins - column_heads - carry_row
   Room {
-    first: inside - letterhead_height(invoice),
+    first: inside - letterhead_height(heading),
     later: inside - running_head - carry_row,
-    closing: closing_height(invoice, bands),
+    closing: closing_height(remarks, bands),
   }
 }
 
-fn letterhead_height(invoice: Invoice) -> Size {
-  sender = sender_name.height(invoice.sender.name) + address.height(invoice.sender.details)
+fn letterhead_height(heading: Heading) -> Size {
+  sender = sender_name.height(heading.sender.name) + address.height(heading.sender.details)
   client =
-    caption + client_name.height(invoice.client.name) + address.height(invoice.client.details)
-  sender + gap + max(client, facts) + gap + subject.height(invoice.subject) + gap / 2
+    caption + client_name.height(heading.client.name) + address.height(heading.client.details)
+  sender + gap + max(client, facts) + gap + subject.height(heading.subject) + gap / 2
 }
 
-fn closing_height(invoice: Invoice, bands: [Band]) -> Size {
-  remarks = caption + remark.height(invoice.payment) + gap / 2 + remark.height(invoice.notes)
+fn closing_height(remarks: Size, bands: [Band]) -> Size {
   totals = (1 + bands.count(band => band.adds_tax())) * total_row + due_row
   tax_table = if bands.any(band => band.tax.rate > 0) {
     gap + (1 + bands.size) * tax_row
