@@ -39,6 +39,17 @@ pub fn Credit.new(original: Document, earlier: [Credit], quantities: [Quantity])
   Credit { rows, subtotal, discountable: discountable_total(charges), discount, bands, amount }
 }
 
+// Whether these are the figures that its quantities come to, after the `earlier` notes.
+pub fn Credit.follows(self, original: Document, earlier: [Credit]) -> Bool {
+  var quantities = List.filled(original.invoice.lines.size, Quantity(0))
+  for row in @rows {
+    if row.index >= quantities.size { return false }
+    quantities[row.index] = row.line.quantity
+  }
+
+  is_left(original, earlier, quantities) and self == Credit(original, earlier, quantities)
+}
+
 // Returns how much of each of the invoice's lines hasn't been credited.
 pub fn left_on(original: Document, credits: [Credit]) -> List<Quantity> {
   lines = original.invoice.lines

@@ -89,7 +89,9 @@ pub const draft = Invoice {
   notes: "Thank you for the work, and for the bread.",
 }
 
-pub fn is_example(other: Invoice) -> Bool { other.sender.name == sender.name }
+pub fn is_example(other: Invoice) -> Bool { is_its_sender(other.sender) }
+
+pub fn is_its_sender(other: Party) -> Bool { other.name == sender.name }
 
 pub const saved_prices: List<SavedPrice> = [
   SavedPrice { name: "Design", terms: design },

@@ -1,7 +1,9 @@
-// The invoices that have been issued. It can only be added to.
+// The invoices and credit notes that have been issued. It can only be added to.
 import json { Json }
+import ./credit { Credit }
 import ./document { Document }
 import ./invoice { kept_suffix }
+import ./note { CreditNote }
 import ./numbering { is_number }
 import ./problems { is_ready, problems_in }
 
@@ -31,43 +33,114 @@ pub fn Issued.is_same(self, other: Issued) -> Bool {
   @number == other.number and @with_id(other.id()) == other
 }
 
-pub type Ledger { pub readonly issued: List<Issued> }
+pub type Ledger { pub readonly issued: List<Issued>, pub readonly credit_notes: List<CreditNote> }
   // No number is given twice, and no invoice is issued twice.
-  // allow(slow-guard): a browser's storage has room for only a few thousand invoices.
   claim every later in 0..@issued.size {
     every earlier in 0..later {
       @issued[earlier].number != @issued[later].number
         and @issued[earlier].id() != @issued[later].id()
     }
   }
-  // Nothing changes or removes an invoice that has been issued.
+  claim every later in 0..@credit_notes.size {
+    every earlier in 0..later { @credit_notes[earlier].number != @credit_notes[later].number }
+  }
+  claim every given in @credit_notes {
+    every entry in @issued { entry.number != given.number }
+  }
+  // Every note has its invoice.
+  claim every given in @credit_notes {
+    any entry in @issued { entry.number == given.invoice_number() }
+  }
+  // Nothing changes or removes an invoice or a note that has been issued.
   claim every method { keeps(old self, self) }
 
 pub Ledger is Json
 
+// A ledger that has no notes is written just as it was before there were any.
+pub data Stored { issued: List<Issued>, credit_notes: List<CreditNote> = [] }
+
+pub Stored is Json { omits_defaults = true }
+
+// A ledger is read by issuing everything again, so each note is held to its invoice.
+pub Ledger is StandIn {
+  fn stand_in(self) -> Stored { Stored { issued: @issued, credit_notes: @credit_notes } }
+
+  fn from_stand_in(take stored: Stored) -> Ledger? {
+    var books = Ledger()
+    for entry in stored.issued {
+      books.add(entry) catch _ { return none }
+    }
+
+    for given in stored.credit_notes {
+      books.add_note(given) catch _ { return none }
+    }
+
+    books
+  }
+}
+
 pub spec fn keeps(before: Ledger, after: Ledger) -> Bool {
   before.issued.size <= after.issued.size
-    and every i in 0..before.issued.size { after.issued[i] == before.issued[i] }
+    and (every i in 0..before.issued.size { after.issued[i] == before.issued[i] })
+    and before.credit_notes.is_prefix_of(after.credit_notes)
 }
 
 pub type Refusal = already_issued | number_taken
 
-pub fn Ledger.new() -> Ledger { Ledger { issued: [] } }
+// A note is out of step if its invoice, or that invoice's notes, aren't those it was written for.
+pub type NoteRefusal = number_taken | out_of_step
+
+pub fn Ledger.new() -> Ledger { Ledger { issued: [], credit_notes: [] } }
 
 pub fn Ledger.has_invoice(self, id: Str) -> Bool { @issued.any(entry => entry.id() == id) }
 
-pub fn Ledger.has_number(self, number: Str) -> Bool { @issued.any(entry => entry.number == number) }
+pub fn Ledger.has_note(self, number: Str) -> Bool {
+  @credit_notes.any(given => given.number == number)
+}
+
+pub fn Ledger.has_number(self, number: Str) -> Bool {
+  @issued.any(entry => entry.number == number) or @has_note(number)
+}
+
+pub fn Ledger.numbered(self, number: Str) -> read Issued? {
+  @issued.first_where(entry => entry.number == number)
+}
+
+// Returns the notes on the invoice that has this number, from oldest to newest.
+pub fn Ledger.notes_on(self, number: Str) -> List<CreditNote> {
+  @credit_notes.filter(given => given.invoice_number() == number)
+}
+
+pub fn Ledger.credits_on(self, number: Str) -> List<Credit> {
+  @notes_on(number).map(given => given.document.credit)
+}
 
 pub fn Ledger.has_same(self, wanted: Issued) -> Bool { @issued.any(entry => entry.is_same(wanted)) }
 
 pub fn Ledger.add(edit self, entry: Issued) {
   claim fails
-    == any other in old @issued { other.number == entry.number or other.id() == entry.id() }
+    == ((any other in old @issued { other.number == entry.number or other.id() == entry.id() })
+      or any other in old @credit_notes { other.number == entry.number })
+  claim @credit_notes == old @credit_notes
   claim if fails { identical(self, old self) } else { @issued == old @issued + [entry] }
 
   if @has_invoice(entry.id()) { fail Refusal.already_issued }
   if @has_number(entry.number) { fail Refusal.number_taken }
   @issued.push(entry)
+}
+
+pub fn Ledger.add_note(edit self, given: CreditNote) {
+  claim if (old self).has_number(given.number) { fails }
+  claim @issued == old @issued
+  claim if fails { identical(self, old self) } else { @credit_notes == old @credit_notes + [given] }
+
+  if @has_number(given.number) { fail NoteRefusal.number_taken }
+  original = @numbered(given.invoice_number()) else fail NoteRefusal.out_of_step
+  if not given.document.follows(original, @credits_on(original.number)) {
+    fail NoteRefusal.out_of_step
+  }
+
+  @credit_notes.push(given)
 }
 
 // Adds each of the other ledger's invoices whose number is free. One whose id is taken gets

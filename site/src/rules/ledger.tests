@@ -1,6 +1,7 @@
-import ./invoice { Invoice }
+import ./invoice { Invoice, Party }
 import ./line { Line, Tax, Terms }
-import ./samples { issue_all, one_hour, today }
+import ./money { Quantity }
+import ./samples { issue_all, issue_note, mixed, note_on, one_hour, plain, today }
 
 // The first release saved this. Don't write it again: people have invoices like these, and if a
 // change to the rules can't read them, it needs a new version of the saved type.
@@ -81,12 +82,11 @@ test "only ASCII's spaces make a stored name or description blank" {
 }
 
 // Nothing else on the invoice depends on a line's id or the days to pay.
-test "no figure that's part of a sum can be changed by itself" {
-  set_time_limit(120s)
+fn count_refused_changes(stored: Str) -> Int {
   var changed = 0
-  for at, byte in first_ledger.bytes {
+  for at, byte in stored.bytes {
     if not byte.is_digit() { continue }
-    (before, after) = (first_ledger[..at], first_ledger[at..])
+    (before, after) = (stored[..at], stored[at..])
     if not before.ends_with(`":`)
         or before.ends_with(`"id":`)
         or before.ends_with(`"days_to_pay":`) {
@@ -97,7 +97,12 @@ test "no figure that's part of a sum can be changed by itself" {
     changed += 1
   }
 
-  expect changed > 150
+  changed
+}
+
+test "no figure that's part of a sum can be changed by itself" {
+  set_time_limit(120s)
+  expect count_refused_changes(first_ledger) > 150
 }
 
 test "an odd cent can't be moved to another rate, even if the sums are made to agree" {
@@ -122,3 +127,52 @@ expect numbers_given("").is_empty()
 
 expect numbers_given(json.encode(issue_all([Invoice { ..one_hour, notes: `"number":"B"` }])))
   == ["A"]
+
+fn with_three_notes() -> Ledger {
+  var books = issue_all([mixed])
+  issue_note(edit books, "A", "N1", [2.5, 1, 0])
+  issue_note(edit books, "A", "N2", [0, 0, 1])
+  issue_note(edit books, "A", "N3", [7.5, 2, 0])
+  books
+}
+
+test "a ledger is read back with its notes" {
+  books = with_three_notes()
+  expect json.decode_saved<Ledger>(json.encode(books)) == books
+}
+
+test "no figure on a note can be changed by itself" {
+  set_time_limit(120s)
+  expect count_refused_changes(json.encode(with_three_notes())) > 130
+}
+
+test "no number is used twice across invoices and notes" {
+  var books = issue_all([plain])
+  issue_note(edit books, "A", "N1", [1])
+  expect books.add_note(note_on(books, "A", each("A", "N1"), [1])) fails NoteRefusal.number_taken
+  expect books.add(
+    Issued("N1", Document(Invoice { ..plain, id: "b" }, today))
+  ) fails Refusal.number_taken
+}
+
+test "a note is refused if another has been issued since it was written" {
+  var books = issue_all([plain])
+  late = note_on(books, "A", "N2", [each(Quantity(1), 3)])
+  issue_note(edit books, "A", "N1", [3])
+  expect books.add_note(late) fails NoteRefusal.out_of_step
+}
+
+test "a note is refused by any invoice but its own" {
+  given = note_on(issue_all([plain]), "A", "N1", [1])
+  var books = issue_all([
+    each(
+      Invoice { ..plain, id: "b" },
+      Invoice { ..plain, client: Party { name: "Cy" } },
+      Invoice { ..plain, date: today.plus_days(-1) },
+      Invoice { ..plain, lines: [Line { ..plain.lines[0], description: "Play" }] },
+      Invoice { ..plain, lines: [Line { ..plain.lines[0], quantity: 0.5 }] },
+    ),
+  ])
+
+  expect books.add_note(given) fails NoteRefusal.out_of_step
+}

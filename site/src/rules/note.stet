@@ -2,6 +2,7 @@
 import json { Json }
 import time { Date }
 import ./credit { Credit }
+import ./example
 import ./invoice { Heading }
 import ./ledger { Issued }
 import ./line { Discount, is_unfilled }
@@ -59,6 +60,15 @@ pub fn lay_out(
 
   date = draft.date else today
   NoteDocument { source, place: earlier.size, date, reason: draft.reason, credit: figures, sheets }
+}
+
+pub fn NoteDocument.is_example(self) -> Bool { example.is_its_sender(@source.heading.sender) }
+
+// Whether this was written for that invoice, when it had just those notes.
+pub fn NoteDocument.follows(self, original: Issued, earlier: [Credit]) -> Bool {
+  @place == earlier.size
+    and @source == source_in(original, @source.heading.sender.details)
+    and @credit.follows(original.document, earlier)
 }
 
 // Lines and sheets are named by their indexes.

@@ -1,7 +1,9 @@
-// Suggests an invoice's number. She can type another, and the next suggestion follows on from it.
+// Suggests a number for an invoice or a credit note. She can type another, and the next suggestion
+// in that series follows on from it.
 import ./document { Document }
 import ./example
-import ./ledger { Issued, Ledger }
+import ./ledger { Ledger }
+import ./note { NoteDocument }
 
 // This is as much as the letterhead has room for.
 pub const max_length = 16
@@ -21,7 +23,32 @@ pub fn read_number(typed: Str) -> Text? {
 pub fn suggest(issued: Ledger, next: Document, lost: [Text]) -> Text {
   claim not issued.has_number(result) and not lost.has(result)
 
-  var guess = first_guess(issued.issued, next)
+  var series = List<Numbered>()
+  for entry in issued.issued {
+    if example.is_example(entry.document.invoice) { continue }
+    series.push(Numbered { number: entry.number, year: entry.document.date.year })
+  }
+
+  guess = first_guess(series, "", next.date.year, example.is_example(next.invoice))
+  first_free(guess, issued, lost)
+}
+
+pub fn suggest_for_note(issued: Ledger, next: NoteDocument, lost: [Text]) -> Text {
+  claim not issued.has_number(result) and not lost.has(result)
+
+  var series = List<Numbered>()
+  for given in issued.credit_notes {
+    if given.document.is_example() { continue }
+    series.push(Numbered { number: given.number, year: given.document.date.year })
+  }
+
+  first_free(first_guess(series, "CN-", next.date.year, next.is_example()), issued, lost)
+}
+
+fn first_free(first: Numbered, issued: Ledger, lost: [Text]) -> Text {
+  claim not issued.has_number(result) and not lost.has(result)
+
+  var guess = copy first
   while issued.has_number(guess.number) or lost.has(guess.number) {
     guess = guess.with_counter(count => count + 1)
   }
@@ -29,15 +56,14 @@ pub fn suggest(issued: Ledger, next: Document, lost: [Text]) -> Text {
   guess.number
 }
 
-// A number for an invoice of this year, and which of its pieces stands for the year.
+// A number for an invoice or a note of this year, and which of its pieces stands for the year.
 data Numbered { number: Text, year: Int, year_at: Size? = none }
 
 // Trying out the example uses up none of her own numbers.
-fn first_guess(issued: [Issued], next: Document) -> Numbered {
-  year = next.date.year
-  if example.is_example(next.invoice) { return Numbered { number: "EXAMPLE-1", year } }
-  earlier = own_numbers(issued)
-  last = earlier.last() else return Numbered { number: "{year}-001", year, year_at: 1 }
+fn first_guess(series: [Numbered], prefix: Str, year: Int, is_example: Bool) -> Numbered {
+  if is_example { return Numbered { number: "EXAMPLE-{prefix}1", year } }
+  earlier = with_years_found(series)
+  last = earlier.last() else return Numbered { number: "{prefix}{year}-001", year, year_at: 1 }
   at = last.year_at else return Numbered { number: last.number, year }
   if earlier.last_where(other => other.year == year and other.year_at is not none) is some(latest) {
     return latest
@@ -49,13 +75,11 @@ fn first_guess(issued: [Issued], next: Document) -> Numbered {
   Numbered { number: parts.join(""), year, year_at: at }.with_counter(_ => 1)
 }
 
-fn own_numbers(issued: [Issued]) -> List<Numbered> {
+fn with_years_found(series: [Numbered]) -> List<Numbered> {
   var found = List<Numbered>()
-  for entry in issued {
-    if example.is_example(entry.document.invoice) { continue }
-    year = entry.document.date.year
-    year_at = find_year(pieces(entry.number), year, found.last()?.year_at)
-    found.push(Numbered { number: entry.number, year, year_at })
+  for given in series {
+    year_at = find_year(pieces(given.number), given.year, found.last()?.year_at)
+    found.push(Numbered { ..given, year_at })
   }
 
   found

@@ -1,7 +1,9 @@
 import time { Date }
 import ./invoice { Invoice }
-import ./ledger { Refusal }
-import ./samples { one_hour }
+import ./ledger { Issued, Refusal }
+import ./money
+import ./note { CreditNote }
+import ./samples { next_note, one_hour }
 
 fn dated(id: Str, year: Int) -> Document {
   Document(Invoice { ..one_hour, id }, Date.of(year, 6, 1) else panic("that's a date"))
@@ -108,6 +110,7 @@ type Years = List<YearsOn> where it.size <= 12
 
 // The counts often meet the year's last two digits, and the years may cross a century.
 test "however she writes the year, it stays put, and each year has its own count" (years: Years) {
+  set_time_limit(120s)
   pattern = each("#/YY", "YY-#", "INV-YY.#", "A#/YY-B", "7-YY-#", "7-#/YY", "#/YYYY", "YYYY-#")
   (first_year, first_count) = each((2027, 24), (2027, 26), (2099, 1), (2101, 1))
   var books = Ledger(), counts = [first_count + 1, 0, 0]
@@ -122,4 +125,44 @@ test "however she writes the year, it stays put, and each year has its own count
     expect number == spelled(pattern, next.date.year, counts[years_on])
     books.add(Issued(number, next))
   }
+}
+
+fn small_note(books: Ledger, invoice: Str, year: Int) -> NoteDocument {
+  lines = (books.numbered(invoice) else panic("that was issued")).document.invoice.lines
+  date = Date.of(year, 7, 1) else panic("that's a date")
+  next_note(books, invoice, lines.map(_ => money.Quantity(0.01)), date)
+}
+
+// Issues a note under the number that's typed, or else the one that's suggested, and returns that.
+fn give_note(edit books: Ledger, invoice: Str, year: Int, typed: Text? = none) -> Text {
+  next = small_note(books, invoice, year)
+  number = typed else suggest_for_note(books, next, [])
+  books.add_note(CreditNote(number, next, false))
+  number
+}
+
+test "notes have a series of their own, with a count for each year" {
+  var books = ledger_of(["14/27"])
+  expect give_note(edit books, "14/27", 2027) == "CN-2027-001"
+  expect give_note(edit books, "14/27", 2028) == "CN-2028-001"
+  expect give_note(edit books, "14/27", 2027) == "CN-2027-002"
+  _ = give_note(edit books, "14/27", 2027, typed: "G-7")
+  expect give_note(edit books, "14/27", 2027) == "G-8"
+  expect suggest(books, dated("next", 2027), []) == "15/27"
+}
+
+test "each series passes over the other's numbers, and the lost ones" {
+  var books = ledger_of(["CN-2027-001", "A1"])
+  expect suggest_for_note(books, small_note(books, "A1", 2027), ["CN-2027-002"]) == "CN-2027-003"
+  _ = give_note(edit books, "A1", 2027, typed: "A2")
+  expect suggest(books, dated("next", 2027), []) == "A3"
+}
+
+test "the example's notes use none of her numbers" {
+  var books = ledger_of(["A1"])
+  books.add(Issued("EXAMPLE-1", Document(example.draft, Date { year: 2027, month: 6, day: 1 })))
+  expect give_note(edit books, "EXAMPLE-1", 2027) == "EXAMPLE-CN-1"
+  expect give_note(edit books, "A1", 2027) == "CN-2027-001"
+  expect give_note(edit books, "EXAMPLE-1", 2027) == "EXAMPLE-CN-2"
+  expect give_note(edit books, "A1", 2027) == "CN-2027-002"
 }

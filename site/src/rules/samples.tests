@@ -4,6 +4,8 @@ import ./document { Document }
 import ./invoice { Invoice, Party }
 import ./ledger { Issued, Ledger }
 import ./line { Line, Tax, Terms }
+import ./money { Quantity }
+import ./note { CreditNote, NoteDocument, NoteDraft }
 
 pub const today = Date { year: 2027, month: 1, day: 8 }
 
@@ -55,4 +57,18 @@ pub fn issue_all(drafts: [Invoice]) -> Ledger {
   }
 
   books
+}
+
+pub fn next_note(books: Ledger, invoice: Str, quantities: [Quantity], date: Date) -> NoteDocument {
+  original = books.numbered(invoice) else panic("that was issued")
+  draft = NoteDraft { quantities, reason: "Why" }
+  note.lay_out(draft, original, books.credits_on(invoice), "", date) else panic("that much is left")
+}
+
+pub fn note_on(books: Ledger, invoice: Str, number: Str, quantities: [Quantity]) -> CreditNote {
+  CreditNote(number, next_note(books, invoice, quantities, today), false)
+}
+
+pub fn issue_note(edit books: Ledger, invoice: Str, number: Str, quantities: [Quantity]) {
+  books.add_note(note_on(books, invoice, number, quantities))
 }
