@@ -34,7 +34,12 @@ pub view DraftSheets(document: Document) {
     on.focusout={editor.end_burst()}
   >
     for index in 0..document.sheets.size {
-      <Paper document={document} number={none} index={index}>
+      <Paper
+        heading={invoice.heading()}
+        title="Draft invoice"
+        sheets={document.sheets}
+        index={index}
+      >
         if index == 0 {
           <Letterhead document={document} number={none}>
             view text(passage) { <PassageField invoice={invoice} passage={passage}/> }
@@ -136,7 +141,7 @@ view OverallDiscount(document: Document) {
         advice={wording.discount_advice}
         on.enter={editor.apply(:discount(value))}
       />
-      <DiscountBase bill={document.bill}/>
+      <DiscountBase discountable={document.bill.discountable} subtotal={document.bill.subtotal}/>
     </dt>
     <dd>{minus_text(document.bill.discount)}</dd>
   </div>

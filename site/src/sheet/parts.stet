@@ -1,33 +1,33 @@
 // The parts of a sheet that are the same whether it's being typed on or printed. Each leaves a slot
 // for whatever can be typed.
-import ../rules/bill { Bill }
+import ../rules/bands { Band }
 import ../rules/document { Document }
 import ../rules/figures { date_text, minus_text, money_text, percent_text }
-import ../rules/invoice { Passage }
+import ../rules/invoice { Heading, Passage }
+import ../rules/money { Money }
+import ../rules/paging { Sheet }
+import ../rules/style { Style }
 import ./wording
 
-// `number` is none for a draft.
-pub view Paper(document: Document, number: Text?, index: Size, children: view()) {
-  invoice = document.invoice
-  title = if number is some(given) { "Invoice {given}" } else { "Draft invoice" }
-
+pub view Paper(heading: Heading, title: Str, sheets: [Sheet], index: Size, children: view()) {
   <section
-    class="sheet light paper-{invoice.style.paper.name}"
-    class.overfull={document.sheets[index].is_overfull}
-    style.--ink={invoice.style.ink.color}
+    class="sheet light paper-{heading.style.paper.name}"
+    class.overfull={sheets[index].is_overfull}
+    style.--ink={heading.style.ink.color}
     aria-label="Sheet {index + 1}"
   >
     if index > 0 {
-      <div class="running-head"><span>{title}</span><span>{invoice.client.name}</span></div>
+      <div class="running-head"><span>{title}</span><span>{heading.client.name}</span></div>
     }
     children()
     <div class="sheet-foot">
-      <span>{invoice.sender.name}</span>
-      <span>"{title} · Sheet {index + 1} of {document.sheets.size}"</span>
+      <span>{heading.sender.name}</span>
+      <span>"{title} · Sheet {index + 1} of {sheets.size}"</span>
     </div>
   </section>
 }
 
+// `number` is none for a draft.
 pub view Letterhead(
   document: Document,
   number: Text?,
@@ -47,12 +47,7 @@ pub view Letterhead(
       <div class="address">text(:client_details)</div>
     </div>
     <dl class="facts">
-      <div>
-        <dt>"Number"</dt>
-        <dd>
-          if number is some(given) { {given} } else { <span class="draft-mark">"Draft"</span> }
-        </dd>
-      </div>
+      <Number number={number}/>
       <div><dt>"Date"</dt><dd>date()</dd></div>
       <div><dt>"Terms"</dt><dd>days()</dd></div>
       <div><dt>"Due"</dt><dd>{document.due_date().map(date_text) else ""}</dd></div>
@@ -61,41 +56,52 @@ pub view Letterhead(
   </div>
 }
 
+pub view Number(number: Text?) {
+  <div>
+    <dt>"Number"</dt>
+    <dd>
+      if number is some(given) { {given} } else { <span class="draft-mark">"Draft"</span> }
+    </dd>
+  </div>
+}
+
 pub view Closing(document: Document, text: view(Passage), discount: view()) {
+  (bill, style) = (document.bill, document.invoice.style)
+
   <div class="closing">
     <div class="remarks">
       <h3 class.unused={document.invoice.payment.is_blank()}>"Payment"</h3>
       <div class="payment">text(:payment)</div>
       <div class="notes">text(:notes)</div>
     </div>
-    <Totals document={document}>discount()</Totals>
+    <Totals bands={bill.bands} style={style} label="Amount due" amount={bill.due}>discount()</Totals>
   </div>
-  if document.bill.bands.any(band => band.tax.rate > 0) { <TaxTable document={document}/> }
+  <TaxTable bands={bill.bands} style={style}/>
 }
 
 // The children are the overall discount's row.
-view Totals(document: Document, children: view()) {
-  style = document.invoice.style
-
+pub view Totals(bands: [Band], style: Style, label: Str, amount: Money, children: view()) {
   <dl class="totals">
     children()
-    for i, band in document.bill.bands if band.adds_tax() key i {
+    for i, band in bands if band.adds_tax() key i {
       <div>
         <dt>"{style.tax_name.label} {percent_text(band.tax.rate)} on {money_text(band.net)}"</dt>
         <dd>{money_text(band.added_tax())}</dd>
       </div>
     }
-    <div class="due"><dt>"Amount due"</dt><dd>{style.currency.show(document.bill.due)}</dd></div>
+    <div class="due"><dt>{label}</dt><dd>{style.currency.show(amount)}</dd></div>
   </dl>
 }
 
-pub view DiscountBase(bill: Bill) {
-  " on {money_text(bill.discountable)}"
-  if bill.discountable != bill.subtotal { <small>" (not on expenses)"</small> }
+pub view DiscountBase(discountable: Money, subtotal: Money) {
+  " on {money_text(discountable)}"
+  if discountable != subtotal { <small>" (not on expenses)"</small> }
 }
 
-view TaxTable(document: Document) {
-  tax_name = document.invoice.style.tax_name.label
+pub view TaxTable(bands: [Band], style: Style) {
+  if bands.all(band => band.tax.rate == 0) { return }
+
+  tax_name = style.tax_name.label
 
   <table class="tax-table" aria-label="{tax_name} by rate">
     <thead>
@@ -109,7 +115,7 @@ view TaxTable(document: Document) {
       </tr>
     </thead>
     <tbody>
-      for i, band in document.bill.bands key i {
+      for i, band in bands key i {
         <tr>
           <th scope="row">{wording.band_name(band.tax)}</th>
           <td>{money_text(band.amount())}</td>

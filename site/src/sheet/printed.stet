@@ -1,18 +1,20 @@
 // An invoice as it's printed. These views read nothing but the document that they're given.
 import ../rules/document { Document }
 import ../rules/figures { date_text, minus_text, money_text, percent_text, quantity_text }
-import ../rules/line { Charge, Line }
+import ../rules/line { Charge, Discount, Line }
 import ../rules/money { Money }
+import ../rules/paging { Sheet }
 import ../rules/style { Style }
 import ./parts { Closing, DiscountBase, Figure, Letterhead, Paper }
 import ./wording
 
 pub view PrintedSheets(document: Document, number: Text?) {
-  invoice = document.invoice
+  (invoice, bill) = (document.invoice, document.bill)
+  title = if number is some(given) { "Invoice {given}" } else { "Draft invoice" }
 
   <div class="sheets printed">
     for index in 0..document.sheets.size {
-      <Paper document={document} number={number} index={index}>
+      <Paper heading={invoice.heading()} title={title} sheets={document.sheets} index={index}>
         if index == 0 {
           <Letterhead document={document} number={number}>
             view text(passage) { {invoice.text(passage)} }
@@ -26,12 +28,26 @@ pub view PrintedSheets(document: Document, number: Text?) {
             }
           </Letterhead>
         }
-        <Lines document={document} index={index}/>
+        <Lines sheets={document.sheets} index={index} style={invoice.style}>
+          view row(at) {
+            <Row
+              position={at + 1}
+              line={invoice.lines[at]}
+              charge={bill.charges[at]}
+              look={invoice.style}
+            />
+          }
+        </Lines>
         if index == document.sheets.size - 1 {
           <Closing document={document}>
             view text(passage) { {invoice.text(passage)} }
             view discount() {
-              if document.bill.discount != 0 { <OverallDiscount document={document}/> }
+              <OverallDiscount
+                typed={invoice.discount}
+                amount={bill.discount}
+                discountable={bill.discountable}
+                subtotal={bill.subtotal}
+              />
             }
           </Closing>
         }
@@ -40,9 +56,8 @@ pub view PrintedSheets(document: Document, number: Text?) {
   </div>
 }
 
-view Lines(document: Document, index: Size) {
-  sheet = document.sheets[index]
-  style = document.invoice.style
+pub view Lines(sheets: [Sheet], index: Size, style: Style, row: view(Size)) {
+  sheet = sheets[index]
 
   <table aria-label="Lines on sheet {index + 1}">
     if sheet.end > sheet.start {
@@ -56,15 +71,8 @@ view Lines(document: Document, index: Size) {
       if index > 0 {
         <Carry class="brought" label="Brought forward" amount={sheet.brought}/>
       }
-      for at in sheet.start..sheet.end {
-        <Row
-          position={at + 1}
-          line={document.invoice.lines[at]}
-          charge={document.bill.charges[at]}
-          look={style}
-        />
-      }
-      <Carry label={wording.carry_label(index == document.sheets.size - 1)} amount={sheet.carried}/>
+      for at in sheet.start..sheet.end { row(at) }
+      <Carry label={wording.carry_label(index == sheets.size - 1)} amount={sheet.carried}/>
     </tbody>
   </table>
 }
@@ -73,7 +81,7 @@ view Carry(label: Str, amount: Money, ...tr) {
   <tr class="carry" ...><th scope="row" colspan="6">{label}</th><td>{money_text(amount)}</td></tr>
 }
 
-view Row(position: Int, line: Line, charge: Charge, look: Style) {
+pub view Row(position: Int, line: Line, charge: Charge, look: Style) {
   <tr class="line-grid line">
     <td class="position">{position}</td>
     <td class="description">{line.description}</td>
@@ -98,15 +106,15 @@ view Row(position: Int, line: Line, charge: Charge, look: Style) {
   </tr>
 }
 
-view OverallDiscount(document: Document) {
-  bill = document.bill
+pub view OverallDiscount(typed: Discount, amount: Money, discountable: Money, subtotal: Money) {
+  if amount == 0 { return }
 
   <div>
     <dt>
       "Discount"
-      if document.invoice.discount is :percent(percent) { " {percent_text(percent)}" }
-      <DiscountBase bill={bill}/>
+      if typed is :percent(percent) { " {percent_text(percent)}" }
+      <DiscountBase discountable={discountable} subtotal={subtotal}/>
     </dt>
-    <dd>{minus_text(bill.discount)}</dd>
+    <dd>{minus_text(amount)}</dd>
   </div>
 }
