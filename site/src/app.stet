@@ -6,6 +6,7 @@ import widgets/tabs
 import widgets/toasts
 import widgets/tooltips
 import ./screens/invoices { Invoices }
+import ./screens/note_workspace { NoteWorkspace }
 import ./screens/price_list { PriceList }
 import ./screens/workspace { DraftWorkspace, IssuedWorkspace }
 import ./state/archive
@@ -13,7 +14,7 @@ import ./state/current { Screen }
 import ./state/editor { Direction }
 import ./state/saved
 
-// No handler, action or task changes or loses an issued invoice, since these are the page's only
+// No handler, action or task changes or loses an issued invoice or note, since these are the page's only
 // ways to write to storage. `archive.change` keeps every one, and the others write under other
 // keys.
 claim never uses Storage.set except [
@@ -105,7 +106,11 @@ view OpenInvoice() {
   if current.draft is some(document) {
     <DraftWorkspace document={document}/>
   } else if current.issued is some(entry) {
-    <IssuedWorkspace entry={entry}/>
+    if current.credit_note is some(given) {
+      <NoteWorkspace key={given.number} given={given} original={entry}/>
+    } else {
+      <IssuedWorkspace entry={entry}/>
+    }
   } else {
     <div class="empty">
       <p>"Your desk is clear."</p>

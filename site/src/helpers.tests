@@ -3,10 +3,18 @@ import json { Json }
 import test_tabs { BrowserTab, css, open_tab }
 import ./rules/desk { Desk }
 import ./rules/invoice { Invoice }
+import ./rules/ledger { Ledger }
 
 pub fn open_with(draft: Invoice) -> BrowserTab {
   tab = open_tab("/")
   tab.store(:unsent, "desk", json.encode(Desk { drafts: [draft] }))
+  tab
+}
+
+pub fn open_with_ledger(books: Ledger) -> BrowserTab {
+  tab = open_tab("/")
+  tab.store(:unsent, "ledger", json.encode(books))
+  tab.store(:unsent, "desk", json.encode(Desk {}))
   tab
 }
 

@@ -8,7 +8,7 @@
 @media screen and (width < 1200px) {
   .workspace { display: flex; flex-direction: column; gap: 12px; align-items: stretch; max-width: 840px; margin: auto; padding: 12px 12px 48px }
   .tools { display: contents }
-  .tools > :not(.summary, .welcome) { order: 1 }
+  .tools > :not(.summary, .welcome, .credits) { order: 1 }
 }
 
 /* A sheet is too wide to read here, so each line takes two rows. The page breaks stay put. */

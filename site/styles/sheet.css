@@ -46,7 +46,7 @@
 
 .sheet small { color: var(--faint); font-size: 10.5px }
 
-.sender-name, .client-name, .address, .subject, .description, .payment, .notes {
+.sender-name, .client-name, .address, .subject, .description, .payment, .notes, .reason {
   min-height: 1lh;
   overflow-wrap: anywhere;
   white-space: pre-wrap;

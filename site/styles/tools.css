@@ -23,6 +23,8 @@
   rotate: -8deg;
 }
 
+.stamp.cancelled { color: var(--danger-text); font-size: 11px }
+
 @media (prefers-reduced-motion: no-preference) {
   .stamp { animation: stamp .25s ease-in }
 }
@@ -34,6 +36,12 @@
 .problems { display: grid; gap: 6px; padding: 0; list-style: none }
 .problems li { margin: 0 }
 .problems button { justify-content: space-between; width: 100%; text-align: left; white-space: normal }
+
+.credits ul { display: grid; gap: 6px; padding: 0; font-size: 13px; font-variant-numeric: tabular-nums }
+.credits li { display: flex; flex-wrap: wrap; gap: 0 8px; align-items: baseline; margin: 0 }
+.credits li > :last-child { margin-left: auto }
+.credits .link { font-size: inherit }
+.credits .remains { padding-top: 6px; border-top: 1px solid var(--border); font-weight: 600 }
 
 .sharing ul { display: grid; gap: 10px; padding: 0; font-size: 13px; font-variant-numeric: tabular-nums }
 .sharing li { display: flex; flex-wrap: wrap; gap: 2px; justify-content: space-between; margin: 0 }

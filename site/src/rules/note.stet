@@ -131,3 +131,6 @@ pub fn CreditNote.new(number: Str, take document: NoteDocument, was_paid: Bool) 
 }
 
 pub fn CreditNote.invoice_number(self) -> Str { @document.source.invoice }
+
+// A tab opens it by this, and no draft or invoice has such an id.
+pub fn CreditNote.id(self) -> Text { "note {@number}" }

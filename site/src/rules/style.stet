@@ -20,7 +20,9 @@ pub table Currency | code: Str | sign: Str {
   zar              | "ZAR"     | "R "
 }
 
-pub fn Currency.show(self, amount: Money) -> Text { "{@sign}{money_text(amount)}" }
+pub fn Currency.show(self, amount: Money) -> Text {
+  if amount < 0 { "−{@sign}{money_text(-amount)}" } else { "{@sign}{money_text(amount)}" }
+}
 
 // Heights are in CSS pixels, at 96 to the inch.
 pub table Paper | label: Str | height: Int {

@@ -2,10 +2,13 @@
 import icons { Icon }
 import widgets/menus
 import widgets/toasts
+import ../panel/credits { Credits }
+import ../panel/headline { Headline }
 import ../panel/hints { Hints, Welcome }
 import ../panel/issuing { IssueDialog }
 import ../panel/sharing { Sharing }
 import ../panel/stationery { Stationery }
+import ../rules/credit
 import ../rules/document { Document }
 import ../rules/example
 import ../rules/ledger { Issued }
@@ -29,7 +32,7 @@ pub view DraftWorkspace(document: Document) {
     <aside class="tools" aria-label="Tools">
       if example.is_example(document.invoice) { <Welcome/> }
       <section class="card stack summary">
-        <Headline document={@finished}><span class="badge warning">"Draft"</span></Headline>
+        <InvoiceHeadline document={@finished}><span class="badge warning">"Draft"</span></InvoiceHeadline>
         <div class="actions">
           <button aria-pressed={@is_previewing} on.click={@is_previewing = not @is_previewing}>
             <Icon name={icons.eye}/>"Preview"
@@ -61,6 +64,8 @@ pub view DraftWorkspace(document: Document) {
 }
 
 pub view IssuedWorkspace(entry: Issued) {
+  live earlier = saved.books.credits_on(entry.number)
+
   task show_the_number { Window.scroll("html", 0, 0) }
 
   document = entry.document
@@ -70,7 +75,13 @@ pub view IssuedWorkspace(entry: Issued) {
   <div class="workspace">
     <aside class="tools" aria-label="Tools">
       <section class="card stack summary">
-        <Headline document={document}><span class="stamp">"Issued"</span></Headline>
+        <InvoiceHeadline document={document}>
+          if credit.is_cancelled(document, @earlier) {
+            <span class="stamp cancelled">"Cancelled"</span>
+          } else {
+            <span class="stamp">"Issued"</span>
+          }
+        </InvoiceHeadline>
         <p class="muted">
           "Invoice {entry.number} is frozen. Print it, or choose “Save as PDF” as the printer."
         </p>
@@ -92,6 +103,7 @@ pub view IssuedWorkspace(entry: Issued) {
           "It has been paid"
         </label>
       </section>
+      <Credits entry={entry}/>
       <Sharing bill={document.bill}/>
     </aside>
     <PrintedSheets document={document} number={entry.number}/>
@@ -114,15 +126,13 @@ fn copy_to_draft(original: Document) {
   toasts.show("You’re now working on a copy.")
 }
 
-view Headline(document: Document, children: view()) {
-  <div class="headline">
-    <div>
-      <h2>"Amount due"</h2>
-      <strong>{document.invoice.style.currency.show(document.bill.due)}</strong>
-      <small>
-        "{document.invoice.lines.size.with_noun("line", "lines")} on {document.sheets.size.with_noun("sheet", "sheets")}"
-      </small>
-    </div>
+view InvoiceHeadline(document: Document, children: view()) {
+  <Headline
+    label="Amount due"
+    amount={document.invoice.style.currency.show(document.bill.due)}
+    lines={document.invoice.lines.size}
+    sheets={document.sheets.size}
+  >
     children()
-  </div>
+  </Headline>
 }

@@ -1,4 +1,4 @@
-// The invoice that's open in this tab.
+// The invoice or credit note that's open in this tab.
 import page
 import storage
 import widgets/toasts
@@ -7,6 +7,7 @@ import ../rules/document { Document }
 import ../rules/example
 import ../rules/invoice { Invoice }
 import ../rules/ledger { Issued }
+import ../rules/note { CreditNote }
 import ./calendar
 import ./saved
 
@@ -22,18 +23,27 @@ live chosen = storage.slot("open", Text(""), area: :session, shows_notice: false
 
 fn choose(other_id: Str) { @chosen.set(other_id) }
 
-// If the one that was chosen has gone, the newest draft takes its place, or else the newest
-// invoice.
+pub live credit_note: CreditNote? =
+  saved.books.credit_notes.first_where(given => given.id() == @chosen.value)
+
+// While a note is open, this is its invoice's. If the one that was chosen has gone, the newest draft
+// takes its place, or else the newest invoice.
 pub live id: Text = {
   ids = saved.invoices.map(other => other.id)
-  if ids.has(@chosen.value) { @chosen.value } else { ids.last() else "" }
+  if @credit_note is some(given) and saved.books.numbered(given.invoice_number()) is some(entry) {
+    entry.id()
+  } else if ids.has(@chosen.value) {
+    @chosen.value
+  } else {
+    ids.last() else ""
+  }
 }
 
 // Without this, a draft that's begun in another tab would take this one's place.
 task stay_with_it {
   restart on @id
 
-  choose(@id)
+  if @credit_note is none { choose(@id) }
 }
 
 pub live typed: Invoice? = saved.drafts.first_where(other => other.id == @id)
