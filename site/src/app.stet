@@ -6,7 +6,7 @@ import widgets/tabs
 import widgets/toasts
 import widgets/tooltips
 import ./screens/invoices { Invoices }
-import ./screens/note_workspace { NoteWorkspace }
+import ./screens/note_workspace { DraftNoteWorkspace, NoteWorkspace }
 import ./screens/price_list { PriceList }
 import ./screens/workspace { DraftWorkspace, IssuedWorkspace }
 import ./state/archive
@@ -14,8 +14,8 @@ import ./state/current { Screen }
 import ./state/editor { Direction }
 import ./state/saved
 
-// No handler, action or task changes or loses an issued invoice or note, since these are the page's only
-// ways to write to storage. `archive.change` keeps every one, and the others write under other
+// No handler, action or task changes or loses an issued invoice or note, since these are the page's
+// only ways to write to storage. `archive.change` keeps every one, and the others write under other
 // keys.
 claim never uses Storage.set except [
   archive.change,
@@ -108,6 +108,8 @@ view OpenInvoice() {
   } else if current.issued is some(entry) {
     if current.credit_note is some(given) {
       <NoteWorkspace key={given.number} given={given} original={entry}/>
+    } else if current.is_crediting {
+      <DraftNoteWorkspace original={entry}/>
     } else {
       <IssuedWorkspace entry={entry}/>
     }

@@ -65,3 +65,7 @@ pub fn stored_invoices(tab: BrowserTab) -> List<Text> {
   stored = json.try_decode<StoredLedger>(text) else return []
   stored.issued.map(entry => Text(entry.text()))
 }
+
+pub fn credit_line(tab: BrowserTab, position: Int, quantity: Str) {
+  tab.type("Quantity to credit on line {position}", quantity)
+}

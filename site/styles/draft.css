@@ -108,3 +108,9 @@
 }
 
 .add-buttons button:hover { background: var(--ink); color: white }
+
+/* A credit note has only a few fields, so they always show. */
+
+.draft .to-credit input:not(:focus) { --wash: var(--tint) }
+.draft .too-much, .draft .too-much small { color: #a3210f }
+.draft p.too-much { margin: 8px 0 0; text-align: right }

@@ -45,7 +45,11 @@ pub fn tax_within(gross: Money, rate: Percent) -> Money {
 
 // Whether `cents` is as much of `amount` as `part` is of `total`, to the nearest cent.
 pub spec fn is_in_proportion(cents: Money, amount: Money, part: Money, total: Money) -> Bool {
-  if total == 0 { cents == 0 } else { is_rounded(cents.units, amount.units, part.units, total.units) }
+  if total == 0 {
+    cents == 0
+  } else {
+    is_rounded(cents.units, amount.units, part.units, total.units)
+  }
 }
 
 pub fn in_proportion(amount: Money, part: Money, total: Money) -> Money {

@@ -1,10 +1,74 @@
 // The open credit note, with the tools for it.
 import icons { Icon }
 import ../panel/headline { Headline }
+import ../rules/credit
+import ../rules/details
 import ../rules/ledger { Issued }
 import ../rules/note { CreditNote, NoteDocument }
+import ../sheet/draft_note { DraftNoteSheet }
 import ../sheet/printed_note { NoteSheets }
+import ../sheet/wording
+import ../state/calendar
+import ../state/crediting
 import ../state/current
+import ../state/saved
+
+pub view DraftNoteWorkspace(original: Issued) {
+  var is_previewing = false
+  live draft = crediting.draft_for(original)
+  live earlier = saved.books.credits_on(original.number)
+  live left = credit.left_on(original.document, @earlier)
+  live address: Text =
+    details.brought_up_to_date(original.document.invoice, saved.books).invoice.sender.details
+  live finished = note.lay_out(@draft, original, @earlier, @address, calendar.today)
+  live is_proof_shown = @is_previewing and @finished is not none
+
+  fn take_everything() {
+    everything = copy @left
+    crediting.change(original, it => it.quantities = copy everything)
+  }
+
+  fn discard() {
+    crediting.discard(original)
+    current.open(original.id())
+  }
+
+  <title>"Draft credit note"</title>
+  <div class="workspace">
+    <aside class="tools" aria-label="Tools">
+      <section class="card stack summary">
+        <NoteHeadline document={@finished}><span class="badge warning">"Draft"</span></NoteHeadline>
+        <button on.click={take_everything()}>"Credit everything left"</button>
+        <div class="actions">
+          <button on.click={discard()}>"Discard"</button>
+          <button
+            aria-pressed={@is_proof_shown}
+            disabled={@finished is none}
+            on.click={@is_previewing = not @is_previewing}
+          >
+            "Preview"
+          </button>
+        </div>
+      </section>
+    </aside>
+    if not @is_proof_shown {
+      <DraftNoteSheet
+        original={original}
+        source={note.source_in(original, @address)}
+        draft={@draft}
+        date={@draft.date else calendar.today}
+        left={@left}
+        figures={@finished?.credit}
+      />
+    }
+    // The printer always gets these, and never the fields.
+    if @finished is some(document) {
+      <div class="proof" class.print-only={not @is_proof_shown}>
+        <NoteSheets document={document} number={none}/>
+      </div>
+    }
+  </div>
+}
 
 pub view NoteWorkspace(given: CreditNote, original: Issued) {
   task show_the_number { Window.scroll("html", 0, 0) }
@@ -32,12 +96,14 @@ pub view NoteWorkspace(given: CreditNote, original: Issued) {
   </div>
 }
 
-view NoteHeadline(document: NoteDocument, children: view()) {
+view NoteHeadline(document: NoteDocument?, children: view()) {
   <Headline
     label="Amount credited"
-    amount={document.source.heading.style.currency.show(document.credit.amount)}
-    lines={document.credit.rows.size}
-    sheets={document.sheets.size}
+    amount={document.map(it => it.source.heading.style.currency.show(it.credit.amount)) else "—"}
+    size={
+      document.map(it => wording.extent(it.credit.rows.size, it.sheets.size))
+        else "More than is left"
+    }
   >
     children()
   </Headline>

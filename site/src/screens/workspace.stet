@@ -14,6 +14,7 @@ import ../rules/example
 import ../rules/ledger { Issued }
 import ../sheet/draft { DraftSheets }
 import ../sheet/printed { PrintedSheets }
+import ../sheet/wording
 import ../state/current
 import ../state/saved
 
@@ -32,7 +33,9 @@ pub view DraftWorkspace(document: Document) {
     <aside class="tools" aria-label="Tools">
       if example.is_example(document.invoice) { <Welcome/> }
       <section class="card stack summary">
-        <InvoiceHeadline document={@finished}><span class="badge warning">"Draft"</span></InvoiceHeadline>
+        <InvoiceHeadline document={@finished}>
+          <span class="badge warning">"Draft"</span>
+        </InvoiceHeadline>
         <div class="actions">
           <button aria-pressed={@is_previewing} on.click={@is_previewing = not @is_previewing}>
             <Icon name={icons.eye}/>"Preview"
@@ -93,6 +96,9 @@ pub view IssuedWorkspace(entry: Issued) {
             <Icon name={icons.printer}/>"Print"
           </button>
         </div>
+        if credit.left_on(document, @earlier).any(left => left > 0) {
+          <button on.click={current.start_note()}><Icon name={icons.file_minus}/>"Credit"</button>
+        }
         <label hidden={example.is_example(document.invoice)}>
           <input
             type="checkbox"
@@ -130,8 +136,7 @@ view InvoiceHeadline(document: Document, children: view()) {
   <Headline
     label="Amount due"
     amount={document.invoice.style.currency.show(document.bill.due)}
-    lines={document.invoice.lines.size}
-    sheets={document.sheets.size}
+    size={wording.extent(document.invoice.lines.size, document.sheets.size)}
   >
     children()
   </Headline>

@@ -1,16 +1,13 @@
 // A draft's sheets, with a field in the place of everything that can be typed.
-import time { Date }
 import extra/sortable
 import ../rules/document { Document }
-import ../rules/figures {
-  date_text, discount_text, minus_text, money_text, read_days, read_discount,
-}
+import ../rules/figures { discount_text, minus_text, money_text, read_days, read_discount }
 import ../rules/invoice { Days, Invoice, Party, Passage, past_clients }
 import ../rules/measures
 import ../state/editor
 import ../state/saved
 import ./draft_lines { Lines, drop_line, rows_by_sheet }
-import ./fields { FigureField, TextField }
+import ./fields { DateField, FigureField, TextField }
 import ./parts { Closing, DiscountBase, Letterhead, Paper }
 import ./wording
 
@@ -43,7 +40,9 @@ pub view DraftSheets(document: Document) {
         if index == 0 {
           <Letterhead document={document} number={none}>
             view text(passage) { <PassageField invoice={invoice} passage={passage}/> }
-            view date() { <DateField date={document.date}/> }
+            view date() {
+              <DateField date={document.date} on.enter={editor.apply(:date(value))}/>
+            }
             view days() { <DaysField days={invoice.days_to_pay}/> }
           </Letterhead>
         }
@@ -93,24 +92,6 @@ fn field_after(passage: Passage, invoice: Invoice) -> Text? {
     :subject => "description-{(try invoice.lines.first()).id}"
     else => none
   }
-}
-
-// The field has its own text while it has the focus, since a date that's half typed is no date. One
-// that's left empty goes back to following the calendar.
-view DateField(date: Date) {
-  var typed: Text? = none
-
-  <input
-    type="date"
-    aria-label="Date"
-    value={@typed else "{date}"}
-    on.input={
-      @typed = value
-      editor.apply(:date(Date.parse(value)))
-    }
-    on.blur={@typed = none}
-  />
-  <span aria-hidden="true">{date_text(date)}</span>
 }
 
 view DaysField(days: Days) {

@@ -58,7 +58,7 @@ view QuantityCell(line: Line, name: Str) {
       inputmode="decimal"
       text={quantity_text(line.quantity)}
       read={figures.read_quantity}
-      advice="Type a quantity under 100,000, such as 2.25, or a time, such as 2:15."
+      advice={wording.quantity_advice}
       on.enter={put(Line { ..line, quantity: value })}
       on.keydown.enter.prevent={Window.focus("price-{line.id}")}
     />

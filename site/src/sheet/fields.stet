@@ -1,7 +1,9 @@
 // Fields that look like the print that they stand for, and take effect at each key.
 import browser
+import time { Date }
 import widgets/combobox
 import widgets/toasts
+import ../rules/figures { date_text }
 import ../rules/wrapping { TextBox }
 import ../state/current
 
@@ -92,6 +94,24 @@ pub view FigureField<T: Owned + Copy>(
     on.blur={leave()}
     ...
   />
+}
+
+// The field has its own text while it has the focus, since a date that's half typed is no date. One
+// that's left empty goes back to following the calendar.
+pub view DateField(date: Date, on.enter: Date?) {
+  var typed: Text? = none
+
+  <input
+    type="date"
+    aria-label="Date"
+    value={@typed else "{date}"}
+    on.input={
+      @typed = value
+      on.enter(Date.parse(value))
+    }
+    on.blur={@typed = none}
+  />
+  <span aria-hidden="true">{date_text(date)}</span>
 }
 
 // A figure is usually replaced, and seldom added to.

@@ -74,7 +74,9 @@ pub view Closing(document: Document, text: view(Passage), discount: view()) {
       <div class="payment">text(:payment)</div>
       <div class="notes">text(:notes)</div>
     </div>
-    <Totals bands={bill.bands} style={style} label="Amount due" amount={bill.due}>discount()</Totals>
+    <Totals bands={bill.bands} style={style} label="Amount due" amount={bill.due}>
+      discount()
+    </Totals>
   </div>
   <TaxTable bands={bill.bands} style={style}/>
 }

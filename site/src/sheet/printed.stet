@@ -60,13 +60,7 @@ pub view Lines(sheets: [Sheet], index: Size, style: Style, row: view(Size)) {
   sheet = sheets[index]
 
   <table aria-label="Lines on sheet {index + 1}">
-    if sheet.end > sheet.start {
-      <thead>
-        <tr class="line-grid heads">
-          for head in wording.column_heads(style) { <th>{head}</th> }
-        </tr>
-      </thead>
-    }
+    if sheet.end > sheet.start { <ColumnHeads style={style}/> }
     <tbody>
       if index > 0 {
         <Carry class="brought" label="Brought forward" amount={sheet.brought}/>
@@ -77,7 +71,15 @@ pub view Lines(sheets: [Sheet], index: Size, style: Style, row: view(Size)) {
   </table>
 }
 
-view Carry(label: Str, amount: Money, ...tr) {
+pub view ColumnHeads(style: Style) {
+  <thead>
+    <tr class="line-grid heads">
+      for head in wording.column_heads(style) { <th>{head}</th> }
+    </tr>
+  </thead>
+}
+
+pub view Carry(label: Str, amount: Money, ...tr) {
   <tr class="carry" ...><th scope="row" colspan="6">{label}</th><td>{money_text(amount)}</td></tr>
 }
 
@@ -88,22 +90,29 @@ pub view Row(position: Int, line: Line, charge: Charge, look: Style) {
     <td>
       {quantity_text(line.quantity)}<small>{wording.unit(line.terms.kind, line.quantity)}</small>
     </td>
-    <td>
-      <Figure text={money_text(line.terms.price)}/><small>{wording.basis(charge.tax, look)}</small>
-    </td>
-    <td>
-      if charge.is_expense {
-        <span class="at-cost">"at cost"</span>
-      } else if line.discount is :percent(percent) {
-        {percent_text(percent)}
-        <small><Figure text={minus_text(charge.discount)}/></small>
-      } else if charge.discount != 0 {
-        <Figure text={minus_text(charge.discount)}/>
-      }
-    </td>
-    <td data-label={look.tax_name.label}>{percent_text(charge.tax.rate)}</td>
-    <td class="amount"><Figure text={money_text(charge.amount)} room={14}/></td>
+    <Figures line={line} charge={charge} look={look}/>
   </tr>
+}
+
+// A row's cells from its price onward. On a credit note's draft, a line may have no charge.
+pub view Figures(line: Line, charge: Charge?, look: Style) {
+  tax = line.terms.tax
+
+  <td><Figure text={money_text(line.terms.price)}/><small>{wording.basis(tax, look)}</small></td>
+  <td>
+    if line.is_expense() {
+      <span class="at-cost">"at cost"</span>
+    } else if line.discount is :percent(percent) {
+      {percent_text(percent)}
+      if charge is some(it) { <small><Figure text={minus_text(it.discount)}/></small> }
+    } else if charge is some(it) and it.discount != 0 {
+      <Figure text={minus_text(it.discount)}/>
+    }
+  </td>
+  <td data-label={look.tax_name.label}>{percent_text(tax.rate)}</td>
+  <td class="amount">
+    if charge is some(it) { <Figure text={money_text(it.amount)} room={14}/> }
+  </td>
 }
 
 pub view OverallDiscount(typed: Discount, amount: Money, discountable: Money, subtotal: Money) {

@@ -62,8 +62,8 @@ pub view NoteLetterhead(source: Source, number: Text?, children: view()) {
   </div>
 }
 
-// The children are the reason.
-pub view NoteClosing(source: Source, figures: Credit, children: view()) {
+// The children are the reason. A draft has no figures while it asks for more than is left.
+pub view NoteClosing(source: Source, figures: read Credit?, children: view()) {
   style = source.heading.style
 
   <div class="closing">
@@ -71,14 +71,18 @@ pub view NoteClosing(source: Source, figures: Credit, children: view()) {
       <h3>"Reason"</h3>
       <div class="reason">children()</div>
     </div>
-    <Totals bands={figures.bands} style={style} label="Amount credited" amount={figures.amount}>
-      <OverallDiscount
-        typed={source.discount}
-        amount={figures.discount}
-        discountable={figures.discountable}
-        subtotal={figures.subtotal}
-      />
-    </Totals>
+    if figures is some(it) {
+      <Totals bands={it.bands} style={style} label="Amount credited" amount={it.amount}>
+        <OverallDiscount
+          typed={source.discount}
+          amount={it.discount}
+          discountable={it.discountable}
+          subtotal={it.subtotal}
+        />
+      </Totals>
+    } else {
+      <p class="too-much">"That’s more than is left to credit."</p>
+    }
   </div>
-  <TaxTable bands={figures.bands} style={style}/>
+  if figures is some(it) { <TaxTable bands={it.bands} style={style}/> }
 }

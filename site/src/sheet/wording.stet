@@ -32,8 +32,13 @@ pub fn carry_label(is_last_sheet: Bool) -> Text {
   if is_last_sheet { "Subtotal" } else { "Carried forward" }
 }
 
+pub fn extent(lines: Size, sheets: Size) -> Text {
+  "{lines.with_noun("line", "lines")} on {sheets.with_noun("sheet", "sheets")}"
+}
+
 pub fn discount_hint(style: Style) -> Text { "% or {style.currency.sign.trim()}" }
 
 pub const discount_advice = "Type a percentage up to 100, such as 10%, or an amount, such as 25.00."
 pub const price_advice = "Type a price from 0 to 9,999,999.99, with at most two decimals."
 pub const rate_advice = "Type a rate from 0 to 100, such as 19 or 8.875."
+pub const quantity_advice = "Type a quantity under 100,000, such as 2.25, or a time, such as 2:15."

@@ -19,6 +19,9 @@ pub table Screen | label: Str {
 
 pub var screen = Screen.sheet
 
+// The id of the invoice that she's writing a credit note for, until she opens something.
+var credited: Text? = none
+
 live chosen = storage.slot("open", Text(""), area: :session, shows_notice: false)
 
 fn choose(other_id: Str) { @chosen.set(other_id) }
@@ -26,8 +29,8 @@ fn choose(other_id: Str) { @chosen.set(other_id) }
 pub live credit_note: CreditNote? =
   saved.books.credit_notes.first_where(given => given.id() == @chosen.value)
 
-// While a note is open, this is its invoice's. If the one that was chosen has gone, the newest draft
-// takes its place, or else the newest invoice.
+// While a note is open, this is its invoice's. If the one that was chosen has gone, the newest
+// draft takes its place, or else the newest invoice.
 pub live id: Text = {
   ids = saved.invoices.map(other => other.id)
   if @credit_note is some(given) and saved.books.numbered(given.invoice_number()) is some(entry) {
@@ -48,6 +51,8 @@ task stay_with_it {
 
 pub live typed: Invoice? = saved.drafts.first_where(other => other.id == @id)
 pub live issued: Issued? = saved.books.issued.first_where(entry => entry.id() == @id)
+
+pub live is_crediting = @credited == @id
 
 pub live draft: Document? = @typed.map(invoice => Document(invoice, calendar.today))
 
@@ -86,7 +91,13 @@ pub fn start(fresh: Invoice) {
   open(fresh.id)
 }
 
+pub fn start_note() {
+  @credited = @id
+  show(:sheet)
+}
+
 pub fn open(other_id: Str) {
+  @credited = none
   choose(other_id)
   show(:sheet)
 }
