@@ -69,3 +69,31 @@ pub fn stored_invoices(tab: BrowserTab) -> List<Text> {
 pub fn credit_line(tab: BrowserTab, position: Int, quantity: Str) {
   tab.type("Quantity to credit on line {position}", quantity)
 }
+
+// Issues the draft, and leaves its invoice open.
+pub fn open_issued(draft: Invoice) -> BrowserTab {
+  tab = open_with(draft)
+  issue(tab)
+  tab
+}
+
+// Starts a note on the open invoice, with these quantities for its first lines.
+pub fn write_note(tab: BrowserTab, quantities: [Str]) {
+  tab.click("Credit")
+  for i, quantity in quantities { credit_line(tab, i + 1, quantity) }
+
+  tab.type("Reason", "Too much")
+}
+
+// Credits the open invoice, and goes back to it.
+pub fn credit(tab: BrowserTab, quantities: [Str]) {
+  write_note(tab, quantities)
+  issue(tab)
+  tab.click("Open its invoice")
+}
+
+pub fn issue_note_as(tab: BrowserTab, number: Str) {
+  tab.click("Issue")
+  tab.type("Credit note number", number)
+  tab.click("Issue and freeze")
+}

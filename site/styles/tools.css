@@ -6,6 +6,7 @@
 .tools p { font-size: 13px }
 .actions { display: flex; gap: 8px }
 .actions > :not(.icon) { flex: 1 }
+.summary > button { width: 100% }
 
 .headline { display: flex; gap: 8px; align-items: start; justify-content: space-between }
 .headline strong { display: block; font: 32px/1.3 var(--serif); font-variant-numeric: lining-nums; overflow-wrap: anywhere }
@@ -23,7 +24,7 @@
   rotate: -8deg;
 }
 
-.stamp.cancelled { color: var(--danger-text); font-size: 11px }
+.stamp.cancelled { color: var(--muted-foreground); font-size: 11px }
 
 @media (prefers-reduced-motion: no-preference) {
   .stamp { animation: stamp .25s ease-in }

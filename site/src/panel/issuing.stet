@@ -17,20 +17,35 @@ pub view IssueDialog(draft: Document, finished: Document, on.close, on.mend: Tex
     if found.is_empty() {
       <IssueForm document={finished} on.close={on.close()}/>
     } else {
-      <h2>"Not quite ready"</h2>
-      <p class="muted">"An issued invoice can’t be changed, so put these right first."</p>
-      <ul class="problems">
-        for i, problem in found key i {
-          <li>
-            <button on.click={on.mend(field_for(problem, draft))}>
-              {advice(problem)}<Icon name={icons.arrow_right}/>
-            </button>
-          </li>
-        }
-      </ul>
-      <footer><button on.click={on.close()}>"Keep editing"</button></footer>
+      <NotReady
+        noun="invoice"
+        mends={found.map(problem => Mend {
+          advice: advice(problem),
+          field: field_for(problem, draft),
+        })}
+        on.close={on.close()}
+        on.mend={on.mend(value)}
+      />
     }
   </dialog.Dialog>
+}
+
+// What to put right, and the id of the field to do it in.
+pub data Mend { advice: Text, field: Text }
+
+pub view NotReady(noun: Str, mends: [Mend], on.close, on.mend: Text) {
+  <h2>"Not quite ready"</h2>
+  <p class="muted">"An issued {noun} can’t be changed, so put these right first."</p>
+  <ul class="problems">
+    for i, mend in mends key i {
+      <li>
+        <button on.click={on.mend(mend.field)}>
+          {mend.advice}<Icon name={icons.arrow_right}/>
+        </button>
+      </li>
+    }
+  </ul>
+  <footer><button on.click={on.close()}>"Keep editing"</button></footer>
 }
 
 view IssueForm(document: Document, on.close) {
@@ -39,14 +54,13 @@ view IssueForm(document: Document, on.close) {
 
   fn issue() {
     number = numbering.read_number(@typed) else {
-      @refusal =
-        "A number has 1 to {numbering.max_length} letters, digits, dashes, slashes or points."
+      @refusal = number_advice()
       return
     }
 
     saved.issue(Issued(number, document)) catch failure {
       @refusal = match failure {
-        Refusal(:number_taken) => "There’s already an invoice {number}."
+        Refusal(:number_taken) => taken_advice(number)
         Refusal(:already_issued) => "This invoice has just been issued in another tab."
         NotSaved(_) => "This browser couldn’t save the invoice, so it hasn’t been issued."
       }
@@ -72,6 +86,14 @@ view IssueForm(document: Document, on.close) {
       <button class="primary">"Issue and freeze"</button>
     </footer>
   </form>
+}
+
+pub fn number_advice() -> Text {
+  "A number has 1 to {numbering.max_length} letters, digits, dashes, slashes or points."
+}
+
+pub fn taken_advice(number: Str) -> Text {
+  "There’s already {if saved.books.has_note(number) { "a credit note" } else { "an invoice" }} {number}."
 }
 
 fn advice(problem: Problem) -> Text {

@@ -1,6 +1,7 @@
 // The open credit note, with the tools for it.
 import icons { Icon }
 import ../panel/headline { Headline }
+import ../panel/issuing_note { IssueNoteDialog }
 import ../rules/credit
 import ../rules/details
 import ../rules/ledger { Issued }
@@ -15,6 +16,7 @@ import ../state/saved
 
 pub view DraftNoteWorkspace(original: Issued) {
   var is_previewing = false
+  var is_issuing = false
   live draft = crediting.draft_for(original)
   live earlier = saved.books.credits_on(original.number)
   live left = credit.left_on(original.document, @earlier)
@@ -26,6 +28,11 @@ pub view DraftNoteWorkspace(original: Issued) {
   fn take_everything() {
     everything = copy @left
     crediting.change(original, it => it.quantities = copy everything)
+  }
+
+  fn go_to(field: Str) {
+    (@is_issuing, @is_previewing) = (false, false)
+    Window.focus(field)
   }
 
   fn discard() {
@@ -48,6 +55,9 @@ pub view DraftNoteWorkspace(original: Issued) {
           >
             "Preview"
           </button>
+          <button class="primary" on.click={@is_issuing = true}>
+            <Icon name={icons.stamp}/>"Issue"
+          </button>
         </div>
       </section>
     </aside>
@@ -66,6 +76,15 @@ pub view DraftNoteWorkspace(original: Issued) {
       <div class="proof" class.print-only={not @is_proof_shown}>
         <NoteSheets document={document} number={none}/>
       </div>
+    }
+    if @is_issuing {
+      <IssueNoteDialog
+        original={original}
+        finished={@finished}
+        excesses={note.excesses(@draft, @left)}
+        on.close={@is_issuing = false}
+        on.mend={go_to(value)}
+      />
     }
   </div>
 }
@@ -96,7 +115,7 @@ pub view NoteWorkspace(given: CreditNote, original: Issued) {
   </div>
 }
 
-view NoteHeadline(document: NoteDocument?, children: view()) {
+view NoteHeadline(document: read NoteDocument?, children: view()) {
   <Headline
     label="Amount credited"
     amount={document.map(it => it.source.heading.style.currency.show(it.credit.amount)) else "—"}

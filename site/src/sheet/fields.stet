@@ -102,6 +102,7 @@ pub view DateField(date: Date, on.enter: Date?) {
   var typed: Text? = none
 
   <input
+    id="date"
     type="date"
     aria-label="Date"
     value={@typed else "{date}"}

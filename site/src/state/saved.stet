@@ -8,6 +8,7 @@ import ../rules/edits { Edit }
 import ../rules/example
 import ../rules/invoice { Invoice }
 import ../rules/ledger { Issued, Ledger }
+import ../rules/note { CreditNote }
 import ../rules/prices { SavedPrice }
 import ./archive { NotSaved }
 
@@ -58,6 +59,11 @@ pub fn issue(entry: Issued) {
   if not has_room_for(json.encode(entry)) { fail NotSaved {} }
   archive.change(it => it.add(entry))
   remove_draft(entry.id())
+}
+
+pub fn issue_note(given: CreditNote) {
+  if not has_room_for(json.encode(given)) { fail NotSaved {} }
+  archive.change(it => it.add_note(given))
 }
 
 pub fn everything() -> Backup { Backup { desk: @work, ledger: @books } }

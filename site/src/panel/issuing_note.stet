@@ -1,0 +1,105 @@
+// The dialog that issues a credit note, or says what stands in the way.
+import widgets/dialog
+import ../rules/figures { date_text, quantity_text }
+import ../rules/ledger { Issued, NoteRefusal }
+import ../rules/note { CreditNote, NoteDocument, NoteProblem }
+import ../rules/numbering
+import ../state/archive { NotSaved }
+import ../state/crediting
+import ../state/current
+import ../state/saved
+import ./issuing { Mend, NotReady, number_advice, taken_advice }
+
+// A draft that asks for too much has its `excesses`, and isn't `finished`. `on.mend` is given the
+// id of the field to go to.
+pub view IssueNoteDialog(
+  original: Issued,
+  finished: NoteDocument?,
+  excesses: [NoteProblem],
+  on.close,
+  on.mend: Text,
+) {
+  <dialog.Dialog aria-label="Issue this credit note" on.close={on.close()}>
+    if finished is some(document) and note.problems_in(document).is_empty() {
+      <IssueForm original={original} document={document} on.close={on.close()}/>
+    } else {
+      found = finished.map(document => note.problems_in(document)) else excesses.list()
+      <NotReady
+        noun="credit note"
+        mends={found.map(problem => mend_for(problem, original))}
+        on.close={on.close()}
+        on.mend={on.mend(value)}
+      />
+    }
+  </dialog.Dialog>
+}
+
+view IssueForm(original: Issued, document: NoteDocument, on.close) {
+  var typed = numbering.suggest_for_note(saved.books, document, archive.lost_numbers())
+  var refusal: Text? = none
+
+  fn issue() {
+    number = numbering.read_number(@typed) else {
+      @refusal = number_advice()
+      return
+    }
+
+    given = CreditNote(number, document, saved.paid.has(original.id()))
+    saved.issue_note(given) catch failure {
+      @refusal = match failure {
+        NoteRefusal(:number_taken) => taken_advice(number)
+        NoteRefusal(:out_of_step) => "This invoice has just been credited in another tab."
+        NotSaved(_) => "This browser couldn’t save the credit note, so it hasn’t been issued."
+      }
+
+      return
+    }
+
+    crediting.discard(original)
+    current.open(given.id())
+  }
+
+  heading = document.source.heading
+
+  <form on.submit={issue()}>
+    <h2>"Issue this credit note?"</h2>
+    <p class="gist">
+      <strong>{heading.style.currency.show(document.credit.amount)}</strong>
+      " to {heading.client.name}, on invoice {original.number}, dated {date_text(document.date)}."
+    </p>
+    <label>
+      "Credit note number"
+      <input autofocus autocomplete="off" value={edit @typed} on.input={@refusal = none}/>
+    </label>
+    if @refusal is some(reason) { <p class="danger" role="alert">{reason}</p> }
+    <p class="muted">"Once it has its number, it’s frozen. You can print it, but not change it."</p>
+    <footer>
+      <button type="button" on.click={on.close()}>"Keep editing"</button>
+      <button class="primary">"Issue and freeze"</button>
+    </footer>
+  </form>
+}
+
+fn mend_for(problem: NoteProblem, original: Issued) -> Mend {
+  match problem {
+    :too_much(index, left) => Mend {
+      advice: "Line {index + 1} has {if left == 0 { "nothing" } else { "only {quantity_text(left)}" }} left to credit",
+      field: "credit-{index}",
+    }
+    :no_quantity => Mend { advice: "Type a quantity to credit", field: "credit-0" }
+    :no_reason => Mend { advice: "Give a reason", field: "reason" }
+    :before_invoice => Mend {
+      advice: "The date is before the invoice’s, {date_text(original.document.date)}",
+      field: "date",
+    }
+    // The first sheet's letterhead only grows with her address, which can't be typed over here.
+    :overfull(0) => Mend {
+      advice: "Your address, from your latest invoice, runs off sheet 1",
+      field: "reason",
+    }
+    :overfull(index) => Mend {
+      advice: "Shorten the reason, which runs off sheet {index + 1}",
+      field: "reason",
+    }
+  }
+}
