@@ -97,3 +97,9 @@ pub fn issue_note_as(tab: BrowserTab, number: Str) {
   tab.type("Credit note number", number)
   tab.click("Issue and freeze")
 }
+
+// Returns what's waiting, overdue and paid, and once she has a credit note, what's to refund.
+pub fn stats(tab: BrowserTab) -> List<Text> {
+  tab.click("All invoices")
+  tab.texts(css(".stats dd"))
+}

@@ -5,8 +5,13 @@ import ./invoice { Invoice }
 import ./line { Line, Terms }
 import ./prices { SavedPrice }
 
-// `paid` has the ids of issued invoices.
-pub data Desk { drafts: List<Invoice> = [], prices: List<SavedPrice> = [], paid: List<Text> = [] }
+// `paid` has the ids of issued invoices, and `refunded` the numbers of credit notes.
+pub data Desk {
+  drafts: List<Invoice> = [],
+  prices: List<SavedPrice> = [],
+  paid: List<Text> = [],
+  refunded: List<Text> = [],
+}
 
 pub Desk is Json
 
@@ -30,6 +35,11 @@ pub fn Desk.set_paid(edit self, id: Str, is_paid: Bool) {
   if is_paid { @paid.push(id) }
 }
 
+pub fn Desk.set_refunded(edit self, number: Str, is_refunded: Bool) {
+  @refunded.retain(other => other != number)
+  if is_refunded { @refunded.push(number) }
+}
+
 // A line takes the new terms only if it had the old price's name and all of its terms. Nothing else
 // on the draft changes.
 spec fn is_repriced(before: Invoice, after: Invoice, replaced: SavedPrice, terms: Terms) -> Bool {
@@ -49,7 +59,7 @@ spec fn repriced(line: Line, replaced: SavedPrice, terms: Terms) -> Line {
 // follow it, and the result is how many of them changed.
 pub fn Desk.save_price(edit self, name: Str, price: SavedPrice) -> Int {
   spec found = (old @prices).find_where(other => other.is_named(name))
-  claim @paid == old @paid and @drafts.size == old @drafts.size
+  claim @paid == old @paid and @refunded == old @refunded and @drafts.size == old @drafts.size
   claim if found is some(at) {
     @prices == (old @prices).with_item_at(at, price) and every i in 0..@drafts.size {
       is_repriced((old @drafts)[i], @drafts[i], (old @prices)[at], price.terms)
@@ -89,12 +99,18 @@ data Unread is Json {
   drafts: List<json.RawJson> = [],
   prices: List<json.RawJson> = [],
   paid: List<json.RawJson> = [],
+  refunded: List<json.RawJson> = [],
 }
 
 // Returns the sound parts of a saved desk that can't be read as a whole.
 pub fn salvage(text: Str) -> Desk? {
   unread = try json.try_decode<Unread>(text)
-  Desk { drafts: sound(unread.drafts), prices: sound(unread.prices), paid: sound(unread.paid) }
+  Desk {
+    drafts: sound(unread.drafts),
+    prices: sound(unread.prices),
+    paid: sound(unread.paid),
+    refunded: sound(unread.refunded),
+  }
 }
 
 fn sound<T: Json + Owned>(items: [json.RawJson]) -> List<T> {

@@ -1,4 +1,4 @@
-// All her invoices and drafts.
+// All her invoices, credit notes and drafts.
 import extra/data_table { DataTable }
 import ../rules/figures { date_text }
 import ../rules/register { Entry, total_text }
@@ -8,7 +8,8 @@ import ../state/saved
 import ./backups { Backups }
 
 pub view Invoices() {
-  live entries = register.entries(saved.books.issued, saved.drafts, saved.paid, calendar.today)
+  live entries =
+    register.entries(saved.books, saved.drafts, saved.paid, saved.refunded, calendar.today)
   live columns = [
     data_table.column("client", "Client", cell_class: "wrap", also_shows: ["subject"]),
     data_table.column("number", "Number"),
@@ -26,6 +27,9 @@ pub view Invoices() {
       <div><dt>"Waiting to be paid"</dt><dd>{total_text(@entries, [:open, :overdue])}</dd></div>
       <div><dt>"Of that, overdue"</dt><dd>{total_text(@entries, [:overdue])}</dd></div>
       <div><dt>"Paid"</dt><dd>{total_text(@entries, [:paid])}</dd></div>
+      if not saved.books.credit_notes.is_empty() {
+        <div><dt>"To refund"</dt><dd>{total_text(@entries, [:to_refund])}</dd></div>
+      }
     </dl>
     <DataTable table={@table} label="Invoices" empty="There are no invoices yet.">
       view cell(entry, field) { <Cell entry={entry} field={field}/> }

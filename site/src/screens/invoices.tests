@@ -1,5 +1,6 @@
-import test_tabs { css, open_tab, wait }
-import ../helpers { due, issue, write_invoice }
+import test_tabs { BrowserTab, css, in_row, open_tab, wait }
+import ../helpers { credit, due, issue, open_issued, stats, write_invoice, write_note }
+import ../rules/samples { mixed, plain }
 
 with test_tabs
 
@@ -52,4 +53,62 @@ test "issuing the example doesn't count as money that she's owed" {
   tab.click("All invoices")
   expect tab.texts(css("tbody .badge")) == ["Example"]
     and tab.texts(css(".stats dd")) == ["—", "—", "—"]
+}
+
+fn switch_paid(tab: BrowserTab) {
+  tab.click(css("tbody tr:last-child .row-link"))
+  tab.click("It has been paid")
+}
+
+test "a note comes off what's waiting, or is to refund if its invoice was paid" {
+  set_time_limit(180s)
+  tab = open_issued(plain)
+  credit(tab, ["1"])
+  expect stats(tab) == ["€75.00", "—", "—", "—"]
+  expect tab.texts(css("tbody tr")) == [
+    "Bo Credit note for 2027-001 CN-2027-001 1 March 2027 Credited −€25.00",
+    "Bo 2027-001 1 March 2027 15 March 2027 Open €100.00",
+  ]
+  switch_paid(tab)
+  expect stats(tab) == ["—", "—", "€75.00", "—"]
+
+  tab.click("Sheet")
+  credit(tab, ["1"])
+  expect stats(tab) == ["—", "—", "€75.00", "€25.00"]
+  expect tab.texts(css("tbody .badge")) == ["To refund", "Credited", "Paid"]
+  switch_paid(tab)
+  expect stats(tab) == ["€50.00", "—", "—", "—"]
+  switch_paid(tab)
+  expect stats(tab) == ["—", "—", "€75.00", "€25.00"]
+
+  tab.click(in_row("CN-2027-001", "Bo"))
+  expect due(tab) == "€25.00" and not tab.is_visible("It has been refunded")
+  tab.click("All invoices")
+  tab.click(in_row("CN-2027-002", "Bo"))
+  tab.click("It has been refunded")
+  tab.reload()
+  expect stats(tab) == ["—", "—", "€50.00", "—"]
+  expect tab.texts(css("tbody .badge")) == ["Refunded", "Credited", "Paid"]
+}
+
+test "what remains is waiting, until the invoice is cancelled" {
+  set_time_limit(120s)
+  tab = open_issued(mixed)
+  credit(tab, ["2:30", "1"])
+  expect stats(tab) == ["€853.31", "—", "—", "—"]
+  tab.click("Sheet")
+  credit(tab, ["7.5", "2", "1"])
+  expect stats(tab) == ["—", "—", "—", "—"]
+  expect tab.texts(css("tbody .badge")) == ["Credited", "Credited", "Cancelled"]
+}
+
+test "the example's notes count in no total" {
+  set_time_limit(120s)
+  tab = open_tab("/")
+  issue(tab)
+  write_note(tab, ["1"])
+  issue(tab)
+  expect tab.title() == "Credit note EXAMPLE-CN-1 for Korn & Kruste Bakery"
+  expect stats(tab) == ["—", "—", "—", "—"]
+  expect tab.texts(css("tbody .badge")) == ["Example", "Example"]
 }

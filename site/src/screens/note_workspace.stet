@@ -92,6 +92,9 @@ pub view DraftNoteWorkspace(original: Issued) {
 pub view NoteWorkspace(given: CreditNote, original: Issued) {
   task show_the_number { Window.scroll("html", 0, 0) }
 
+  is_refunded = saved.refunded.has(given.number)
+  is_to_refund = given.was_paid and saved.paid.has(original.id()) and not given.document.is_example()
+
   // Browsers name a PDF after the title.
   <title>"Credit note {given.number} for {given.document.source.heading.client.name}"</title>
   <div class="workspace">
@@ -109,6 +112,15 @@ pub view NoteWorkspace(given: CreditNote, original: Issued) {
             <Icon name={icons.printer}/>"Print"
           </button>
         </div>
+        <label hidden={not (is_to_refund or is_refunded)}>
+          <input
+            type="checkbox"
+            role="switch"
+            checked={is_refunded}
+            on.change={saved.set_refunded(given.number, checked)}
+          />
+          "It has been refunded"
+        </label>
       </section>
     </aside>
     <NoteSheets document={given.document} number={given.number}/>

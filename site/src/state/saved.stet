@@ -25,6 +25,7 @@ pub live books: Ledger = archive.books
 pub live drafts = @work.drafts.filter(draft => not @books.has_invoice(draft.id))
 pub live price_list = @work.prices
 pub live paid = @work.paid
+pub live refunded = @work.refunded
 pub live is_damaged = @desk_slot.is_unreadable or archive.is_damaged
 
 // The issued ones come first, and then the drafts, each from oldest to newest.
@@ -47,6 +48,10 @@ pub fn change_draft(id: Str, change: Edit) { change_desk(desk => desk.change_dra
 
 pub fn set_paid(id: Str, is_paid: Bool) { change_desk(desk => desk.set_paid(id, is_paid)) }
 
+pub fn set_refunded(number: Str, is_refunded: Bool) {
+  change_desk(desk => desk.set_refunded(number, is_refunded))
+}
+
 // Returns how many lines in drafts followed the change.
 pub fn save_price(name: Str, price: SavedPrice) -> Int {
   change_desk(desk => desk.save_price(name, price))
@@ -64,6 +69,9 @@ pub fn issue(entry: Issued) {
 pub fn issue_note(given: CreditNote) {
   if not has_room_for(json.encode(given)) { fail NotSaved {} }
   archive.change(it => it.add_note(given))
+
+  // A damaged note may have had this number, and left its mark.
+  if @refunded.has(given.number) { set_refunded(given.number, false) }
 }
 
 pub fn everything() -> Backup { Backup { desk: @work, ledger: @books } }
