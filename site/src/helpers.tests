@@ -54,7 +54,7 @@ pub fn restore_in(tab: BrowserTab, contents: [u8]) {
 pub fn backup_of(tab: BrowserTab) -> List<u8> {
   tab.click("All invoices")
   tab.click("Download a backup")
-  tab.downloads()[0].body
+  (tab.downloads().last() else panic("it was downloaded")).body
 }
 
 data StoredLedger is Json { issued: List<json.RawJson> }

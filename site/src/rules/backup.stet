@@ -4,6 +4,7 @@ import ./desk { Desk }
 import ./example
 import ./invoice { Invoice, kept_suffix }
 import ./ledger { Issued, Ledger }
+import ./note { CreditNote }
 import ./prices { SavedPrice }
 
 pub data Backup { desk: Desk, ledger: Ledger }
@@ -38,12 +39,18 @@ pub fn Backup.add_to(self, edit here: Desk, books: Ledger, merged: Ledger) {
     here.paid.has(id) == ((old here.paid).has(id) or @marks_paid(id, merged.issued))
   }
 
+  claim every number: Text {
+    here.refunded.has(number)
+      == ((old here.refunded).has(number) or @marks_refunded(number, merged.credit_notes))
+  }
+
   here.drafts.retain(draft => draft != example.draft)
   @make_way(edit here.drafts, books, merged)
   here.drafts.retain(draft => not merged.has_invoice(draft.id))
   @add_drafts(edit here.drafts, merged)
   add_prices(edit here.prices, @desk.prices)
   @add_paid(edit here.paid, merged.issued)
+  @add_refunded(edit here.refunded, merged.credit_notes)
 }
 
 // A draft that she could see is still there, word for word, under an id that no issued invoice
@@ -87,6 +94,12 @@ spec fn gives_way(own: SavedPrice, found: SavedPrice) -> Bool {
 
 spec fn Backup.marks_paid(self, id: Str, issued: [Issued]) -> Bool {
   any own in issued { own.id() == id and @has_paid(own) }
+}
+
+// The backup's mark only counts for its own note, and not for another that has that number.
+spec fn Backup.marks_refunded(self, number: Str, notes: [CreditNote]) -> Bool {
+  @desk.refunded.has(number)
+    and any own in notes { own.number == number and @ledger.credit_notes.has(own) }
 }
 
 // The backup may have this invoice under another id, or another invoice under this id.
@@ -188,5 +201,16 @@ fn Backup.add_paid(self, edit paid: List<Text>, issued: [Issued]) {
 
   for own in issued {
     if @has_paid(own) and not paid.has(own.id()) { paid.push(own.id()) }
+  }
+}
+
+fn Backup.add_refunded(self, edit refunded: List<Text>, notes: [CreditNote]) {
+  claim every number: Text {
+    refunded.has(number) == ((old refunded).has(number) or @marks_refunded(number, notes))
+  }
+
+  for own in notes {
+    is_marked = @desk.refunded.has(own.number) and @ledger.credit_notes.has(own)
+    if is_marked and not refunded.has(own.number) { refunded.push(own.number) }
   }
 }

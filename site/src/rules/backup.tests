@@ -1,9 +1,10 @@
 import ./line { Terms }
-import ./samples { issue_all, one_hour }
+import ./samples { issue_all, issue_note, one_hour, plain }
 
 fn Backup.restore(self, edit here: Desk, books: Ledger) {
   var merged = copy books
   merged.merge(@ledger)
+  merged.merge_notes(@ledger)
   @add_to(edit here, books, merged)
 }
 
@@ -81,4 +82,12 @@ test "a kept draft isn't taken for an early draft of what this browser kept and 
   books = issue_all([Invoice { ..one_hour, id: "a-kept" }])
   Backup { desk: there, ledger: Ledger() }.restore(edit here, books)
   expect here.drafts.map(draft => draft.subject) == ["theirs"]
+}
+
+test "the backup's refund doesn't mark another note that has the same number" {
+  var own = issue_all([plain]), other = issue_all([plain]), here = Desk {}
+  issue_note(edit own, "A", "N1", [1])
+  issue_note(edit other, "A", "N1", [2])
+  Backup { desk: Desk { refunded: ["N1"] }, ledger: other }.restore(edit here, own)
+  expect here.refunded.is_empty()
 }

@@ -176,3 +176,44 @@ test "a note is refused by any invoice but its own" {
 
   expect books.add_note(given) fails NoteRefusal.out_of_step
 }
+
+fn restored(here: Ledger, other: Ledger) -> List<Text> {
+  var books = copy here
+  books.merge(other)
+  books.merge_notes(other)
+  books.credit_notes.map(given => given.number)
+}
+
+test "a restore adds the notes that follow on from this browser's" {
+  var here = issue_all([mixed])
+  expect restored(each(Ledger(), copy here), with_three_notes()) == ["N1", "N2", "N3"]
+  issue_note(edit here, "A", "N1", [2.5, 1, 0])
+  expect restored(here, with_three_notes()) == ["N1", "N2", "N3"]
+  expect restored(with_three_notes(), here) == ["N1", "N2", "N3"]
+}
+
+test "an earlier note with the same figures isn't the same note" {
+  var here = issue_all([mixed])
+  issue_note(edit here, "A", "M1", [2.5, 1, 0])
+  expect restored(here, with_three_notes()) == ["M1"]
+}
+
+test "an invoice that only differs in what a note leaves out isn't its very invoice" {
+  expect restored(issue_all([Invoice { ..mixed, notes: "Thanks" }]), with_three_notes()).is_empty()
+}
+
+test "a note whose number is taken keeps out the ones after it" {
+  expect restored(issue_all([Invoice { ..plain, id: "n2" }]), with_three_notes()) == ["N1"]
+}
+
+test "an invoice isn't restored under a note's number" {
+  var here = with_three_notes()
+  here.merge(issue_all([Invoice { ..plain, id: "n2" }]))
+  expect here == with_three_notes()
+}
+
+test "a note finds its invoice even if that gets another id here" {
+  var here = Ledger()
+  here.add(Issued("B", Document(plain, today)))
+  expect restored(here, with_three_notes()) == ["N1", "N2", "N3"]
+}

@@ -47,7 +47,9 @@ action restore(file: File) {
 
 fn report(found: Backup, is_whole: Bool) {
   clashes = found.ledger.issued.filter(entry => not saved.books.has_same(entry))
-  if is_whole and clashes.is_empty() {
+  notes = found.ledger.credit_notes.filter(given => not saved.books.credit_notes.has(given))
+  left_out = clashes.map(entry => entry.number) + notes.map(given => given.number)
+  if is_whole and left_out.is_empty() {
     toasts.show("Restored what this browser was missing.", kind: :success)
   }
 
@@ -55,9 +57,15 @@ fn report(found: Backup, is_whole: Bool) {
     warn("Some of that file can’t be read as a backup, and was left out.")
   }
 
-  if not clashes.is_empty() {
-    numbers = clashes.map(entry => entry.number).join(", ")
-    reason = "Where the two disagree about an issued invoice, this browser’s stays."
+  if not left_out.is_empty() {
+    numbers = left_out.join(", ")
+    subject = if notes.is_empty() {
+      "an issued invoice"
+    } else {
+      "a number, an invoice or its credit notes"
+    }
+
+    reason = "Where the two disagree about {subject}, this browser’s stays."
     warn("Restored the backup, apart from {numbers}. {reason} So keep the file.")
   }
 

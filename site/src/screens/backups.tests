@@ -1,5 +1,9 @@
-import test_tabs { css, open_tab }
-import ../helpers { backup_of, issue, restore_in, write_invoice }
+import test_tabs { css, in_row, open_tab }
+import ../helpers {
+  backup_of, credit, issue, issue_note_as, open_issued, restore_in, stats, write_invoice,
+  write_note,
+}
+import ../rules/samples { plain }
 
 with test_tabs
 
@@ -116,4 +120,48 @@ test "one damaged invoice doesn't shut out the rest of her backup" {
   expect away.texts(css(".row-link")) == ["Cy"]
   expect away.texts(css(".toast"))
     == ["Some of that file can’t be read as a backup, and was left out. ×"]
+}
+
+test "a note is only restored onto its very invoice, after the same notes" {
+  set_time_limit(240s)
+  (first, second) = (open_issued(plain), open_tab("/", browser: "second"))
+  restore_in(second, backup_of(first))
+  first.click("Bo")
+  credit(first, ["3"])
+  second.click("Bo")
+  write_note(second, ["2"])
+  issue_note_as(second, "CN-2027-050")
+  contents = backup_of(first)
+  restore_in(second, contents)
+  expect second.has_text(css(".toast"), "apart from CN-2027-001.")
+  expect stats(second)[0] == "€50.00" and not second.has_text(css("tbody"), "CN-2027-001")
+
+  third = open_tab("/", browser: "third")
+  restore_in(third, contents)
+  restore_in(third, contents)
+  expect third.texts(css("tbody td:last-child")) == ["−€75.00", "€100.00"]
+  expect stats(third)[0] == "€25.00" and not third.has_text(css(".toast"), "apart from")
+
+  fourth = open_tab("/", browser: "fourth")
+  write_invoice(fourth, "Cy", "100")
+  issue(fourth)
+  restore_in(fourth, contents)
+  expect fourth.has_text(css(".toast"), "apart from 2027-001, CN-2027-001.")
+  expect fourth.texts(css(".row-link")) == ["Cy"]
+}
+
+test "a backup carries what's to refund, and what has been refunded" {
+  set_time_limit(180s)
+  (home, away) = (open_issued(plain), open_tab("/", browser: "away"))
+  home.click("It has been paid")
+  credit(home, ["1"])
+  early = backup_of(home)
+  restore_in(away, early)
+  expect stats(away) == ["—", "—", "€100.00", "€25.00"]
+
+  home.click(in_row("CN-2027-001", "Bo"))
+  home.click("It has been refunded")
+  restore_in(away, backup_of(home))
+  restore_in(away, early)
+  expect stats(away) == ["—", "—", "€75.00", "—"]
 }

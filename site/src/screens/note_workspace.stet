@@ -93,7 +93,8 @@ pub view NoteWorkspace(given: CreditNote, original: Issued) {
   task show_the_number { Window.scroll("html", 0, 0) }
 
   is_refunded = saved.refunded.has(given.number)
-  is_to_refund = given.was_paid and saved.paid.has(original.id()) and not given.document.is_example()
+  is_to_refund =
+    given.was_paid and saved.paid.has(original.id()) and not given.document.is_example()
 
   // Browsers name a PDF after the title.
   <title>"Credit note {given.number} for {given.document.source.heading.client.name}"</title>

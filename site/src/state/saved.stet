@@ -78,9 +78,17 @@ pub fn everything() -> Backup { Backup { desk: @work, ledger: @books } }
 
 pub fn restore(found: Backup) {
   missing = found.ledger.issued.filter(entry => not @books.has_number(entry.number))
-  if not has_room_for(json.encode(missing) + json.encode(found.desk)) { fail NotSaved {} }
+  notes = found.ledger.credit_notes.filter(given => not @books.has_number(given.number))
+  if not has_room_for(json.encode(missing) + json.encode(notes) + json.encode(found.desk)) {
+    fail NotSaved {}
+  }
+
   before = copy @books
-  archive.change(it => it.merge(found.ledger))
+  archive.change(it => {
+    it.merge(found.ledger)
+    it.merge_notes(found.ledger)
+  })
+
   merged = copy @books
   change_desk(desk => found.add_to(edit desk, before, merged))
 }
