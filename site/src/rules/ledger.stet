@@ -33,7 +33,12 @@ pub fn Issued.is_same(self, other: Issued) -> Bool {
   @number == other.number and @with_id(other.id()) == other
 }
 
-pub type Ledger { pub readonly issued: List<Issued>, pub readonly credit_notes: List<CreditNote> }
+pub type Ledger {
+  pub readonly issued: List<Issued>,
+  pub readonly credit_notes: List<CreditNote>,
+  // Sound notes whose invoice, or an earlier note on it, was damaged. They count for nothing.
+  pub readonly set_aside: List<CreditNote>,
+}
   // No number is given twice, and no invoice is issued twice.
   claim every later in 0..@issued.size {
     every earlier in 0..later {
@@ -57,16 +62,22 @@ pub type Ledger { pub readonly issued: List<Issued>, pub readonly credit_notes: 
 pub Ledger is Json
 
 // A ledger that has no notes is written just as it was before there were any.
-pub data Stored { issued: List<Issued>, credit_notes: List<CreditNote> = [] }
+pub data Stored {
+  issued: List<Issued>,
+  credit_notes: List<CreditNote> = [],
+  set_aside: List<CreditNote> = [],
+}
 
 pub Stored is Json { omits_defaults = true }
 
 // A ledger is read by issuing everything again, so each note is held to its invoice.
 pub Ledger is StandIn {
-  fn stand_in(self) -> Stored { Stored { issued: @issued, credit_notes: @credit_notes } }
+  fn stand_in(self) -> Stored {
+    Stored { issued: @issued, credit_notes: @credit_notes, set_aside: @set_aside }
+  }
 
   fn from_stand_in(take stored: Stored) -> Ledger? {
-    var books = Ledger()
+    var books = Ledger { ..Ledger(), set_aside: stored.set_aside }
     for entry in stored.issued {
       books.add(entry) catch _ { return none }
     }
@@ -90,7 +101,7 @@ pub type Refusal = already_issued | number_taken
 // A note is out of step if its invoice, or that invoice's notes, aren't those it was written for.
 pub type NoteRefusal = number_taken | out_of_step
 
-pub fn Ledger.new() -> Ledger { Ledger { issued: [], credit_notes: [] } }
+pub fn Ledger.new() -> Ledger { Ledger { issued: [], credit_notes: [], set_aside: [] } }
 
 pub fn Ledger.has_invoice(self, id: Str) -> Bool { @issued.any(entry => entry.id() == id) }
 
@@ -189,6 +200,20 @@ spec fn has_same_history(issued: [Issued], notes: [CreditNote], other: Ledger, f
       == other.credit_notes[..from].filter(it => it.invoice_number() == number)
 }
 
+// Takes back each note that was set aside, if what it follows is here again.
+pub fn Ledger.bring_back(edit self) {
+  claim @issued == old @issued
+  claim every given in @credit_notes {
+    (old @credit_notes).has(given) or (old @set_aside).has(given)
+  }
+
+  for given in copy @set_aside {
+    @add_note(given) catch _ { continue }
+  }
+
+  @set_aside = @set_aside.filter(given => not @has_note(given.number))
+}
+
 fn Ledger.free_id(self, wanted: Str, other: Ledger) -> Text {
   claim not @has_invoice(result)
 
@@ -200,7 +225,12 @@ fn Ledger.free_id(self, wanted: Str, other: Ledger) -> Text {
 
 data Unread is Json { issued: List<json.RawJson> }
 
-// Returns the sound invoices in a saved ledger that can't be read as a whole.
+data UnreadNotes is Json {
+  credit_notes: List<json.RawJson> = [],
+  set_aside: List<json.RawJson> = [],
+}
+
+// Returns the sound invoices and notes in a saved ledger that can't be read as a whole.
 pub fn salvage(text: Str) -> Ledger {
   var sound = Ledger()
   unread = json.try_decode<Unread>(text) else return sound
@@ -208,7 +238,22 @@ pub fn salvage(text: Str) -> Ledger {
     sound.add(json.decode_saved<Issued>(entry.text())) catch _ { continue }
   }
 
+  notes = json.try_decode<UnreadNotes>(text) else return sound
+  for stored in notes.credit_notes + notes.set_aside {
+    given = json.try_decode<CreditNote>(stored.text()) else continue
+    if sound.lacks_what_precedes(given) {
+      sound.set_aside.push(given)
+    } else {
+      sound.add_note(given) catch _ { continue }
+    }
+  }
+
   sound
+}
+
+fn Ledger.lacks_what_precedes(self, given: CreditNote) -> Bool {
+  number = given.invoice_number()
+  @numbered(number) is none or @notes_on(number).size < given.document.place
 }
 
 // Returns the numbers in a saved ledger, even one that's no longer JSON.

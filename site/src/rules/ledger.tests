@@ -217,3 +217,39 @@ test "a note finds its invoice even if that gets another id here" {
   here.add(Issued("B", Document(plain, today)))
   expect restored(here, with_three_notes()) == ["N1", "N2", "N3"]
 }
+
+fn numbers_of(notes: [CreditNote]) -> Text { notes.map(given => given.number).join(" ") }
+
+test "damage sets aside the notes that rest on it, until that's restored" {
+  var whole = with_three_notes()
+  whole.merge(issue_all([Invoice { ..plain, id: "b" }]))
+  issue_note(edit whole, "B", "M1", [1])
+  (was, now, kept, waiting) = each(
+    (`"due":1124.71`, `"due":1124.72`, "M1", "N1 N2 N3"),
+    (`"amount":271.40`, `"amount":271.41`, "M1", "N2 N3"),
+    (`"quantity":2.50`, `"quantity":3.50`, "M1", "N2 N3"),
+    (`"amount":69.49`, `"amount":null`, "N1 M1", "N3"),
+    (`"amount":783.82`, `"amount":783.83`, "N1 N2 M1", ""),
+  )
+  text = json.encode(whole).replace(was, now)
+  expect json.try_decode<Ledger>(text) is none
+  var books = json.decode_saved<Ledger>(json.encode(salvage(text)))
+  expect (numbers_of(books.credit_notes), numbers_of(books.set_aside)) == (kept, waiting)
+
+  books.merge(whole)
+  books.merge_notes(whole)
+  books.bring_back()
+  expect books.notes_on("A") == whole.notes_on("A") and books.set_aside.is_empty()
+}
+
+test "a note that was set aside doesn't come back to another invoice with that number" {
+  var books = salvage(json.encode(with_three_notes()).replace("1124.71", "1124.72"))
+  books.merge(issue_all([Invoice { ..mixed, client: Party { name: "Cy" } }]))
+  books.bring_back()
+  expect books.credit_notes.is_empty() and books.set_aside.size == 3
+}
+
+test "the invoices are salvaged even if the notes are no longer a list" {
+  text = json.encode(with_three_notes()).replace(`"credit_notes":[`, `"credit_notes":0,"lost":[`)
+  expect json.try_decode<Ledger>(text) is none and numbers_in(text) == ["A"]
+}

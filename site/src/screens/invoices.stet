@@ -31,6 +31,11 @@ pub view Invoices() {
         <div><dt>"To refund"</dt><dd>{total_text(@entries, [:to_refund])}</dd></div>
       }
     </dl>
+    for i, given in saved.books.set_aside key i {
+      <p class="alert warning">
+        "Credit note {given.number} isn’t listed or counted, since invoice {given.invoice_number()} or an earlier note on it was damaged. Restoring that from a backup brings it back."
+      </p>
+    }
     <DataTable table={@table} label="Invoices" empty="There are no invoices yet.">
       view cell(entry, field) { <Cell entry={entry} field={field}/> }
     </DataTable>

@@ -1,6 +1,10 @@
 import random
 import test_tabs { BrowserTab, css, open_tab, role }
-import ../helpers { backup_of, issue, restore_in, stored_invoices, write_invoice }
+import ../helpers {
+  backup_of, credit, issue, open_issued, restore_in, stats, stored_invoices, write_invoice,
+  write_note,
+}
+import ../rules/samples { plain }
 
 with test_tabs
 
@@ -236,4 +240,64 @@ test "taking back a change that wasn't saved never erases another tab's invoice"
   first.reload()
   issue(first)
   expect first.title() == "Invoice 2027-002 for Bo"
+}
+
+test "a damaged note is hidden and warned of, its number is passed over, and a backup has it" {
+  set_time_limit(180s)
+  tab = open_issued(plain)
+  credit(tab, ["1"])
+  contents = backup_of(tab)
+  damaged = damage(tab, `"amount":25.00`, `"amount":26.00`)
+  tab.reload()
+  expect tab.has_text(role(:alert), "can’t be read") and tab.title() == "Invoice 2027-001 for Bo"
+  expect stats(tab)[0] == "€100.00" and not tab.has_text(css("body"), "CN-2027-001")
+
+  tab.click("Bo")
+  write_note(tab, ["2"])
+  tab.click("Issue")
+  expect tab.value("Credit note number") == "CN-2027-002"
+  tab.click("Keep editing")
+
+  restore_in(tab, contents)
+  expect stats(tab)[0] == "€75.00" and not tab.has_text(css("body"), "can’t be read")
+  expect tab.stored(:unsent, "ledger.unread") == damaged
+}
+
+test "a backup from before a note was issued brings it back with what it rests on" {
+  set_time_limit(240s)
+  tab = open_issued(plain)
+  credit(tab, ["1"])
+  early_backup = backup_of(tab)
+  tab.click("Sheet")
+  credit(tab, ["2"])
+  (was, now) = each((`"due":100.00`, `"due":900.00`), (`"amount":25.00`, `"amount":26.00`))
+
+  away = open_tab("/", browser: "away")
+  restore_in(away, backup_of(tab).replace(was, now))
+  expect away.has_text(css(".toast"), "can’t be read")
+    and away.has_text(css(".toast"), "CN-2027-002.")
+  expect not away.has_text(css(".screen"), "CN-2027")
+
+  _ = damage(tab, was, now)
+  tab.reload()
+  write_invoice(tab, "Cy", "7")
+  issue(tab)
+  tab.click("All invoices")
+  expect tab.has_text(css(".screen"), "Credit note CN-2027-002 isn’t listed or counted")
+  restore_in(tab, early_backup)
+  expect stats(tab)[0] == "€32.00" and not tab.has_text(css(".screen"), "isn’t listed")
+}
+
+test "a note that's given a damaged one's number doesn't get its refund" {
+  set_time_limit(180s)
+  tab = open_issued(plain)
+  tab.click("It has been paid")
+  write_note(tab, ["1"])
+  issue(tab)
+  tab.click("It has been refunded")
+  _ = damage(tab, `"amount":25.00`, `"amount":26.00`)
+  tab.reload()
+  write_note(tab, ["2"])
+  helpers.issue_note_as(tab, "CN-2027-001")
+  expect stats(tab) == ["—", "—", "€100.00", "€50.00"]
 }

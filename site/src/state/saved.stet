@@ -87,6 +87,7 @@ pub fn restore(found: Backup) {
   archive.change(it => {
     it.merge(found.ledger)
     it.merge_notes(found.ledger)
+    it.bring_back()
   })
 
   merged = copy @books
