@@ -59,7 +59,7 @@ test "an invoice is cancelled by its quantities, and not by its amount" {
   expect not is_cancelled(Document(nothing, today), [])
 }
 
-// The rest compares the notes with the ticket's three steps, worked out in whole cents.
+// The rest compares the notes with README.md's three steps, worked out in whole cents.
 
 fn nearest(amount: Int, numerator: Int, denominator: Int) -> Int {
   if denominator == 0 { return 0 }

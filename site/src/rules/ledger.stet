@@ -6,6 +6,7 @@ import ./invoice { kept_suffix }
 import ./note { CreditNote }
 import ./numbering { is_number }
 import ./problems { is_ready, problems_in }
+import ./together { are_right }
 
 // This has its own copy of every word, figure and page break, and refers to nothing outside.
 pub type Issued { pub readonly number: Text, pub readonly document: Document }
@@ -56,6 +57,11 @@ pub type Ledger {
   claim every given in @credit_notes {
     any entry in @issued { entry.number == given.invoice_number() }
   }
+  // An invoice's notes come to the right figures together, so they never credit more than it
+  // charged. overcrediting.stet proves that from this.
+  claim every entry in @issued {
+    are_right(entry.document, credits_in(@credit_notes, entry.number))
+  }
   // Nothing changes or removes an invoice or a note that has been issued.
   claim every method { keeps(old self, self) }
 
@@ -88,6 +94,10 @@ pub Ledger is StandIn {
 
     books
   }
+}
+
+pub spec fn credits_in(notes: [CreditNote], number: Str) -> [Credit] {
+  notes.filter(given => given.invoice_number() == number).map(given => given.document.credit)
 }
 
 pub spec fn keeps(before: Ledger, after: Ledger) -> Bool {
@@ -240,7 +250,7 @@ pub fn salvage(text: Str) -> Ledger {
 
   notes = json.try_decode<UnreadNotes>(text) else return sound
   for stored in notes.credit_notes + notes.set_aside {
-    given = json.try_decode<CreditNote>(stored.text()) else continue
+    given = json.decode_saved<CreditNote>(stored.text()) catch _ { continue }
     if sound.lacks_what_precedes(given) {
       sound.set_aside.push(given)
     } else {

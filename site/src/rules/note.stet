@@ -10,6 +10,7 @@ import ./measures
 import ./money { Quantity }
 import ./numbering { is_number }
 import ./paging { Sheet, is_carried_through, paginate }
+import ./together { quantity_on }
 
 // There's a quantity for each of the invoice's lines. Unless a date is chosen, it's dated today.
 pub data NoteDraft { quantities: List<Quantity>, reason: Text = "", date: Date? = none }
@@ -49,6 +50,16 @@ pub fn lay_out(
   address: Str,
   today: Date,
 ) -> NoteDocument? {
+  claim (result is none) == not credit.is_left(original.document, earlier, draft.quantities)
+  claim if result is some(made) {
+    made.reason == draft.reason
+      and made.date == (draft.date else today)
+      and made.source == source_in(original, address)
+      and every i in 0..draft.quantities.size {
+        quantity_on(i, made.credit.rows) == draft.quantities[i]
+      }
+  }
+
   if not credit.is_left(original.document, earlier, draft.quantities) { return none }
   source = source_in(original, address)
   figures = Credit(original.document, earlier, draft.quantities)

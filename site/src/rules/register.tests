@@ -14,7 +14,7 @@ data Hour { was_paid: Bool, is_refunded: Bool = false }
 fn euros(hours: Int) -> Text { "€{25 * hours}.00" }
 
 // The model counts in hours of the plain invoice, each of which is 25.00.
-test "in whatever order she credits, is paid and refunds, the totals are the ticket's" (
+test "in whatever order she credits, is paid and refunds, the totals agree with a model" (
   deeds: List<Deed>,
   is_late: Bool,
 ) {

@@ -47,7 +47,9 @@ action restore(file: File) {
 
 fn report(found: Backup, is_whole: Bool) {
   clashes = found.ledger.issued.filter(entry => not saved.books.has_same(entry))
-  notes = (found.ledger.credit_notes + found.ledger.set_aside).filter(given => not saved.books.credit_notes.has(given))
+  notes = (found.ledger.credit_notes + found.ledger.set_aside).filter(
+    given => not saved.books.credit_notes.has(given)
+  )
   left_out = clashes.map(entry => entry.number) + notes.map(given => given.number)
   if is_whole and left_out.is_empty() {
     toasts.show("Restored what this browser was missing.", kind: :success)
