@@ -115,6 +115,7 @@ fn taken_from_each(line_count: Size, rows: [Row]) -> List<Taken> {
 
   var taken = List.filled(line_count, Taken {})
   for at, row in rows {
+    // Each line has the sum of its rows so far.
     invariant taken.size == line_count
     invariant every i in 0..line_count { is_taken(taken[i], i, rows[..at]) }
 

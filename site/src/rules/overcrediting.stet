@@ -110,22 +110,9 @@ proof fn line_is_within(i: Size, original: Document, rows: [Row]) {
   require i < original.invoice.lines.size and is_right_on(i, original, rows)
   claim is_line_within(i, original, rows)
 
-  (line, charged) = (original.invoice.lines[i], original.bill.charges[i])
+  charged = original.bill.charges[i]
   prove amount_on(i, rows) == full_on(i, rows) - discount_on(i, rows)
-  product_is_within(
-    full_on(i, rows).units,
-    charged.full.units,
-    line.terms.price.units,
-    quantity_on(i, rows).units,
-    line.quantity.units,
-  )
   share_is_within(discount_on(i, rows), charged.discount, full_on(i, rows), charged.full)
-}
-
-proof fn product_is_within(cents: Int, most: Int, price: Int, quantity: Int, all: Int) {
-  require price >= 0 and 0 <= quantity <= all
-  require is_rounded(cents, price, quantity, 100) and is_rounded(most, price, all, 100)
-  claim 0 <= cents <= most and (cents == most or quantity < all)
 }
 
 // Neither the share of a discount nor what it leaves is more than the invoice's.
@@ -134,13 +121,6 @@ proof fn share_is_within(share: Money, discount: Money, part: Money, total: Mone
   require is_in_proportion(share, discount, part, total)
   claim is_within(share, discount, part == total)
   claim is_within(part - share, total - discount, part == total)
-}
-
-// Nor is the tax on a smaller amount, or what that leaves.
-proof fn tax_is_within(tax: Int, most: Int, amount: Int, all: Int, rate: Int, per: Int) {
-  require 0 <= amount <= all and 0 <= rate <= per and per > 0
-  require is_rounded(tax, amount, rate, per) and is_rounded(most, all, rate, per)
-  claim 0 <= tax <= most and 0 <= amount - tax <= all - most
 }
 
 spec fn is_rate_within(charged: Band, total: Total, is_all: Bool) -> Bool {
@@ -157,11 +137,6 @@ proof fn rate_is_within(charged: Band, total: Total, is_all: Bool) {
   claim is_rate_within(charged, total, is_all)
 
   share_is_within(total.discount, charged.discount, total.discountable, charged.discountable)
-  left = total.discountable + total.expenses - total.discount
-  all = charged.discountable + charged.expenses - charged.discount
-  rate = charged.tax.rate.units
-  per = if charged.tax.is_included { 100_000 + rate } else { 100_000 }
-  tax_is_within(total.tax_amount.units, charged.tax_amount.units, left.units, all.units, rate, per)
 }
 
 proof fn amounts_are_within(charged: Band, original: Document, rows: [Row]) {

@@ -129,10 +129,6 @@ pub proof fn rate_has_its_rows(tax: Tax, rows: [Row], rates: [Band]) {
     only_band_at(rates, at)
     prove rates[at].discountable == amount_at(tax, false, rows)
     prove rates[at].expenses == amount_at(tax, true, rows)
-  } else {
-    prove total_at(tax, rates) == total_at(tax, [])
-    prove every i in 0..rows.size { rows.map(row => row.charge)[i].tax != tax }
-    prove every row in rows { row.charge.tax != tax }
   }
 }
 
