@@ -1,5 +1,8 @@
 import test_tabs { css, in_row, open_tab, role }
-import ./helpers { due, issue, stored_invoices, write_invoice }
+import ./helpers {
+  credit, due, issue, open_issued, stored_invoices, stored_notes, write_invoice, write_note,
+}
+import ./rules/samples { mixed }
 
 with test_tabs
 
@@ -96,4 +99,30 @@ test "clicking and typing at random never changes or loses an issued invoice" {
   tab.click("All invoices")
   tab.click(in_row("2027-001", "Bo"))
   expect tab.texts(css(".sheet")) == sheets
+}
+
+test "clicking and typing at random around a credit note never changes or loses one" {
+  set_time_limit(300s)
+  tab = open_issued(mixed)
+  credit(tab, ["1", "1"])
+  write_note(tab, ["2"])
+  expect stored_notes(tab).size == 1
+  for _ in 0..4 {
+    kept = stored_notes(tab)
+    always(
+      () => stored_notes(tab).join("\n").starts_with(kept.join("\n")),
+      () => tab.run_random_steps(20),
+    )
+  }
+}
+
+test "a credit note and its draft fit a phone and a tablet" {
+  set_time_limit(180s)
+  tab = open_issued(mixed)
+  tab.resize(each(360, 860), 740)
+  write_note(tab, ["1", "1"])
+  for control in ["Issue", "Issue and freeze", "Open its invoice", "All invoices"] {
+    tab.click(control)
+    expect not tab.overflows_horizontally(css("html, .sheet"))
+  }
 }

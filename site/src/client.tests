@@ -2,7 +2,7 @@
 // the page's own code.
 import random
 import test_tabs { BrowserTab, css, open_tab }
-import ./helpers { backup_of, issue, open_with, restore_in }
+import ./helpers { backup_of, credit_line, issue, open_issued, open_with, restore_in, write_note }
 import ./rules/invoice { Invoice, Party }
 import ./rules/line { Discount, Kind, Line, Tax, Terms }
 import ./rules/money { Hundredths, Money, Percent }
@@ -169,4 +169,54 @@ test "she gets every figure on an issued invoice, after a reload and from a back
   away.click("Bo")
   expect away.texts(css(".sheet")) == as_issued
   check_printout(away, draft.lines.size)
+}
+
+// Returns the lines' amounts, the overall discount, the tax and the total.
+fn sums_on(tab: BrowserTab) -> List<Int> {
+  [".amount", ".tax-table td:nth-child(3)", ".tax-table td:nth-child(5)", ".due dd"].map(
+    selector => cents_in(tab, selector)
+  )
+}
+
+// A note's figures may each be a cent from her own, but they have to add up.
+fn check_note(tab: BrowserTab) {
+  var subtotal = 0
+  for index in 0..tab.texts(css(".sheet")).size {
+    sheet = ".sheet:nth-child({index + 1})"
+    expect cents_in(tab, "{sheet} .brought td") == subtotal
+    subtotal += cents_in(tab, "{sheet} .amount")
+    expect cents_in(tab, "{sheet} .carry:not(.brought) td") == subtotal
+  }
+
+  credited = cents_in(tab, ".due dd")
+  expect credited > 0 and subtotal + cents_in(tab, ".totals > :not(.due) dd") == credited
+  expect cents_in(tab, ".tax-table td:nth-child(2)") == subtotal
+  expect cents_in(tab, ".tax-table td:nth-child(6)") == credited
+  for text in tab.texts(css(".line")) {
+    if text.contains("expense") { expect text.contains("at cost") and not text.contains("−") }
+  }
+}
+
+test "each of two credit notes adds up, and together they come to the invoice" {
+  set_time_limit(240s)
+  draft = mixed_invoice(4, :percent(33.333))
+  tab = open_issued(draft)
+  charged = sums_on(tab)
+  write_note(tab, [])
+  for i in 0..draft.lines.size by 5 {
+    credit_line(tab, i + 1, Hundredths.units(draft.lines[i].quantity.units / 3).text())
+  }
+
+  issue(tab)
+  check_note(tab)
+  first = sums_on(tab)
+
+  tab.click("Open its invoice")
+  write_note(tab, [])
+  tab.click("Credit everything left")
+  issue(tab)
+  tab.reload()
+  check_note(tab)
+  second = sums_on(tab)
+  expect List.filled_by(charged.size, i => first[i] + second[i]) == charged
 }

@@ -57,7 +57,14 @@ pub fn backup_of(tab: BrowserTab) -> List<u8> {
   (tab.downloads().last() else panic("it was downloaded")).body
 }
 
-data StoredLedger is Json { issued: List<json.RawJson> }
+data StoredLedger is Json { issued: List<json.RawJson>, credit_notes: List<json.RawJson> = [] }
+
+// Returns the text of each credit note, just as the browser has it.
+pub fn stored_notes(tab: BrowserTab) -> List<Text> {
+  text = tab.stored(:unsent, "ledger") else return []
+  stored = json.try_decode<StoredLedger>(text) else return []
+  stored.credit_notes.map(given => Text(given.text()))
+}
 
 // Returns the text of each issued invoice, just as the browser has it.
 pub fn stored_invoices(tab: BrowserTab) -> List<Text> {

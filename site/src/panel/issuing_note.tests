@@ -190,6 +190,8 @@ test "a long note keeps its lines' numbers, carries its subtotal and fits its pa
   expect tab.texts(css(".carry td"))
     == ["140.00", "140.00", "310.00", "310.00", "480.00", "480.00", "590.00"]
   expect due(tab) == "€590.00"
+  tab.set_printing(false)
+  expect helpers.stats(tab)[0] == "€10.00"
 }
 
 test "the longest reason that's allowed fits its paper, even with a table of rates" {

@@ -165,3 +165,17 @@ test "a backup carries what's to refund, and what has been refunded" {
   restore_in(away, early)
   expect stats(away) == ["—", "—", "€75.00", "—"]
 }
+
+const first_ledger: Str = embed "../rules/golden/first-ledger.json"
+
+test "a backup from before there were credit notes is restored, and its invoice can be credited" {
+  set_time_limit(120s)
+  tab = open_tab("/")
+  restore_in(tab, `{"desk":{"drafts":[],"prices":[],"paid":[]},"ledger":` + first_ledger + "}")
+  expect tab.stored(:unsent, "ledger") == first_ledger
+  tab.click(css("tbody tr:first-child .row-link"))
+  write_note(tab, [])
+  tab.click("Credit everything left")
+  issue(tab)
+  expect helpers.due(tab) == "€306.95"
+}

@@ -40,6 +40,7 @@ test "a note prints its own lines and rates, and nothing about paying" {
 }
 
 test "an invoice lists its notes and what remains, and still prints its own amount" {
+  set_time_limit(120s)
   tab = open_with_ledger(partly_credited())
   expect tab.texts(css(".credits li"))
     == ["N1 8 January 2027 −€271.40", "N2 8 January 2027 −€69.49", "What remains €783.82"]
@@ -47,6 +48,7 @@ test "an invoice lists its notes and what remains, and still prints its own amou
 }
 
 test "New invoice from a note acts as from its invoice" {
+  set_time_limit(120s)
   var books = partly_credited()
   books.merge(issue_all([Invoice { ..mixed, id: "b", sender: mixed.client, payment: "Cash" }]))
   books.merge(issue_all([Invoice { ..mixed, id: "c", payment: "IBAN NEW", days_to_pay: 30 }]))
