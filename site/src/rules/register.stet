@@ -17,7 +17,7 @@ pub table Status | label: Str  | tone: Literal {
   overdue        | "Overdue"   | "danger"
   paid           | "Paid"      | "success"
   cancelled      | "Cancelled" | ""
-  credited       | "Credited"  | "hue-2"
+  credited       | "Credited"  | ""
   to_refund      | "To refund" | "warning"
   refunded       | "Refunded"  | "success"
   example        | "Example"   | ""
