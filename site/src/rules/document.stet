@@ -3,6 +3,7 @@
 import json { Json }
 import time { Date }
 import ./bill { Bill, is_bill_for }
+import ./columns { Columns, columns_for, has_room_for }
 import ./invoice { Invoice }
 import ./measures
 import ./paging { Sheet, is_carried_through, paginate }
@@ -14,6 +15,8 @@ pub type Document {
   pub readonly date: Date,
   pub readonly bill: Bill,
   pub readonly sheets: List<Sheet>,
+  // Invoices that were issued before a column could be left out don't have this, and keep both.
+  pub readonly columns: Columns = :both,
 }
   claim @bill.charges.size == @invoice.lines.size
   claim every sheet in @sheets { sheet.start <= sheet.end <= @invoice.lines.size }
@@ -23,18 +26,21 @@ pub type Document {
     and last.end == @invoice.lines.size
     and last.carried == @bill.subtotal
   claim if @invoice.date is some(chosen) { @date == chosen }
+  claim every charge in @bill.charges { has_room_for(@columns, charge) }
 
-pub Document is Json
+pub Document is Json { omits_defaults = true }
 
 pub fn Document.new(take invoice: Invoice, today: Date) -> Document {
   claim result.invoice == invoice and result.bill == Bill(invoice.lines, invoice.discount)
+  claim result.columns == columns_for(invoice.lines)
 
   bill = Bill(invoice.lines, invoice.discount)
   heights = invoice.lines.map(measures.line_height)
   amounts = bill.charges.map(charge => charge.amount)
   sheets = paginate(heights, amounts, measures.room_for(invoice, bill.bands))
   date = invoice.date else today
-  Document { invoice, date, bill, sheets }
+  columns = columns_for(invoice.lines)
+  Document { invoice, date, bill, sheets, columns }
 }
 
 pub fn Document.with_id(self, id: Str) -> Document {

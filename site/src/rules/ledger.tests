@@ -53,6 +53,15 @@ test "an invoice that no longer adds up isn't read" {
   expect not is_read_with(json.encode(issue_all([one_hour])).replace(`"date":null,`, ""), was, now)
 }
 
+test "nor is one whose columns would hide its tax, its discount or an expense" {
+  var discounted = plain, passed_on = plain
+  discounted.lines[0].discount = :amount(0.01)
+  passed_on.lines[0].terms.kind = :expense
+  (draft, was) =
+    each((one_hour, "only_tax"), (discounted, "only_discount"), (passed_on, "only_discount"))
+  expect not is_read_with(json.encode(issue_all([draft])), was, "neither")
+}
+
 test "nor is one that couldn't have been issued" {
   (was, now) = each(
     (`"number":"A"`, `"number":""`),
