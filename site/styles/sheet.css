@@ -94,6 +94,12 @@
   white-space: nowrap;
 }
 
+/* The description takes the room of a column that's left out. It only gets wider, so a line needs
+   no more height than it was measured at. */
+.columns-only_discount .line-grid { grid-template-columns: 22px 332px 68px 88px 76px 96px }
+.columns-only_tax .line-grid { grid-template-columns: 22px 348px 68px 88px 60px 96px }
+.columns-neither .line-grid { grid-template-columns: 22px 408px 68px 88px 96px }
+
 .line-grid > :nth-child(-n + 2) { text-align: left }
 .line-grid.heads { height: 28px; padding-top: 5px; border-bottom: 1.5px solid var(--ink) }
 .line { padding: 6px 0 5px; border-bottom: 1px solid var(--rule) }

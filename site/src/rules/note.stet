@@ -25,7 +25,8 @@ pub fn source_in(original: Issued, address: Str) -> Source {
   Source { invoice: original.number, date: frozen.date, heading, discount: frozen.invoice.discount }
 }
 
-// A note that's been worked out and laid out. Like an invoice's, it has all that the sheets show.
+// A note that's been worked out and laid out. It has all that the sheets show, and is printed in
+// its invoice's columns.
 pub type NoteDocument {
   pub readonly source: Source,
   // How many of the invoice's notes came before this one.

@@ -74,7 +74,7 @@ pub view DraftNoteWorkspace(original: Issued) {
     // The printer always gets these, and never the fields.
     if @finished is some(document) {
       <div class="proof" class.print-only={not @is_proof_shown}>
-        <NoteSheets document={document} number={none}/>
+        <NoteSheets document={document} columns={original.document.columns} number={none}/>
       </div>
     }
     if @is_issuing {
@@ -124,7 +124,7 @@ pub view NoteWorkspace(given: CreditNote, original: Issued) {
         </label>
       </section>
     </aside>
-    <NoteSheets document={given.document} number={given.number}/>
+    <NoteSheets document={given.document} columns={original.document.columns} number={given.number}/>
   </div>
 }
 

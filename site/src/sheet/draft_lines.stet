@@ -35,7 +35,7 @@ pub view Lines(document: Document, index: Size, board: sortable.board<Row, Int>)
 
   if has_lines {
     <div class="line-grid heads" aria-hidden="true">
-      for head in wording.column_heads(invoice.style) { <span>{head}</span> }
+      for head in wording.column_heads(invoice.style, :both) { <span>{head}</span> }
     </div>
   }
   if index > 0 {

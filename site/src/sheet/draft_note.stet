@@ -31,7 +31,7 @@ pub view DraftNoteSheet(
 
   task start_afresh { fields.forget_typing() }
 
-  style = source.heading.style
+  (style, columns) = (source.heading.style, original.document.columns)
 
   <div class="sheets draft">
     <section
@@ -42,8 +42,8 @@ pub view DraftNoteSheet(
       <NoteLetterhead source={source} number={none}>
         <DateField date={date} on.enter={crediting.change(original, it => it.date = value)}/>
       </NoteLetterhead>
-      <table aria-label="The invoice’s lines">
-        <ColumnHeads style={style}/>
+      <table class="columns-{columns.name}" aria-label="The invoice’s lines">
+        <ColumnHeads style={style} columns={columns}/>
         <tbody>
           for index, line in original.document.invoice.lines key index {
             <tr class="line-grid line">
@@ -56,10 +56,12 @@ pub view DraftNoteSheet(
                 next={if index + 1 < left.size { "credit-{index + 1}" } else { "reason" }}
                 on.enter={crediting.change(original, it => it.quantities[index] = value)}
               />
-              <Figures line={line} charge={@charges.get(index)} look={style}/>
+              <Figures line={line} charge={@charges.get(index)} look={style} columns={columns}/>
             </tr>
           }
-          if figures is some(credited) { <Carry label="Subtotal" amount={credited.subtotal}/> }
+          if figures is some(credited) {
+            <Carry label="Subtotal" amount={credited.subtotal} columns={columns}/>
+          }
         </tbody>
       </table>
       <NoteClosing source={source} figures={figures}>

@@ -1,4 +1,5 @@
 // An invoice as it's printed. These views read nothing but the document that they're given.
+import ../rules/columns { Columns }
 import ../rules/document { Document }
 import ../rules/figures { date_text, minus_text, money_text, percent_text, quantity_text }
 import ../rules/line { Charge, Discount, Line }
@@ -28,13 +29,19 @@ pub view PrintedSheets(document: Document, number: Text?) {
             }
           </Letterhead>
         }
-        <Lines sheets={document.sheets} index={index} style={invoice.style}>
+        <Lines
+          sheets={document.sheets}
+          index={index}
+          style={invoice.style}
+          columns={document.columns}
+        >
           view row(at) {
             <Row
               position={at + 1}
               line={invoice.lines[at]}
               charge={bill.charges[at]}
               look={invoice.style}
+              columns={document.columns}
             />
           }
         </Lines>
@@ -56,60 +63,76 @@ pub view PrintedSheets(document: Document, number: Text?) {
   </div>
 }
 
-pub view Lines(sheets: [Sheet], index: Size, style: Style, row: view(Size)) {
+pub view Lines(sheets: [Sheet], index: Size, style: Style, columns: Columns, row: view(Size)) {
   sheet = sheets[index]
 
-  <table aria-label="Lines on sheet {index + 1}">
-    if sheet.end > sheet.start { <ColumnHeads style={style}/> }
+  <table class="columns-{columns.name}" aria-label="Lines on sheet {index + 1}">
+    if sheet.end > sheet.start { <ColumnHeads style={style} columns={columns}/> }
     <tbody>
       if index > 0 {
-        <Carry class="brought" label="Brought forward" amount={sheet.brought}/>
+        <Carry class="brought" label="Brought forward" amount={sheet.brought} columns={columns}/>
       }
       for at in sheet.start..sheet.end { row(at) }
-      <Carry label={wording.carry_label(index == sheets.size - 1)} amount={sheet.carried}/>
+      <Carry
+        label={wording.carry_label(index == sheets.size - 1)}
+        amount={sheet.carried}
+        columns={columns}
+      />
     </tbody>
   </table>
 }
 
-pub view ColumnHeads(style: Style) {
+pub view ColumnHeads(style: Style, columns: Columns) {
   <thead>
     <tr class="line-grid heads">
-      for head in wording.column_heads(style) { <th>{head}</th> }
+      for head in wording.column_heads(style, columns) { <th>{head}</th> }
     </tr>
   </thead>
 }
 
-pub view Carry(label: Str, amount: Money, ...tr) {
-  <tr class="carry" ...><th scope="row" colspan="6">{label}</th><td>{money_text(amount)}</td></tr>
+pub view Carry(label: Str, amount: Money, columns: Columns, ...tr) {
+  before_amount = 4 + [columns.has_discount, columns.has_tax].count(is_printed => is_printed)
+
+  <tr class="carry" ...>
+    <th scope="row" colspan={before_amount}>{label}</th>
+    <td>{money_text(amount)}</td>
+  </tr>
 }
 
-pub view Row(position: Int, line: Line, charge: Charge, look: Style) {
+pub view Row(position: Int, line: Line, charge: Charge, look: Style, columns: Columns) {
   <tr class="line-grid line">
     <td class="position">{position}</td>
     <td class="description">{line.description}</td>
     <td>
       {quantity_text(line.quantity)}<small>{wording.unit(line.terms.kind, line.quantity)}</small>
     </td>
-    <Figures line={line} charge={charge} look={look}/>
+    <Figures line={line} charge={charge} look={look} columns={columns}/>
   </tr>
 }
 
 // A row's cells from its price onward. On a credit note's draft, a line may have no charge.
-pub view Figures(line: Line, charge: Charge?, look: Style) {
+pub view Figures(line: Line, charge: Charge?, look: Style, columns: Columns) {
   tax = line.terms.tax
 
-  <td><Figure text={money_text(line.terms.price)}/><small>{wording.basis(tax, look)}</small></td>
   <td>
-    if line.is_expense() {
-      <span class="at-cost">"at cost"</span>
-    } else if line.discount is :percent(percent) {
-      {percent_text(percent)}
-      if charge is some(it) { <small><Figure text={minus_text(it.discount)}/></small> }
-    } else if charge is some(it) and it.discount != 0 {
-      <Figure text={minus_text(it.discount)}/>
-    }
+    <Figure text={money_text(line.terms.price)}/>
+    if columns.has_tax { <small>{wording.basis(tax, look)}</small> }
   </td>
-  <td data-label={look.tax_name.label}>{percent_text(tax.rate)}</td>
+  if columns.has_discount {
+    <td>
+      if line.is_expense() {
+        <span class="at-cost">"at cost"</span>
+      } else if line.discount is :percent(percent) {
+        {percent_text(percent)}
+        if charge is some(it) { <small><Figure text={minus_text(it.discount)}/></small> }
+      } else if charge is some(it) and it.discount != 0 {
+        <Figure text={minus_text(it.discount)}/>
+      }
+    </td>
+  }
+  if columns.has_tax {
+    <td data-label={look.tax_name.label}>{percent_text(tax.rate)}</td>
+  }
   <td class="amount">
     if charge is some(it) { <Figure text={money_text(it.amount)} room={14}/> }
   </td>

@@ -1,12 +1,13 @@
 // A credit note as it's printed, and the parts of it that its draft shares.
+import ../rules/columns { Columns }
 import ../rules/credit { Credit }
 import ../rules/figures { date_text }
 import ../rules/note { NoteDocument, Source }
 import ./parts { Number, Paper, TaxTable, Totals }
 import ./printed { Lines, OverallDiscount, Row }
 
-// `number` is none for a draft.
-pub view NoteSheets(document: NoteDocument, number: Text?) {
+// The `columns` are its invoice's. `number` is none for a draft.
+pub view NoteSheets(document: NoteDocument, columns: Columns, number: Text?) {
   (source, sheets) = (document.source, document.sheets)
   title = if number is some(given) { "Credit note {given}" } else { "Draft credit note" }
 
@@ -18,7 +19,7 @@ pub view NoteSheets(document: NoteDocument, number: Text?) {
             {date_text(document.date)}
           </NoteLetterhead>
         }
-        <Lines sheets={sheets} index={index} style={source.heading.style}>
+        <Lines sheets={sheets} index={index} style={source.heading.style} columns={columns}>
           view row(at) {
             credited = document.credit.rows[at]
             <Row
@@ -26,6 +27,7 @@ pub view NoteSheets(document: NoteDocument, number: Text?) {
               line={credited.line}
               charge={credited.charge}
               look={source.heading.style}
+              columns={columns}
             />
           }
         </Lines>

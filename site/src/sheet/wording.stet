@@ -1,19 +1,16 @@
 // The words that a sheet prints beside its figures.
+import ../rules/columns { Columns }
 import ../rules/figures { percent_text }
 import ../rules/line { Kind, Tax }
 import ../rules/money { Quantity }
 import ../rules/style { Style }
 
-pub fn column_heads(style: Style) -> List<Text> {
-  [
-    "#",
-    "Description",
-    "Qty",
-    "Price",
-    "Discount",
-    style.tax_name.label,
-    "Amount {style.currency.code}",
-  ]
+pub fn column_heads(style: Style, columns: Columns) -> List<Text> {
+  var heads: List<Text> = ["#", "Description", "Qty", "Price"]
+  if columns.has_discount { heads.push("Discount") }
+  if columns.has_tax { heads.push(style.tax_name.label) }
+  heads.push("Amount {style.currency.code}")
+  heads
 }
 
 pub fn unit(kind: Kind, quantity: Quantity) -> Text {
