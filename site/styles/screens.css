@@ -29,9 +29,9 @@
 
   .line-grid.heads, .position { display: none }
   .line-grid { grid-template-columns: 17% 23% 19% 16% 25%; row-gap: 6px; padding: 10px 0 6px }
-  .columns-only_discount .line-grid { grid-template-columns: 33% 23% 19% 25% }
-  .columns-only_tax .line-grid { grid-template-columns: 36% 23% 16% 25% }
-  .columns-neither .line-grid { grid-template-columns: 52% 23% 25% }
+  .columns-only_discount .line-grid { grid-template-columns: 26% 23% 19% 32% }
+  .columns-only_tax .line-grid { grid-template-columns: 29% 23% 16% 32% }
+  .columns-neither .line-grid { grid-template-columns: 45% 23% 32% }
   .line [data-label]::after { content: attr(data-label); display: block; color: var(--faint); font-size: 10.5px }
   .description { grid-column: 1 / -1; font-size: 15px; line-height: 20px }
   .draft .description { padding-right: 96px }

@@ -1,5 +1,6 @@
 // Invoices that the rules' tests share.
 import time { Date }
+import ./columns { Columns }
 import ./document { Document }
 import ./invoice { Invoice, Party }
 import ./ledger { Issued, Ledger }
@@ -47,6 +48,17 @@ pub const mixed = Invoice {
     },
   ],
   discount: :amount(50.00),
+}
+
+// Takes away whatever would bring any other column.
+pub fn kept_to(columns: Columns, take draft: Invoice) -> Invoice {
+  for edit line in draft.lines {
+    if not columns.has_tax { line.terms.tax.rate = 0 }
+    if not columns.has_discount { (line.terms.kind, line.discount) = (:hours, :nothing) }
+  }
+
+  expect Document(draft, today).columns == columns
+  draft
 }
 
 // Each is numbered by its id.

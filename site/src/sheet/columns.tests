@@ -1,6 +1,8 @@
 // Which columns the lines are printed in.
 import test_tabs { BrowserTab, css, open_tab }
-import ../helpers { backup_of, due, issue, restore_in, write_invoice, write_note }
+import ../helpers { backup_of, due, issue, open_issued, restore_in, write_invoice, write_note }
+import ../rules/columns { Columns }
+import ../rules/samples { kept_to, mixed }
 
 with test_tabs
 
@@ -159,6 +161,47 @@ test "every sheet has the column that only the last line needs" {
   issue(tab)
   expect heads(tab) == List.filled(4, Text(with_vat)) and due(tab) == "€600.70"
   expect tab.texts(css(".carry:not(.brought) td")) == sums
+}
+
+// Returns where each of a row's figures has its left and right edges, in whole pixels.
+fn edges_in(tab: BrowserTab, row: Str) -> List<(F64, F64)> {
+  tab.bounding_boxes(css("{row} > :nth-child(n + 3)"))
+    .map(box => (box.x.round(), (box.x + box.width).round()))
+}
+
+fn expect_closed_up(tab: BrowserTab, columns: Columns, is_phone: Bool) {
+  edges = edges_in(tab, ".line:first-child")
+  expect edges.size
+    == 3 + (if columns.has_discount { 1 } else { 0 }) + (if columns.has_tax { 1 } else { 0 })
+  for i in 1..edges.size { expect edges[i].0 == edges[i - 1].1 }
+
+  subtotal = tab.bounding_box(css(".carry td"))
+  expect edges[edges.size - 1].1 == (subtotal.x + subtotal.width).round()
+  expect not tab.overflows_horizontally(css("html, .sheet"))
+
+  // A phone has no heads, and has the description on a row of its own.
+  if is_phone { return }
+  description = tab.bounding_boxes(css(".description"))[0]
+  expect edges[0].0 == (description.x + description.width).round()
+  expect edges_in(tab, ".line-grid.heads") == edges
+}
+
+test "the figures close up to the right margin, under their heads, on any screen and on paper" {
+  set_time_limit(240s)
+  columns = each(Columns.all)
+  tab = open_issued(kept_to(columns, mixed))
+  for is_note in [false, true] {
+    if is_note { write_note(tab, ["1"]) }
+    for width in [1280, 360] {
+      tab.resize(width, 800)
+      expect_closed_up(tab, columns, width == 360)
+    }
+
+    tab.resize(793, 1122)
+    tab.set_printing(true)
+    expect_closed_up(tab, columns, false)
+    tab.set_printing(false)
+  }
 }
 
 // The last release to print every column saved this. Don't write it again. It has an invoice and a

@@ -1,7 +1,9 @@
 import test_tabs { BrowserTab, css, open_tab }
 import ../helpers { issue, open_with }
+import ../rules/columns { Columns }
 import ../rules/invoice { Invoice, Party }
 import ../rules/line { Tax, Terms }
+import ../rules/samples { kept_to }
 import ../rules/style
 
 with test_tabs
@@ -56,6 +58,7 @@ fn awkward_invoice(paper: style.Paper) -> Invoice {
       price: 1.00,
       tax: Tax { rate: money.Percent(id % 9), is_included: id % 4 == 0 },
     },
+    discount: if id == 0 { :percent(10) } else { :nothing },
   })
 
   party = Party { name: awkward_texts[1].repeat(4), details: awkward_texts[0].repeat(5) }
@@ -76,16 +79,24 @@ fn sheet_heights(tab: BrowserTab) -> List<F64> {
   tab.bounding_boxes(css(".sheet")).map(box => box.height)
 }
 
+fn lines_on_each_sheet(tab: BrowserTab) -> List<List<Text>> {
+  List.filled_by(
+    sheet_heights(tab).size,
+    i => tab.texts(css(".sheet:nth-child({i + 1}) .position")),
+  )
+}
+
 // A sheet grows if what's on it doesn't fit, so this compares the rules' measures with the
 // browser's.
-test "awkward text never makes a sheet taller than its paper" {
-  set_time_limit(120s)
+test "awkward text never makes a sheet taller than its paper, or moves a line, in any columns" {
+  set_time_limit(240s)
   paper = each(style.Paper.a4, style.Paper.letter)
-  tab = open_with(awkward_invoice(paper))
+  tab = open_with(kept_to(each(Columns.all), awkward_invoice(paper)))
+  as_typed = lines_on_each_sheet(tab)
   on_screen = sheet_heights(tab)
   expect on_screen.size > 5 and on_screen.all(height => height == F64(paper.height))
   tab.set_printing(true)
-  expect sheet_heights(tab) == on_screen
+  expect sheet_heights(tab) == on_screen and lines_on_each_sheet(tab) == as_typed
   expect tab.texts(css(".position")) == List.filled_by(60, i => "{i + 1}")
 }
 
@@ -98,6 +109,7 @@ test "only the sheets are printed, one under another from the top" {
 }
 
 test "the largest figures stay inside their columns" {
+  set_time_limit(120s)
   terms = Terms { price: 9_999_999.99, tax: Tax { rate: 99.999 } }
   largest = Line {
     id: 1,
@@ -107,9 +119,25 @@ test "the largest figures stay inside their columns" {
     discount: :percent(33.333),
   }
 
-  tab = open_with(Invoice { id: "a", lines: [largest], discount: :percent(33.333) })
+  tab = open_with(kept_to(each(Columns.all), Invoice {
+    id: "a",
+    lines: [largest],
+    discount: :percent(33.333),
+  }))
+
   tab.click("Preview")
   expect not tab.overflows_horizontally(css(".sheet td, .totals > div"))
+}
+
+test "on a phone, the largest amount stays clear of the figure that has closed up to it" {
+  set_time_limit(120s)
+  terms = Terms { price: 9_999_999.99, tax: Tax { rate: 19 } }
+  largest = Line { id: 1, description: "All", quantity: 99_999.99, terms, discount: :amount(1.00) }
+  columns = each(Columns.only_discount, Columns.only_tax, Columns.neither)
+  tab = open_with(kept_to(columns, Invoice { id: "a", lines: [largest] }))
+  tab.resize(360, 740)
+  tab.click("Preview")
+  expect not tab.overflows_horizontally(css(".amount"))
 }
 
 test "each sheet says which invoice it's from, even one that has only the totals" {
