@@ -124,7 +124,11 @@ pub view NoteWorkspace(given: CreditNote, original: Issued) {
         </label>
       </section>
     </aside>
-    <NoteSheets document={given.document} columns={original.document.columns} number={given.number}/>
+    <NoteSheets
+      document={given.document}
+      columns={original.document.columns}
+      number={given.number}
+    />
   </div>
 }
 
