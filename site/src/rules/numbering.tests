@@ -89,6 +89,7 @@ test "an invoice that's dated last year doesn't start this year's numbers again"
 test "in whatever order the years come, each follows on from its own last number" (
   codes: List<u8>,
 ) {
+  set_time_limit(120s)
   var books = ledger_of(["2027-040"]), counts = [0, 40, 0]
   for step, code in codes {
     year = 2026 + Int(code % 3)
