@@ -62,3 +62,63 @@ These look deliberate, or README.md names them, but each could hurt. I saw them 
 - **Should a refund count once the payment has bounced?** On a paid invoice of 100.00, credit and refund 25.00, and take the paid mark off. €75.00 is waiting, though she's 100.00 short.
 - **May a blank line move the others?** With one on the first sheet, the line that was typed at the top of the second is printed on the first. The last ticket says that each line stays on its sheet.
 - **Should the page say what's really in the way?** An invoice with 15 tax rates can't be issued, and she's told to shorten its text. A year of five digits, such as 20277, goes back to today's date with no notice.
+
+## 8 January 2027, a second look, at 88fe41f
+
+I drove the built page in Chromium, with real keys, clicks, files and the clipboard, and looked where the review above didn't. The code hasn't changed since then, so its bugs and questions stand.
+
+**These held.**
+- A browser that was killed just after issuing kept the invoice and its paid mark.
+- A frozen tab, and one that Back returned to, caught up with the others. A tab whose save had failed overwrote nothing. With storage blocked, nothing was issued, and the page said why.
+- Lines were dragged between sheets, by mouse and by keys, and Undo put them back.
+- Forty lines typed without a pause, Japanese composed text, and typing across a page break lost no letter.
+- Thai, Persian, Arabic and German settings changed no figure, and the date followed the time zone.
+- Each sheet made one page of a PDF in dark mode, from a phone's width, and on the other size of paper.
+- With 953 invoices of 15 lines, typing kept up, and issuing and restoring took seconds.
+
+I didn't try another browser. There's no spreadsheet here, so I wrote the pasted text by hand. In it, `\t` is a tab and `\n` a line break.
+
+### Bugs, worst first
+
+Each starts in a fresh browser on 8 January 2027, with New invoice, from Ada to Bo, in euros.
+
+1. **Ctrl+Z after a paste erases what was typed before it, and leaves the paste.**
+   - Input: type Writing, 6 and 60.00, with Enter after each. In the new line, paste `Editing\t2\t45.00\nProofs\t1\t30.00`. Press Ctrl+Z.
+   - Right: the two rows go, and €360.00 is due. README.md says that Undo takes a paste back, and the Undo button does. After a drag or a removal, so does Ctrl+Z.
+   - Seen: both rows stay, and Writing's price becomes 0.00. €120.00 is due, and it's issued so with no warning. More presses erase Writing's quantity and description, and then the subject if she typed one.
+2. **One damaged invoice stops all issuing and restoring, once storage is over half full.**
+   - Input: have 526 invoices like the example, which is 55% of the room, and download a backup. In storage, change one's `"due":7798.86` to `"due":7798.87`, and reload. Issue a new invoice. Then restore the backup.
+   - Right: both work, as issuing does with 382 invoices. README.md says that the next save ends the warning, and that a backup can bring the item back.
+   - Seen: "This browser couldn't save the invoice", and then "This browser has no room for the backup". The warning is still there after a reload, and the page offers no way out.
+3. **Two cells that are pasted into a figure are read as one large figure.**
+   - Input: copy two prices from a spreadsheet's column, `95\n120`, and paste them into a line's price. Or paste `2\n100` into its quantity.
+   - Right: it's refused, as two cells from a row are. README.md refuses anything doubtful, and these are two figures.
+   - Seen: the price is 95,120.00, and it's issued so with no warning. The quantity is 2,100.
+4. **Undo turns a date into the year 202.**
+   - Input: key 01, 15 and 2027 into Date, click Subject, and press the Undo button once.
+   - Right: 8 January 2027. In other fields, one Undo takes back all that was typed, and she never chose the year 202.
+   - Seen: "15 January 202", and the years 20 and 2 on the next two presses. After one press, it's issued as 202-001, and is Overdue at once.
+5. **An inch mark in one pasted row splits another row in two.**
+   - Input: in the description of a line at 95.00, paste `"Writing\nFirst draft"\t2\t50.00\nPrint, 24" wide\t1\t30.00`. The first cell has two rows, and is quoted for that reason.
+   - Right: two new lines and €225.00 due, or a refusal. It's read as two lines without the inch mark, or when that cell is quoted too. A bare inch mark is also read when no cell has two rows.
+   - Seen: three new lines, `"Writing`, `First draft"` and the print. The extra one is charged 95.00, so €320.00 is due.
+6. **A number with a tax year in it is followed by a year that doesn't exist.**
+   - Input: issue `2026-27/045`, dated 20 December 2026. Start another, dated today, and press Issue.
+   - Right: `2026-27/046`, or at least a real pair of years. README.md's limits on years are about a count that's mistaken for one, and this number has a count of its own.
+   - Seen: `2027-27/001`. Likewise, `INV/27-28/045` is followed in January 2028 by `INV/28-28/001`.
+7. **All invoices doesn't find a date or an amount as it's shown.**
+   - Input: issue an invoice for 100.00. On All invoices, search for `January`, `8 January 2027` or `€100.00`.
+   - Right: Bo's invoice, whose row has each of those.
+   - Seen: "No results". `Jan` and `100.00` find it.
+
+### For the owner to decide
+
+These look deliberate, or README.md names them, but each could hurt. I saw them all.
+
+- **Should a forgotten draft bring back a closed bank account?** Leave a draft with "IBAN OLD", and later issue an invoice with "IBAN NEW". The next visit opens on that draft, so New invoice has "IBAN OLD", with no notice. It also has it when she starts from the example.
+- **Should a restore name the drafts that it leaves out, or keeps though they're issued?** Two browsers have one draft, for 100.00 to Bo. In both cases below, the first only says "Restored what this browser was missing".
+  - The first issues it, and the second types it over as 500.00 to Cy. Restoring the second's backup in the first drops Cy's draft.
+  - Or the second types "Thanks" in Notes and issues it. The first then has both the invoice and its own untouched draft, which could be billed again.
+- **Should a saved price cross currencies?** Save Writing at 60.00 from a draft in euros, and then replace it with 5,400.00 from one in rupees. The first draft becomes €5,400.00. She's told that drafts will follow, but not that one is in another currency.
+- **What should she do when the browser is full?** It holds about 950 invoices of 15 lines. Nothing warns her beforehand, and no invoice can be removed or put away. She's then told only that the invoice couldn't be saved.
+- **Should numbers know about months, or about a count that comes first?** In January 2027, December's `2026-12-005` is followed by `2027-12-001`, and `045/2026-27`, of 5 January, by `045/2026-28`. A plain count that ends 2027 on `2027` is followed by `0001`.
