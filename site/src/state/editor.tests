@@ -1,5 +1,5 @@
-import test_tabs { open_tab }
-import ../helpers { due }
+import test_tabs { css, open_tab }
+import ../helpers { due, press_keys }
 
 with test_tabs
 
@@ -32,4 +32,19 @@ test "Undo never erases another tab's work, or reaches into another draft" {
   expect first.is_disabled("Undo") and first.value("Notes") == "b"
   second.click("New invoice")
   expect second.is_disabled("Undo")
+}
+
+test "Ctrl+Z after a paste takes back the rows, and leaves the price that was typed before" {
+  set_time_limit(120s)
+  tab = open_tab("/")
+  tab.click("New invoice")
+  tab.type("Description of line 1", "Writing")
+  press_keys(tab, "enter 6 enter 6 0 . 0 0 enter")
+  tab.paste("Description of line 2", "Editing\t2\t45.00\nProofs\t1\t30.00")
+  expect due(tab) == "€480.00"
+  tab.press("ctrl+z")
+  expect tab.texts(css(".amount")) == ["360.00", "0.00"] and due(tab) == "€360.00"
+  expect (tab.value("Quantity of line 1"), tab.value("Price of line 1")) == ("6", "60.00")
+  tab.click("Redo")
+  expect tab.texts(css(".amount")) == ["360.00", "90.00", "30.00", "0.00"] and due(tab) == "€480.00"
 }
