@@ -9,6 +9,7 @@ import ./screens/invoices { Invoices }
 import ./screens/note_workspace { DraftNoteWorkspace, NoteWorkspace }
 import ./screens/price_list { PriceList }
 import ./screens/workspace { DraftWorkspace, IssuedWorkspace }
+import ./sheet/fields
 import ./state/archive
 import ./state/current { Screen }
 import ./state/editor { Direction }
@@ -33,14 +34,17 @@ view Page() {
   live commands = [
     shortcuts.Command { id: Direction.back, label: "Undo", keys: "mod+z" },
     shortcuts.Command { id: Direction.forward, label: "Redo", keys: "mod+shift+z" },
+    shortcuts.Command { id: Direction.forward, label: "Redo", keys: "mod+y" },
   ]
 
-  <div
-    class="app"
-    on.keydown={
-      if @is_drafting and @listener.press(event, @commands) is some(way) { editor.step(way) }
-    }
-  >
+  // A field isn't left these keys. The browser's own Undo knows only what was typed, so it would
+  // pass over a paste or a pick, and erase what came before.
+  fn press(key: KeyEvent) {
+    anywhere = KeyEvent { ..key, in_text_field: false }
+    if @is_drafting and @listener.press(anywhere, @commands) is some(way) { fields.step(way) }
+  }
+
+  <div class="app" on.keydown={press(event)}>
     <TopBar/>
     <main>
       if saved.is_damaged {

@@ -4,7 +4,7 @@ import ../rules/document { Document }
 import ../rules/figures { discount_text, minus_text, money_text, read_days, read_discount }
 import ../rules/invoice { Days, Invoice, Party, Passage, past_clients }
 import ../rules/measures
-import ../state/editor
+import ../state/editor { Direction }
 import ../state/saved
 import ./draft_lines { Lines, drop_line, rows_by_sheet }
 import ./fields { DateField, FigureField, TextField }
@@ -28,6 +28,8 @@ pub view DraftSheets(document: Document) {
   <div
     class="sheets draft"
     on.input={if not event.input_type.is_empty() { editor.continue_burst() }}
+    on.beforeinput={take_over_undo(event)}
+    on.paste={editor.end_burst()}
     on.focusout={editor.end_burst()}
   >
     for index in 0..document.sheets.size {
@@ -56,6 +58,20 @@ pub view DraftSheets(document: Document) {
       </Paper>
     }
   </div>
+}
+
+// The browser's menus have an Undo too, which mustn't erase what the page's own would leave.
+fn take_over_undo(event: TextEvent) {
+  direction: Direction = match event.input_type {
+    "historyUndo" => :back
+    "historyRedo" => :forward
+    else => return
+  }
+
+  event.prevent_default()
+
+  // It's sent to the last field that she typed in, even if that's behind a dialog.
+  if Window.find("dialog[open]", "open").is_empty() { fields.step(direction) }
 }
 
 view PassageField(invoice: Invoice, passage: Passage) {

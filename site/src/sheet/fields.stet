@@ -6,6 +6,7 @@ import widgets/toasts
 import ../rules/figures { date_text }
 import ../rules/wrapping { TextBox }
 import ../state/current
+import ../state/editor { Direction }
 
 // `before` is what the field had when the typing began.
 data Typing { id: Text, text: Text, before: Text }
@@ -15,6 +16,16 @@ var typing: Typing? = none
 
 // A field that's taken away while it has the focus never hears that it was left.
 pub fn forget_typing() { @typing = none }
+
+// Undoes or redoes while a field may have the focus, which then shows the draft's text again.
+pub action step(direction: Direction) {
+  overlap if running
+
+  editor.step(direction)
+  forget_typing()
+  await next_draw()
+  if document.active_element is some(focused) { select_all(focused.id) }
+}
 
 // `options` are suggested under it. If it has the id of a `next` field, Enter goes there, and a new
 // line takes Shift as well.
@@ -99,7 +110,7 @@ pub view FigureField<T: Owned + Copy>(
 // The field has its own text while it has the focus, since a date that's half typed is no date. One
 // that's left empty goes back to following the calendar.
 pub view DateField(date: Date, on.enter: Date?) {
-  var typed: Text? = none
+  live typed: Text? = if @typing is some(own) and own.id == "date" { own.text } else { none }
 
   <input
     id="date"
@@ -107,10 +118,10 @@ pub view DateField(date: Date, on.enter: Date?) {
     aria-label="Date"
     value={@typed else "{date}"}
     on.input={
-      @typed = value
+      @typing = Typing { id: "date", text: value, before: "{date}" }
       on.enter(Date.parse(value))
     }
-    on.blur={@typed = none}
+    on.blur={forget_typing()}
   />
   <span aria-hidden="true">{date_text(date)}</span>
 }

@@ -28,7 +28,7 @@ pub fn apply(change: Edit) {
   if not @is_in_burst { @history.record(before) }
 }
 
-// The changes after the first key in a field are one step with it, until the field is left.
+// The changes after the first key in a field are one step with it, until she leaves or pastes.
 pub fn continue_burst() { @is_in_burst = true }
 
 pub fn end_burst() { @is_in_burst = false }

@@ -56,8 +56,8 @@ fn perform(tab: BrowserTab, deed: Deed) {
   match deed {
     :subject => tab.type("Subject", "May")
     :quantity => tab.type("Quantity of line 1", "6")
-    :price => tab.type("Price of line 1", "61")
-    :date => tab.type("Date", "2027-04-05")
+    :price => tab.type("Price of line 1", "61.00")
+    :date => tab.press_in("Date", "up")
     :pick => {
       tab.press_in("Client", "down")
       tab.press("enter")
@@ -113,4 +113,16 @@ test "a figure that's taken back is selected, so that the next one replaces it" 
   tab.type("Quantity of line 1", each("7", "seven"))
   press_keys(tab, "ctrl+z 8")
   expect tab.value("Quantity of line 1") == "8"
+}
+
+test "Ctrl+Z in the Issue dialog doesn't reach the sheet behind it" {
+  set_time_limit(120s)
+  tab = open_tab("/")
+  helpers.write_invoice(tab, "Bo", "60")
+  tab.click("Issue")
+  tab.type("Invoice number", "7")
+  press_keys(tab, "ctrl+z ctrl+z ctrl+z")
+  expect tab.value("Invoice number") == "2027-001"
+  tab.click("Keep editing")
+  expect due(tab) == "€60.00"
 }
