@@ -179,3 +179,27 @@ test "a backup from before there were credit notes is restored, and its invoice 
   issue(tab)
   expect helpers.due(tab) == "€306.95"
 }
+
+test "a kept version that she has issued doesn't come back, though a copy of it does" {
+  set_time_limit(180s)
+  (home, away) = (open_tab("/"), open_tab("/", browser: "away"))
+  write_invoice(home, "Bo", "100")
+  contents = backup_of(home)
+  home.click("Sheet")
+  home.type("Price of line 1", "200")
+  restore_in(home, contents)
+  home.click(in_row("€100.00", "Bo"))
+  issue(home)
+  home.reload()
+  restore_in(home, contents)
+  restore_in(home, contents)
+  expect home.texts(css("tbody td:last-child")) == ["€200.00", "€100.00"]
+  expect home.texts(css("tbody .badge")) == ["Draft", "Open"]
+  expect not home.has_text(css(".toast"), "both versions were kept")
+
+  home.click(in_row("2027-001", "Bo"))
+  home.click("Copy as draft")
+  restore_in(away, backup_of(home))
+  expect away.texts(css("tbody td:last-child")) == ["€100.00", "€200.00", "€100.00"]
+  expect away.texts(css("tbody .badge")) == ["Draft", "Draft", "Open"]
+}
