@@ -1,5 +1,7 @@
+import random
+import ./document { Document }
 import ./line { Terms }
-import ./samples { issue_all, issue_note, one_hour, plain }
+import ./samples { issue_all, issue_note, one_hour, plain, today }
 
 fn Backup.restore(self, edit here: Desk, books: Ledger) {
   var merged = copy books
@@ -90,4 +92,84 @@ test "the backup's refund doesn't mark another note that has the same number" {
   issue_note(edit other, "A", "N1", [2])
   Backup { desk: Desk { refunded: ["N1"] }, ledger: other }.restore(edit here, own)
   expect here.refunded.is_empty()
+}
+
+type Deed = begin | change | back_up | restore | issue
+
+// A draft is known here by the subjects that it has had, and no two changes give the same one.
+data Life { subjects: List<Text>, was_restored: Bool = false }
+
+// It was issued with this subject, or was restored with it and issued later.
+fn Life.is_billed_as(self, subject: Text) -> Bool {
+  @subjects.last() == subject or (@was_restored and @subjects.first() == subject)
+}
+
+test "in whatever order she works, a restore brings all that's unbilled and nothing that's billed" (
+  seed: u8,
+) {
+  set_time_limit(120s)
+  var dice = random.new(seed), here = Desk {}, books = Ledger(), backups = List<Backup>()
+  var lives = Map<Text, Life>(), billed = List<Life>()
+  for step in 0..30 {
+    deed = if here.drafts.is_empty() { Deed.begin } else { Deed.all[1 + dice.below(4)] }
+    at = dice.below(max(here.drafts.size, 1))
+    match deed {
+      :begin => {
+        here.drafts.push(Invoice { ..plain, id: "{step}", subject: "{step}" })
+        lives["{step}"] = Life { subjects: ["{step}"] }
+      }
+      :change => {
+        here.drafts[at].subject = "{step}"
+        lives.get_or_insert(here.drafts[at].id, Life { subjects: [] }).subjects.push("{step}")
+      }
+      :back_up => backups.push(Backup { desk: here, ledger: books })
+      :issue => {
+        draft = here.drafts.remove(at)
+        books.add(Issued("{step}", Document(draft, today)))
+        billed.push(lives.get(draft.id) else panic("it was on the desk"))
+      }
+      :restore => {
+        if backups.is_empty() { continue }
+        (found, before) = (backups[dice.below(backups.size)], copy here.drafts)
+        found.restore(edit here, books)
+        expect here.drafts[..before.size] == before
+        since = billed[found.ledger.issued.size..]
+        for arrived in here.drafts[before.size..] {
+          expect not since.any(life => life.is_billed_as(arrived.subject))
+          lives[arrived.id] = Life { subjects: [arrived.subject], was_restored: true }
+        }
+
+        for draft in found.desk.drafts {
+          expect here.drafts.any(own => own.subject == draft.subject)
+            or since.any(life => life.subjects.has(draft.subject))
+        }
+      }
+    }
+  }
+}
+
+test "her draft goes if the backup has issued it as it stands, as whichever version" {
+  (draft_id, issued_id) = each(("a", "a-kept"), ("a-kept", "a"), ("a-kept", "a-kept-kept"))
+  var here = Desk { drafts: [Invoice { ..one_hour, id: draft_id }] }
+  issued = issue_all([Invoice { ..one_hour, id: issued_id }])
+  Backup { desk: Desk {}, ledger: issued }.restore(edit here, Ledger())
+  expect here.drafts.is_empty()
+}
+
+test "a draft that only reads like an issued invoice is neither removed nor left out" {
+  twin = Invoice { ..one_hour, id: each("b", "b-kept", "example") }
+  issued = issue_all([one_hour])
+  var here = Desk { drafts: [twin] }, empty = Desk {}
+  Backup { desk: Desk {}, ledger: issued }.restore(edit here, Ledger())
+  Backup { desk: Desk { drafts: [twin] }, ledger: Ledger() }.restore(edit empty, issued)
+  expect here.drafts == [twin] and empty.drafts == [twin]
+}
+
+test "nor is a version that she has kept beside the invoice, to bill the same again" {
+  issued = issue_all([Invoice { ..one_hour, id: "a-kept" }])
+  found = Backup { desk: Desk { drafts: [one_hour] }, ledger: issued }
+  var here = copy found.desk, empty = Desk {}
+  Backup { desk: Desk {}, ledger: issued }.restore(edit here, issued)
+  found.restore(edit empty, Ledger())
+  expect here == found.desk and empty == found.desk
 }
