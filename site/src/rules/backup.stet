@@ -1,4 +1,5 @@
 // Everything that a browser keeps, as one file.
+import fnv
 import json { Json }
 import ./desk { Desk }
 import ./example
@@ -44,7 +45,7 @@ pub fn Backup.add_to(self, edit here: Desk, books: Ledger, merged: Ledger) {
       == ((old here.refunded).has(number) or @marks_refunded(number, merged.credit_notes))
   }
 
-  here.drafts.retain(draft => draft != example.draft)
+  here.drafts.retain(draft => draft != example.draft and not is_billed(draft, books, merged))
   @make_way(edit here.drafts, books, merged)
   here.drafts.retain(draft => not merged.has_invoice(draft.id))
   @add_drafts(edit here.drafts, merged)
@@ -58,7 +59,7 @@ pub fn Backup.add_to(self, edit here: Desk, books: Ledger, merged: Ledger) {
 spec fn is_spared(draft: Invoice, after: [Invoice], books: Ledger, merged: Ledger) -> Bool {
   books.has_invoice(draft.id)
     or draft == example.draft
-    or has_as_it_stands(merged, draft)
+    or is_billed(draft, books, merged)
     or any kept in after { is_kept_as(draft, kept, merged) }
 }
 
@@ -109,7 +110,7 @@ fn Backup.has_paid(self, own: Issued) -> Bool {
 
 fn has_id(drafts: [Invoice], id: Str) -> Bool { drafts.any(draft => draft.id == id) }
 
-fn has_words(drafts: [Invoice], wanted: Invoice) -> Bool {
+pub fn has_words(drafts: [Invoice], wanted: Invoice) -> Bool {
   // allow(repeated-copy): only a restore asks this, once for each draft.
   drafts.any(draft => draft == Invoice { ..wanted, id: draft.id })
 }
@@ -118,16 +119,29 @@ fn has_words(drafts: [Invoice], wanted: Invoice) -> Bool {
 // give the example's id, or a kept one, to different work. So such a draft is known by its words.
 fn Backup.is_done_with(self, draft: Invoice, merged: Ledger) -> Bool {
   if draft == example.draft or @ledger.has_invoice(draft.id) { return true }
-  if draft.id == example.draft.id or draft.id.ends_with(kept_suffix) {
-    has_words(merged.issued.map(entry => entry.document.invoice), draft.without_blank_lines())
-  } else {
-    merged.has_invoice(draft.id)
-  }
+  is_shared = draft.id == example.draft.id or draft.id.contains(kept_suffix)
+  kept_as = kept_id(draft)
+  (not is_shared and merged.has_invoice(draft.id))
+    or is_billed(draft, @ledger, merged)
+    or merged.issued.any(entry => entry.id().starts_with(kept_as) and not @ledger.has_same(entry))
 }
 
-fn has_as_it_stands(books: Ledger, draft: Invoice) -> Bool {
-  finished = draft.without_blank_lines()
-  books.issued.any(entry => entry.document.invoice == finished)
+// Whether a version of this draft has been issued just as it stands. `known` is the ledger that the
+// draft was saved beside. She kept it in spite of what's there, so that doesn't count.
+fn is_billed(draft: Invoice, known: Ledger, merged: Ledger) -> Bool {
+  versions = merged.issued.filter(
+    entry => first_id(entry.id()) == first_id(draft.id) and not known.has_same(entry)
+  )
+  has_words(versions.map(entry => entry.document.invoice), draft.without_blank_lines())
+}
+
+// Returns the id that a draft had before any version of it was kept.
+fn first_id(id: Str) -> Str { id.cut_text(kept_suffix).0 }
+
+// A version's id is made from its words, so a later restore knows it even if she has changed it.
+fn kept_id(draft: Invoice) -> Text {
+  words = json.encode(Invoice { ..draft, id: "" })
+  "{first_id(draft.id)}{kept_suffix}-{fnv.hash_64(words.bytes).hex(16)}"
 }
 
 // A draft that was issued elsewhere but changed here lives on as another draft.
@@ -135,9 +149,7 @@ fn Backup.make_way(self, edit drafts: List<Invoice>, books: Ledger, merged: Ledg
   claim drafts.size == old drafts.size
   claim every i in 0..drafts.size {
     draft = (old drafts)[i]
-    books.has_invoice(draft.id)
-      or has_as_it_stands(merged, draft)
-      or is_kept_as(draft, drafts[i], merged)
+    books.has_invoice(draft.id) or is_kept_as(draft, drafts[i], merged)
   }
 
   claim if have_own_ids(old drafts) { have_own_ids(drafts) }
@@ -146,21 +158,19 @@ fn Backup.make_way(self, edit drafts: List<Invoice>, books: Ledger, merged: Ledg
     invariant every i in at..drafts.size { drafts[i] == (old drafts)[i] }
     invariant every i in 0..at {
       draft = (old drafts)[i]
-      books.has_invoice(draft.id)
-        or has_as_it_stands(merged, draft)
-        or is_kept_as(draft, drafts[i], merged)
+      books.has_invoice(draft.id) or is_kept_as(draft, drafts[i], merged)
     }
 
     id = drafts[at].id
     if books.has_invoice(id) or not merged.has_invoice(id) { continue }
-    if not has_as_it_stands(merged, drafts[at]) { drafts[at].id = @unused_id(id, drafts, merged) }
+    drafts[at].id = @unused_id(id, drafts, merged)
   }
 }
 
-fn Backup.unused_id(self, taken: Str, drafts: [Invoice], merged: Ledger) -> Text {
+fn Backup.unused_id(self, wanted: Str, drafts: [Invoice], merged: Ledger) -> Text {
   claim not (has_id(drafts, result) or has_id(@desk.drafts, result) or merged.has_invoice(result))
 
-  var id = Text(taken)
+  var id = Text(wanted)
   while has_id(drafts, id) or has_id(@desk.drafts, id) or merged.has_invoice(id) {
     id += kept_suffix
   }
@@ -177,7 +187,7 @@ fn Backup.add_drafts(self, edit drafts: List<Invoice>, merged: Ledger) {
   for draft in @desk.drafts {
     if @is_done_with(draft, merged) or has_words(drafts, draft) { continue }
     is_taken = has_id(drafts, draft.id) or merged.has_invoice(draft.id)
-    id = if is_taken { @unused_id(draft.id, drafts, merged) } else { draft.id }
+    id = if is_taken { @unused_id(kept_id(draft), drafts, merged) } else { draft.id }
     drafts.push(Invoice { ..draft, id })
   }
 }

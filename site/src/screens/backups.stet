@@ -77,7 +77,9 @@ fn report(found: Backup, is_whole: Bool) {
 }
 
 fn has_another_version(draft: Invoice) -> Bool {
-  draft != example.draft and saved.drafts.any(own => own.id == draft.id and own != draft)
+  draft != example.draft
+    and saved.drafts.any(own => own.id == draft.id and own != draft)
+    and backup.has_words(saved.drafts, draft)
 }
 
 // This stays until she dismisses it.
