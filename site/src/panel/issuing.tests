@@ -1,4 +1,4 @@
-import test_tabs { css, open_tab, role, wait }
+import test_tabs { BrowserTab, css, in_row, open_tab, role, wait }
 import ../helpers { due, issue, issue_as, write_invoice }
 
 with test_tabs
@@ -88,4 +88,43 @@ test "a saved invoice whose total has been tampered with isn't shown" {
   expect due(tab) == "€7,798.86"
   tab.reload()
   expect tab.has_text(role(:alert), "can’t be read") and tab.count(css(".sheet")) == 0
+}
+
+// Returns what the dialog warns of, and closes it.
+fn warnings(tab: BrowserTab) -> List<Text> {
+  tab.click("Issue")
+  expect tab.is_enabled("Issue and freeze")
+  found = tab.texts(css("dialog .warning"))
+  tab.click("Keep editing")
+  found
+}
+
+fn differs(label: Str, number: Str) -> Text {
+  "“{label}” differs from that on your latest invoice, {number}. Check which is right."
+}
+
+test "she's warned when a forgotten draft brings back her old account" {
+  set_time_limit(180s)
+  tab = open_tab("/")
+  write_invoice(tab, "Di", "100")
+  tab.type("How to pay", "IBAN OLD")
+  write_invoice(tab, "Bo", "100")
+  tab.type("How to pay", "IBAN NEW")
+  expect warnings(tab).is_empty()
+  issue(tab)
+
+  tab.click("All invoices")
+  tab.click(in_row("Draft", "Di"))
+  expect warnings(tab) == [differs("How to pay", "2027-001")]
+  write_invoice(tab, "Cy", "100")
+  expect warnings(tab) == [differs("How to pay", "2027-001")]
+  tab.type("Currency", "GBP")
+  expect warnings(tab).is_empty()
+  tab.type("Currency", "EUR")
+  tab.type("How to pay", "IBAN NEW")
+  expect warnings(tab).is_empty()
+  tab.type("Your address", "2 New Street")
+  expect warnings(tab) == [differs("Your address", "2027-001")]
+  issue(tab)
+  expect tab.title() == "Invoice 2027-002 for Cy" and tab.is_visible("2 New Street")
 }
