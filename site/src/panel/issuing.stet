@@ -1,8 +1,10 @@
 // The dialog that issues a draft, or says what stands in the way.
 import icons { Icon }
 import widgets/dialog
+import ../rules/details
 import ../rules/document { Document }
 import ../rules/figures { date_text }
+import ../rules/invoice { Passage }
 import ../rules/ledger { Issued, Refusal }
 import ../rules/numbering
 import ../rules/problems { Problem, problems_in }
@@ -51,6 +53,7 @@ pub view NotReady(noun: Str, mends: [Mend], on.close, on.mend: Text) {
 view IssueForm(document: Document, on.close) {
   var typed = numbering.suggest(saved.books, document, archive.lost_numbers())
   var refusal: Text? = none
+  live differences = details.differences(document.invoice, saved.books)
 
   fn issue() {
     number = numbering.read_number(@typed) else {
@@ -73,6 +76,8 @@ view IssueForm(document: Document, on.close) {
       <strong>{document.invoice.style.currency.show(document.bill.due)}</strong>
       " from {document.invoice.client.name}, dated {date_text(document.date)}."
     </p>
+    <Difference passage={:sender_details} latest={@differences.address}/>
+    <Difference passage={:payment} latest={@differences.payment}/>
     <label>
       "Invoice number"
       <input autofocus autocomplete="off" value={edit @typed} on.input={@refusal = none}/>
@@ -86,6 +91,14 @@ view IssueForm(document: Document, on.close) {
       <button class="primary">"Issue and freeze"</button>
     </footer>
   </form>
+}
+
+view Difference(passage: Passage, latest: Text?) {
+  number = latest else return
+
+  <p class="alert warning" role="alert">
+    "“{passage.label}” differs from that on your latest invoice, {number}. Check which is right."
+  </p>
 }
 
 pub fn number_advice() -> Text {

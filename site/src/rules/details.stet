@@ -63,6 +63,34 @@ pub fn brought_up_to_date(original: Invoice, books: Ledger) -> Model {
   model
 }
 
+// Where a text differs from the latest invoice's, this has that invoice's number.
+pub data Differences { address: Text? = none, payment: Text? = none }
+
+// However a draft came by her details, this is asked before it's issued.
+pub fn differences(draft: Invoice, books: Ledger) -> Differences {
+  spec name = draft.sender.name
+  spec currency = draft.style.currency
+  claim every at in 0..books.issued.size {
+    if is_latest(books.issued, at, name, none) {
+      address = books.issued[at].document.invoice.sender.details
+      is_told(result.address, address != draft.sender.details, books.issued[at])
+    }
+  }
+
+  claim every at in 0..books.issued.size {
+    if is_latest(books.issued, at, name, currency) {
+      payment = books.issued[at].document.invoice.payment
+      is_told(result.payment, payment != draft.payment, books.issued[at])
+    }
+  }
+
+  // Another name's or currency's details are no cause for a warning.
+  claim result.address is none or any entry in books.issued { is_under(entry, name, none) }
+  claim result.payment is none or any entry in books.issued { is_under(entry, name, currency) }
+
+  Differences {}
+}
+
 fn latest(issued: [Issued], name: Str, currency: Currency?) -> read Issued? {
   claim if result is some(entry) {
     any at in 0..issued.size {
