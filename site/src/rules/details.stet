@@ -1,4 +1,4 @@
-// Keeps her address and her bank details current, when a draft is started from an old invoice.
+// Keeps her address and her bank details current, when a draft is started and when it's issued.
 import ./invoice { Invoice, Party }
 import ./ledger { Issued, Ledger }
 import ./style { Currency }
@@ -88,7 +88,18 @@ pub fn differences(draft: Invoice, books: Ledger) -> Differences {
   claim result.address is none or any entry in books.issued { is_under(entry, name, none) }
   claim result.payment is none or any entry in books.issued { is_under(entry, name, currency) }
 
-  Differences {}
+  var found = Differences {}
+  if latest(books.issued, draft.sender.name, none) is some(source)
+      and source.document.invoice.sender.details != draft.sender.details {
+    found.address = source.number
+  }
+
+  if latest(books.issued, draft.sender.name, draft.style.currency) is some(source)
+      and source.document.invoice.payment != draft.payment {
+    found.payment = source.number
+  }
+
+  found
 }
 
 fn latest(issued: [Issued], name: Str, currency: Currency?) -> read Issued? {
