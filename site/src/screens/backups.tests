@@ -1,6 +1,6 @@
-import test_tabs { css, in_row, open_tab }
+import test_tabs { BrowserTab, css, in_row, open_tab }
 import ../helpers {
-  backup_of, credit, issue, issue_note_as, open_issued, restore_in, stats, write_invoice,
+  backup_of, credit, issue, issue_as, issue_note_as, open_issued, restore_in, stats, write_invoice,
   write_note,
 }
 import ../rules/samples { plain }
@@ -202,4 +202,49 @@ test "a kept version that she has issued doesn't come back, though a copy of it 
   restore_in(away, backup_of(home))
   expect away.texts(css("tbody td:last-child")) == ["€100.00", "€200.00", "€100.00"]
   expect away.texts(css("tbody .badge")) == ["Draft", "Draft", "Open"]
+}
+
+fn issue_dated(tab: BrowserTab, number: Str, date: Str) {
+  write_invoice(tab, "Bo", "50")
+  tab.type("Quantity of line 1", "2")
+  tab.type("Date", date)
+  issue_as(tab, number)
+}
+
+fn credit_dated(tab: BrowserTab, number: Str, date: Str) {
+  write_note(tab, ["1"])
+  tab.type("Date", date)
+  issue_note_as(tab, number)
+}
+
+// Returns the numbers that the next note on 2027-050 and the next invoice are offered.
+fn offers(tab: BrowserTab) -> (Text, Text) {
+  tab.click("All invoices")
+  tab.click(in_row("2027-050", "Bo"))
+  write_note(tab, ["1"])
+  tab.click("Issue")
+  for_note = tab.value("Credit note number")
+  tab.click("Keep editing")
+  write_invoice(tab, "Cy", "10")
+  tab.click("Issue")
+  for_invoice = tab.value("Invoice number")
+  tab.click("Keep editing")
+  (for_note, for_invoice)
+}
+
+test "restoring older invoices and notes doesn't send her numbers back, and later ones go on" {
+  set_time_limit(300s)
+  (home, away) = (open_tab("/"), open_tab("/", browser: "away"))
+  issue_dated(home, "2027-050", "2027-03-01")
+  credit_dated(home, "CN-2027-010", "2027-03-01")
+  issue_dated(away, "2027-001", "2027-01-02")
+  credit_dated(away, "CN-2027-001", "2027-01-03")
+  restore_in(home, backup_of(away))
+  expect offers(home) == ("CN-2027-011", "2027-051")
+  home.reload()
+  expect offers(home) == ("CN-2027-011", "2027-051")
+
+  issue_dated(away, "2027-060", "2027-03-02")
+  restore_in(home, backup_of(away))
+  expect offers(home) == ("CN-2027-011", "2027-061")
 }
