@@ -5,8 +5,7 @@ import ./samples { issue_all, issue_note, one_hour, plain, today }
 
 fn Backup.restore(self, edit here: Desk, books: Ledger) {
   var merged = copy books
-  merged.merge(@ledger)
-  merged.merge_notes(@ledger)
+  merged.restore(@ledger)
   @add_to(edit here, books, merged)
 }
 

@@ -164,6 +164,12 @@ pub fn Ledger.add_note(edit self, given: CreditNote) {
   @credit_notes.push(given)
 }
 
+pub fn Ledger.restore(edit self, other: Ledger) {
+  @merge(other)
+  @merge_notes(other)
+  @bring_back()
+}
+
 // Adds each of the other ledger's invoices whose number is free. One whose id is taken gets
 // another.
 pub fn Ledger.merge(edit self, other: Ledger) {

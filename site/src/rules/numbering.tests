@@ -1,3 +1,5 @@
+import json
+import random
 import time { Date }
 import ./invoice { Invoice }
 import ./ledger { Issued, Refusal }
@@ -166,4 +168,98 @@ test "the example's notes use none of her numbers" {
   expect give_note(edit books, "A1", 2027) == "CN-2027-001"
   expect give_note(edit books, "EXAMPLE-1", 2027) == "EXAMPLE-CN-2"
   expect give_note(edit books, "A1", 2027) == "CN-2027-002"
+}
+
+// Issues an invoice on the first of the month, and a note on it with CN- before the same number.
+fn give_both(edit books: Ledger, number: Str, year: Int, month: Int) {
+  date = Date.of(year, month, 1) else panic("that's a date")
+  books.add(Issued(number, Document(Invoice { ..one_hour, id: number }, date)))
+  books.add_note(CreditNote("CN-{number}", next_note(books, number, [0.01], date), false))
+}
+
+// Returns the next invoice's number, and expects the next note's to match it.
+fn offered(books: Ledger, year: Int) -> Text {
+  number = suggest(books, dated("next", year), [])
+  original = books.issued.first() else panic("one was issued")
+  expect suggest_for_note(books, small_note(books, original.number, year), []) == "CN-{number}"
+  number
+}
+
+fn restore_one(edit books: Ledger, number: Str, year: Int, month: Int) {
+  var other = Ledger()
+  give_both(edit other, number, year, month)
+  books.restore(other)
+}
+
+data Giving { is_restored: Bool, is_next_year: Bool, month: Month, count: Count }
+type Month = Int where 1 <= it <= 3
+type Count = Int where 1 <= it <= 20
+type Givings = List<Giving> where it.size <= 6
+
+test "whatever the dates, a number that she types sets the count, and a restore only raises it" (
+  givings: Givings,
+) {
+  set_time_limit(240s)
+  pattern = each("YYYY-#", "INV#")
+  var books = Ledger(), counts = [10, 0]
+  give_both(edit books, spelled(pattern, 2027, 10), 2027, 2)
+  for giving in givings {
+    year = if giving.is_next_year { 2028 } else { 2027 }
+    number = spelled(pattern, year, giving.count)
+    if books.has_number(number) { continue }
+    edit count = counts[if pattern == "INV#" { 0 } else { year - 2027 }]
+    if giving.is_restored {
+      restore_one(edit books, number, year, giving.month)
+      count = max(count, giving.count)
+    } else {
+      give_both(edit books, number, year, giving.month)
+      count = giving.count
+    }
+  }
+
+  // A new browser goes on from her backup just as this one does.
+  var moved = Ledger()
+  moved.restore(json.decode_saved<Ledger>(json.encode(books)))
+  for year in [2027, 2028] {
+    var next = counts[if pattern == "INV#" { 0 } else { year - 2027 }] + 1
+    while books.has_number(spelled(pattern, year, next)) { next += 1 }
+
+    expect [offered(books, year), offered(moved, year)] == [spelled(pattern, year, next); 2]
+  }
+}
+
+test "a restored number in another form is followed unless it's older than her latest" {
+  (own, own_next) = each(("2027-050", "2027-051"), ("50/27", "51/27"), ("R50", "R51"))
+  (other, other_next) = each(("A2027-7", "A2027-8"), ("INV-99", "INV-100"))
+  month = each(1, 2, 3)
+  var books = Ledger()
+  give_both(edit books, own, 2027, 2)
+  restore_one(edit books, other, 2027, month)
+  expect offered(books, 2027) == if month == 1 { own_next } else { other_next }
+}
+
+test "a number in another form that she types is followed, even on an earlier date" {
+  var books = Ledger(), moved = Ledger()
+  give_both(edit books, "2027-050", 2027, 3)
+  give_both(edit books, "B-7", 2027, 1)
+  restore_one(edit books, "INV-1", 2027, 2)
+  moved.restore(books)
+  expect offered(books, 2027) == "B-8" and offered(moved, 2027) == "B-8"
+}
+
+test "an older number doesn't make her forget where the year is" {
+  var books = Ledger()
+  give_both(edit books, "27-26", 2027, 2)
+  restore_one(edit books, "A1", 2027, 1)
+  give_both(edit books, "27-27", 2027, 2)
+  expect offered(books, 2027) == "27-28"
+}
+
+test "damage to one invoice doesn't let an older one lead" {
+  var books = Ledger()
+  give_both(edit books, "2027-050", 2027, 2)
+  restore_one(edit books, "2027-001", 2027, 1)
+  books.add(Issued("2027-051", dated("Damaged", 2027)))
+  sound = ledger.salvage(json.encode(books).replace(`"Damaged"`, "0"))
+  expect sound.issued.size == 2 and offered(sound, 2027) == "2027-051"
 }

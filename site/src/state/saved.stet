@@ -84,12 +84,7 @@ pub fn restore(found: Backup) {
   }
 
   before = copy @books
-  archive.change(it => {
-    it.merge(found.ledger)
-    it.merge_notes(found.ledger)
-    it.bring_back()
-  })
-
+  archive.change(it => it.restore(found.ledger))
   merged = copy @books
   change_desk(desk => found.add_to(edit desk, before, merged))
 }
