@@ -2,6 +2,7 @@
 import json { Json }
 import ./credit { Credit }
 import ./document { Document }
+import ./example
 import ./invoice { kept_suffix }
 import ./note { CreditNote }
 import ./numbering { is_number }
@@ -39,6 +40,8 @@ pub type Ledger {
   pub readonly credit_notes: List<CreditNote>,
   // Sound notes whose invoice, or an earlier note on it, was damaged. They count for nothing.
   pub readonly set_aside: List<CreditNote>,
+  // The numbers that a restore added to a series that had begun, which may be out of their order.
+  pub readonly restored: List<Text>,
 }
   // No number is given twice, and no invoice is issued twice.
   claim every later in 0..@issued.size {
@@ -72,6 +75,7 @@ pub data Stored {
   issued: List<Issued>,
   credit_notes: List<CreditNote> = [],
   set_aside: List<CreditNote> = [],
+  restored: List<Text> = [],
 }
 
 pub Stored is Json { omits_defaults = true }
@@ -79,11 +83,11 @@ pub Stored is Json { omits_defaults = true }
 // A ledger is read by issuing everything again, so each note is held to its invoice.
 pub Ledger is StandIn {
   fn stand_in(self) -> Stored {
-    Stored { issued: @issued, credit_notes: @credit_notes, set_aside: @set_aside }
+    Stored { issued: @issued, credit_notes: @credit_notes, set_aside: @set_aside, restored: @restored }
   }
 
   fn from_stand_in(take stored: Stored) -> Ledger? {
-    var books = Ledger { ..Ledger(), set_aside: stored.set_aside }
+    var books = Ledger { ..Ledger(), set_aside: stored.set_aside, restored: stored.restored }
     for entry in stored.issued {
       books.add(entry) catch _ { return none }
     }
@@ -111,7 +115,7 @@ pub type Refusal = already_issued | number_taken
 // A note is out of step if its invoice, or that invoice's notes, aren't those it was written for.
 pub type NoteRefusal = number_taken | out_of_step
 
-pub fn Ledger.new() -> Ledger { Ledger { issued: [], credit_notes: [], set_aside: [] } }
+pub fn Ledger.new() -> Ledger { Ledger { issued: [], credit_notes: [], set_aside: [], restored: [] } }
 
 pub fn Ledger.has_invoice(self, id: Str) -> Bool { @issued.any(entry => entry.id() == id) }
 
@@ -164,10 +168,18 @@ pub fn Ledger.add_note(edit self, given: CreditNote) {
   @credit_notes.push(given)
 }
 
+// A series that she hasn't begun here goes on just as it did in the other ledger.
 pub fn Ledger.restore(edit self, other: Ledger) {
+  (invoices, notes) = (@issued.size, @credit_notes.size)
+  has_invoices = @issued.any(entry => not example.is_example(entry.document.invoice))
+  has_notes = @credit_notes.any(given => not given.document.is_example())
   @merge(other)
   @merge_notes(other)
   @bring_back()
+  @restored += @issued[invoices..].map(entry => entry.number)
+    .filter(number => has_invoices or other.restored.has(number))
+  @restored += @credit_notes[notes..].map(given => given.number)
+    .filter(number => has_notes or other.restored.has(number))
 }
 
 // Adds each of the other ledger's invoices whose number is free. One whose id is taken gets
@@ -246,6 +258,8 @@ data UnreadNotes is Json {
   set_aside: List<json.RawJson> = [],
 }
 
+data UnreadOrder is Json { restored: List<Text> = [] }
+
 // Returns the sound invoices and notes in a saved ledger that can't be read as a whole.
 pub fn salvage(text: Str) -> Ledger {
   var sound = Ledger()
@@ -254,6 +268,7 @@ pub fn salvage(text: Str) -> Ledger {
     sound.add(json.decode_saved<Issued>(entry.text())) catch _ { continue }
   }
 
+  if json.try_decode<UnreadOrder>(text) is some(order) { sound.restored = order.restored }
   notes = json.try_decode<UnreadNotes>(text) else return sound
   for stored in notes.credit_notes + notes.set_aside {
     given = json.decode_saved<CreditNote>(stored.text()) catch _ { continue }
