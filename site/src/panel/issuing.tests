@@ -1,5 +1,8 @@
 import test_tabs { BrowserTab, css, in_row, open_tab, role, wait }
-import ../helpers { due, issue, issue_as, write_invoice }
+import ../helpers {
+  backup_of, due, issue, issue_as, press_keys, restore_in, stored_invoices, write_invoice,
+  write_note,
+}
 
 with test_tabs
 
@@ -127,4 +130,62 @@ test "she's warned when a forgotten draft brings back her old account" {
   expect warnings(tab) == [differs("Your address", "2027-001")]
   issue(tab)
   expect tab.title() == "Invoice 2027-002 for Cy" and tab.is_visible("2 New Street")
+}
+
+// Returns what the dialog says is wrong, and closes it.
+fn refusals(tab: BrowserTab) -> List<Text> {
+  tab.click("Issue")
+  found = tab.texts(css(".problems li"))
+  expect tab.is_visible("Issue and freeze") == found.is_empty()
+  tab.click("Keep editing")
+  found
+}
+
+fn bad_year(year: Int) -> Text { "The year is {year}, but has to be from 2000 to 2099" }
+
+test "an invoice or a note is refused unless its year is from 2000 to 2099" {
+  set_time_limit(180s)
+  tab = open_tab("/")
+  write_invoice(tab, "Bo", "100")
+  tab.focus("Date")
+  press_keys(tab, "0 1 0 8 2 7")
+  tab.click("Issue")
+  tab.click(bad_year(27))
+  expect tab.is_focused("Date")
+  for (date, year) in [("1999-12-31", 1999), ("2100-01-01", 2100)] {
+    tab.type("Date", date)
+    expect refusals(tab) == [bad_year(year)]
+  }
+
+  for date in ["2099-12-31", "2000-01-01"] {
+    tab.type("Date", date)
+    expect refusals(tab).is_empty()
+  }
+
+  issue(tab)
+  write_note(tab, ["1"])
+  tab.type("Date", "2100-01-01")
+  expect refusals(tab) == [bad_year(2100)]
+  tab.type("Date", "2099-12-31")
+  expect refusals(tab).is_empty()
+}
+
+// This has an invoice and a note, from before the year was checked.
+const untaxed_ledger: Str = embed "../rules/golden/untaxed-ledger.json"
+
+test "what was issued in the year 27 still opens and restores, and can be credited today" {
+  set_time_limit(180s)
+  (home, away) = (open_tab("/"), open_tab("/", browser: "away"))
+  stored = untaxed_ledger.replace("2027-03-01", "0027-01-08")
+  home.store(:unsent, "ledger", stored)
+  restore_in(away, backup_of(home))
+  expect away.stored(:unsent, "ledger") == stored and stored_invoices(away).size == 1
+  for tab in [home, away] {
+    tab.click(in_row("2027-001", "Bo"))
+    expect tab.texts(css(".facts dd")) == ["2027-001", "8 January 27", "14 days", "22 January 27"]
+    write_note(tab, ["1"])
+    issue(tab)
+    expect tab.texts(css(".facts dd"))
+      == ["CN-2027-002", "1 March 2027", "2027-001", "8 January 27"]
+  }
 }
