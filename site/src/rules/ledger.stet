@@ -20,6 +20,8 @@ pub fn Issued.new(number: Str, take document: Document) -> Issued {
   require is_number(number) and problems_in(document).is_empty()
   require document.invoice.lines.all(line => not line.is_blank())
   claim result.number == number and result.document == document
+  // This isn't a claim of the type, since earlier invoices have other years and have to be read.
+  claim 2000 <= result.document.date.year <= 2099
 
   Issued { number, document }
 }
