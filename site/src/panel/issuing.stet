@@ -7,7 +7,7 @@ import ../rules/figures { date_text }
 import ../rules/invoice { Passage }
 import ../rules/ledger { Issued, Refusal }
 import ../rules/numbering
-import ../rules/problems { Problem, problems_in }
+import ../rules/problems { Problem, first_year, last_year, problems_in }
 import ../state/archive { NotSaved }
 import ../state/saved
 
@@ -105,6 +105,10 @@ pub fn number_advice() -> Text {
   "A number has 1 to {numbering.max_length} letters, digits, dashes, slashes or points."
 }
 
+pub fn year_advice(year: Int) -> Text {
+  "The year is {year}, but has to be from {first_year} to {last_year}"
+}
+
 pub fn taken_advice(number: Str) -> Text {
   "There’s already {if saved.books.has_note(number) { "a credit note" } else { "an invoice" }} {number}."
 }
@@ -113,6 +117,7 @@ fn advice(problem: Problem) -> Text {
   match problem {
     :no_sender => "Add your name"
     :no_client => "Add your client’s name"
+    :unlikely_year(year) => year_advice(year)
     :no_lines => "Add at least one line"
     :no_description(index) => "Describe line {index + 1}"
     :line_discount_too_large(index) => "Line {index + 1}’s discount is more than the line"
@@ -126,6 +131,7 @@ fn field_for(problem: Problem, draft: Document) -> Text {
   match problem {
     :no_sender => "text-sender_name"
     :no_client => "text-client_name"
+    :unlikely_year(_) => "date"
     :no_lines => if lines.first() is some(line) { "description-{line.id}" } else { "add-hours" }
     :no_description(index) => "description-{lines[index].id}"
     :line_discount_too_large(index) => "discount-{lines[index].id}"

@@ -8,7 +8,7 @@ import ../state/archive { NotSaved }
 import ../state/crediting
 import ../state/current
 import ../state/saved
-import ./issuing { Mend, NotReady, number_advice, taken_advice }
+import ./issuing { Mend, NotReady, number_advice, taken_advice, year_advice }
 
 // A draft that asks for too much has its `excesses`, and isn't `finished`. `on.mend` is given the
 // id of the field to go to.
@@ -88,6 +88,7 @@ fn mend_for(problem: NoteProblem, original: Issued) -> Mend {
     }
     :no_quantity => Mend { advice: "Type a quantity to credit", field: "credit-0" }
     :no_reason => Mend { advice: "Give a reason", field: "reason" }
+    :unlikely_year(year) => Mend { advice: year_advice(year), field: "date" }
     :before_invoice => Mend {
       advice: "The date is before the invoice’s, {date_text(original.document.date)}",
       field: "date",

@@ -10,6 +10,7 @@ import ./measures
 import ./money { Quantity }
 import ./numbering { is_number }
 import ./paging { Sheet, is_carried_through, paginate }
+import ./problems { is_likely }
 import ./together { quantity_on }
 
 // There's a quantity for each of the invoice's lines. Unless a date is chosen, it's dated today.
@@ -88,6 +89,7 @@ pub type NoteProblem =
   | too_much(line: Size, left: Quantity)
   | no_quantity
   | no_reason
+  | unlikely_year(Int)
   | before_invoice
   | overfull(Size)
 
@@ -112,11 +114,12 @@ pub spec fn is_ready(document: NoteDocument) -> Bool {
 }
 
 pub fn problems_in(document: NoteDocument) -> List<NoteProblem> {
-  claim result.is_empty() == is_ready(document)
+  claim result.is_empty() == (is_ready(document) and 2000 <= document.date.year <= 2099)
 
   var found = List<NoteProblem>()
   if document.credit.rows.is_empty() { found.push(:no_quantity) }
   if is_unfilled(document.reason) { found.push(:no_reason) }
+  if not is_likely(document.date) { found.push(:unlikely_year(document.date.year)) }
   if document.date < document.source.date { found.push(:before_invoice) }
   for i, sheet in document.sheets {
     if sheet.is_overfull { found.push(:overfull(i)) }

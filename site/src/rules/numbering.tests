@@ -108,6 +108,12 @@ fn spelled(pattern: Str, year: Int, count: Int) -> Text {
   pattern.replace("YYYY", "{year}").replace("YY", "{year}"[2..]).replace("#", count.zero_pad(2))
 }
 
+// An invoice from after 2099 can no longer be issued, but may have been saved.
+fn issued_as(number: Str, document: Document) -> Issued {
+  if document.date.year <= 2099 { return Issued(number, document) }
+  json.decode_saved<Issued>("\{\"number\":\"{number}\",\"document\":{json.encode(document)}}")
+}
+
 type YearsOn = Int where 0 <= it <= 2
 type Years = List<YearsOn> where it.size <= 12
 
@@ -118,7 +124,7 @@ test "however she writes the year, it stays put, and each year has its own count
   (first_year, first_count) = each((2027, 24), (2027, 26), (2099, 1), (2101, 1))
   var books = Ledger(), counts = [first_count + 1, 0, 0]
   for count in first_count..=first_count + 1 {
-    books.add(Issued(spelled(pattern, first_year, count), dated("typed {count}", first_year)))
+    books.add(issued_as(spelled(pattern, first_year, count), dated("typed {count}", first_year)))
   }
 
   for step, years_on in years {
@@ -126,7 +132,7 @@ test "however she writes the year, it stays put, and each year has its own count
     counts[years_on] += 1
     number = suggest(books, next, [])
     expect number == spelled(pattern, next.date.year, counts[years_on])
-    books.add(Issued(number, next))
+    books.add(issued_as(number, next))
   }
 }
 

@@ -1,4 +1,5 @@
 // What has to be put right before a draft is issued, since nothing can be afterward.
+import time { Date }
 import ./document { Document }
 import ./line { Discount, Line, is_unfilled }
 import ./money { Money }
@@ -7,12 +8,20 @@ import ./money { Money }
 pub type Problem =
   | no_sender
   | no_client
+  | unlikely_year(Int)
   | no_lines
   | no_description(Size)
   | line_discount_too_large(Size)
   | discount_too_large
   | overfull(Size)
 
+pub const first_year = 2000
+pub const last_year = 2099
+
+// A date field takes 27 for the year 27.
+pub fn is_likely(date: Date) -> Bool { first_year <= date.year <= last_year }
+
+// Stored invoices are held to this, so it leaves out the year, which wasn't always checked.
 pub spec fn is_ready(draft: Document) -> Bool {
   lines = draft.invoice.lines
   not is_unfilled(draft.invoice.sender.name)
@@ -35,12 +44,13 @@ spec fn is_within(discount: Discount, base: Money) -> Bool {
 }
 
 pub fn problems_in(draft: Document) -> List<Problem> {
-  claim result.is_empty() == is_ready(draft)
+  claim result.is_empty() == (is_ready(draft) and 2000 <= draft.date.year <= 2099)
 
   invoice = draft.invoice
   var found = List<Problem>()
   if is_unfilled(invoice.sender.name) { found.push(:no_sender) }
   if is_unfilled(invoice.client.name) { found.push(:no_client) }
+  if not is_likely(draft.date) { found.push(:unlikely_year(draft.date.year)) }
   if invoice.lines.all(line => line.is_blank()) { found.push(:no_lines) }
   for i, line in invoice.lines {
     if line.is_blank() { continue }
