@@ -102,3 +102,24 @@ test "an invoice in euros reads euros, and refuses francs" {
   tab.type("Overall discount", "CHF 5")
   expect tab.value("Price of line 1") == "25.00" and due(tab) == "€25.00"
 }
+
+test "a pasted row takes nothing from the example's prices, but does from her own" {
+  set_time_limit(120s)
+  tab = open_tab("/")
+  tab.click("New invoice")
+  tab.type("Tax rate of line 1", "20")
+  tab.paste("Description of line 1", "Research\t2\t80\nDesign\t10\t80\nBuild\t5\t80")
+  expect [1, 2, 3].map(line => tab.value("Tax rate of line {line}")) == ["20%", "20%", "20%"]
+  expect tab.texts(css(".totals dd")).has("272.00") and due(tab) == "€1,632.00"
+
+  tab.click("Saved prices")
+  tab.click("Add a price")
+  tab.type("Name of the price", "Audit")
+  tab.type("Price for one", "50")
+  tab.type("Tax rate", "7")
+  tab.click("Save")
+  tab.click("New invoice")
+  expect tab.value("Tax rate of line 1") == "20%"
+  tab.paste("Description of line 1", "Audit\t2")
+  expect due(tab) == "€107.00"
+}
