@@ -1,5 +1,9 @@
-import test_tabs { css, open_tab }
+import json
+import test_tabs { BrowserTab, css, open_tab }
 import ../helpers { due, press_keys }
+import ../rules/desk { Desk }
+import ../rules/example
+import ../rules/samples { one_hour }
 
 with test_tabs
 
@@ -122,4 +126,44 @@ test "a pasted row takes nothing from the example's prices, but does from her ow
   expect tab.value("Tax rate of line 1") == "20%"
   tab.paste("Description of line 1", "Audit\t2")
   expect due(tab) == "€107.00"
+}
+
+fn stored_lines(tab: BrowserTab) -> List<Line> {
+  stored = tab.stored(:unsent, "desk") else panic("it was saved")
+  json.decode_saved<Desk>(stored).drafts.flat_map(draft => draft.lines)
+}
+
+test "until she picks one, her invoice is the same with the example's prices as without them" {
+  set_time_limit(240s)
+  tabs = [open_tab("/"), open_tab("/", browser: "away")]
+  tabs[0].store(:unsent, "desk", json.encode(Desk { drafts: [one_hour] }))
+  with_prices = Desk { drafts: [one_hour], prices: example.saved_prices }
+  tabs[1].store(:unsent, "desk", json.encode(with_prices))
+  name = each(example.saved_prices).name
+  rows =
+    ["", "\t2", "\t2\t80", "\t\t80\t5%"].map(cells => "{name}{cells}\n{name.lower_ascii()}{cells}")
+  for tab in tabs {
+    tab.paste("Description of line 1", rows.join("\n"))
+    for key in ["enter", "tab"] {
+      tab.click("Add hours")
+      tab.type("Description of line {stored_lines(tab).size}", name)
+      tab.press(key)
+    }
+  }
+
+  expect stored_lines(tabs[0]).size == 11 and stored_lines(tabs[1]) == stored_lines(tabs[0])
+}
+
+test "the example's prices still fill in a row on the example, or once she has changed them" {
+  set_time_limit(120s)
+  tab = open_tab("/")
+  tab.paste("Description of line 6", "Design\t2")
+  expect (tab.value("Price of line 7"), tab.value("Tax rate of line 7")) == ("95.00", "19%")
+  tab.click("Saved prices")
+  tab.click("Change Design")
+  tab.type("Price for one", "100")
+  tab.click("Save")
+  tab.click("New invoice")
+  tab.paste("Description of line 1", "Design\t2")
+  expect due(tab) == "€238.00"
 }
