@@ -20,6 +20,7 @@ pub fn Issued.new(number: Str, take document: Document) -> Issued {
   require is_number(number) and problems_in(document).is_empty()
   require document.invoice.lines.all(line => not line.is_blank())
   claim result.number == number and result.document == document
+
   // This isn't a claim of the type, since earlier invoices have other years and have to be read.
   claim 2000 <= result.document.date.year <= 2099
 
@@ -85,7 +86,12 @@ pub Stored is Json { omits_defaults = true }
 // A ledger is read by issuing everything again, so each note is held to its invoice.
 pub Ledger is StandIn {
   fn stand_in(self) -> Stored {
-    Stored { issued: @issued, credit_notes: @credit_notes, set_aside: @set_aside, restored: @restored }
+    Stored {
+      issued: @issued,
+      credit_notes: @credit_notes,
+      set_aside: @set_aside,
+      restored: @restored,
+    }
   }
 
   fn from_stand_in(take stored: Stored) -> Ledger? {
@@ -117,7 +123,9 @@ pub type Refusal = already_issued | number_taken
 // A note is out of step if its invoice, or that invoice's notes, aren't those it was written for.
 pub type NoteRefusal = number_taken | out_of_step
 
-pub fn Ledger.new() -> Ledger { Ledger { issued: [], credit_notes: [], set_aside: [], restored: [] } }
+pub fn Ledger.new() -> Ledger {
+  Ledger { issued: [], credit_notes: [], set_aside: [], restored: [] }
+}
 
 pub fn Ledger.has_invoice(self, id: Str) -> Bool { @issued.any(entry => entry.id() == id) }
 
@@ -178,9 +186,11 @@ pub fn Ledger.restore(edit self, other: Ledger) {
   @merge(other)
   @merge_notes(other)
   @bring_back()
-  @restored += @issued[invoices..].map(entry => entry.number)
+  @restored += @issued[invoices..]
+    .map(entry => entry.number)
     .filter(number => has_invoices or other.restored.has(number))
-  @restored += @credit_notes[notes..].map(given => given.number)
+  @restored += @credit_notes[notes..]
+    .map(given => given.number)
     .filter(number => has_notes or other.restored.has(number))
 }
 

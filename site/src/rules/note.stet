@@ -141,6 +141,7 @@ pub CreditNote is Json
 pub fn CreditNote.new(number: Str, take document: NoteDocument, was_paid: Bool) -> CreditNote {
   require is_number(number) and problems_in(document).is_empty()
   claim result.number == number and result.document == document and result.was_paid == was_paid
+
   // This isn't a claim of the type, since earlier notes have other years and have to be read.
   claim 2000 <= result.document.date.year <= 2099
 

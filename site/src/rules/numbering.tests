@@ -1,5 +1,4 @@
 import json
-import random
 import time { Date }
 import ./invoice { Invoice }
 import ./ledger { Issued, Refusal }
