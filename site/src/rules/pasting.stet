@@ -1,6 +1,8 @@
 // Turns rows that were copied from a spreadsheet into lines.
 import extra/data_table/clipboard_text
+import ./example
 import ./figures { read_percent, read_price, read_quantity }
+import ./invoice { Invoice }
 import ./line { Line, Terms }
 import ./money { Percent }
 import ./prices { SavedPrice }
@@ -18,6 +20,11 @@ pub fn is_from_spreadsheet(text: Str, currency: Currency) -> Bool {
 fn is_figure(cell: Str, currency: Currency) -> Bool {
   not cell.is_blank()
     and (read_quantity(cell) is not none or read_price(cell, currency) is not none)
+}
+
+// Returns the prices that may fill in a row. She hasn't chosen the example's, so they stay on it.
+pub fn prices_for(draft: Invoice, saved: [SavedPrice]) -> List<SavedPrice> {
+  saved.filter(price => example.is_example(draft) or not example.saved_prices.has(price))
 }
 
 // A row has a description, and may go on with a quantity, a price and a tax rate. What it leaves

@@ -4,7 +4,8 @@ import json { Json }
 import text_search
 import ./line { Line, Terms }
 
-pub data SavedPrice { key name: Text, terms: Terms }
+// `is_chosen` tells a price that she has saved from one of the example's with the same terms.
+pub data SavedPrice { key name: Text, terms: Terms, is_chosen: Bool = false }
 
 pub SavedPrice is fields.Fields
 pub SavedPrice is Json

@@ -7,6 +7,7 @@ import ../rules/measures
 import ../rules/pasting
 import ../rules/prices { price_of, suggestions }
 import ../rules/style { Currency }
+import ../state/current
 import ../state/editor
 import ../state/pricing
 import ../state/saved
@@ -44,7 +45,8 @@ pub view DescriptionCell(index: Size, line: Line, name: Str, currency: Currency)
 
 // The rows go below the line that they're pasted into, or above it if it's still blank.
 fn paste_rows(text: Str, index: Size, target: Line, currency: Currency) {
-  lines = pasting.read_rows(text, saved.price_list, target.terms, currency) catch unreadable {
+  prices = pasting.prices_for(current.typed else return, saved.price_list)
+  lines = pasting.read_rows(text, prices, target.terms, currency) catch unreadable {
     columns = "a description, a quantity, a price and a tax rate with a % sign"
     toasts.show(
       "Nothing was pasted, since row {unreadable.row} can’t be read. The columns are {columns}.",

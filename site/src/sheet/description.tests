@@ -58,6 +58,7 @@ test "picking a past client fills in their address" {
 
 test "rows from a spreadsheet become lines, all of them or none" {
   tab = open_tab("/")
+  tab.click("Save the price of line 2")
   tab.click("New invoice")
   tab.paste("Description of line 1", "Call\t1\t40\nInk\tsome\n")
   expect tab.has_text(css(".toast"), "row 2 can’t be read") and due(tab) == "€0.00"

@@ -5,7 +5,7 @@ import ../rules/prices { SavedPrice }
 import ./saved
 
 pub fn save(name: Str, price: SavedPrice) {
-  changed = saved.save_price(name, price)
+  changed = saved.save_price(name, SavedPrice { ..price, is_chosen: true })
   effect = if changed == 0 {
     ""
   } else {
