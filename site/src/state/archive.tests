@@ -1,5 +1,5 @@
 import random
-import test_tabs { BrowserTab, css, open_tab, role }
+import test_tabs { BrowserTab, css, in_row, open_tab, role }
 import ../helpers {
   backup_of, credit, issue, open_issued, restore_in, stats, stored_invoices, write_invoice,
   write_note,
@@ -300,4 +300,49 @@ test "a note that's given a damaged one's number doesn't get its refund" {
   write_note(tab, ["2"])
   helpers.issue_note_as(tab, "CN-2027-001")
   expect stats(tab) == ["—", "—", "€100.00", "€50.00"]
+}
+
+test "while a note is set aside, its invoice can't be credited, and its number isn't given again" {
+  set_time_limit(300s)
+  tab = open_issued(plain)
+  credit(tab, ["1"])
+  credit(tab, ["2"])
+  contents = backup_of(tab)
+  _ = damage(tab, `"amount":25.00`, `"amount":26.00`)
+  tab.reload()
+  expect_no_credit(tab)
+
+  kept = "Credit note CN-2027-002 is set aside, and keeps its number."
+  write_invoice(tab, "Cy", "7")
+  helpers.issue_as(tab, "CN-2027-002")
+  expect tab.texts(css("dialog [role=alert]")) == [kept]
+  tab.click("Keep editing")
+  issue(tab)
+  tab.reload()
+  expect_no_credit(tab)
+
+  open_invoice(tab, "Cy")
+  write_note(tab, ["1"])
+  helpers.issue_note_as(tab, "CN-2027-002")
+  expect tab.texts(css("dialog [role=alert]")) == [kept]
+  tab.click("Keep editing")
+  issue(tab)
+  expect tab.title() == "Credit note CN-2027-003 for Cy"
+
+  restore_in(tab, contents)
+  tab.click(in_row("2027-001", "Bo"))
+  expect tab.texts(css(".credits .link")) == ["CN-2027-001", "CN-2027-002"]
+  write_note(tab, [])
+  tab.click("Credit everything left")
+  issue(tab)
+  expect (tab.title(), helpers.due(tab)) == ("Credit note CN-2027-004 for Bo", "€25.00")
+}
+
+fn expect_no_credit(tab: BrowserTab) {
+  open_invoice(tab, "Bo")
+  write_note(tab, ["4"])
+  expect tab.has_text(css(".tools"), "CN-2027-002")
+  tab.click("Issue")
+  expect tab.has_text(role(:dialog), "CN-2027-002") and not tab.is_visible("Issue and freeze")
+  tab.click("Close")
 }
