@@ -70,6 +70,12 @@ pub type Ledger {
   }
   // Nothing changes or removes an invoice or a note that has been issued.
   claim every method { keeps(old self, self) }
+  // Nor is a note lost while it's set aside.
+  claim every method {
+    every held in old @set_aside {
+      @set_aside.has(held) or any listed in @credit_notes { listed.resembles(held) }
+    }
+  }
 
 pub Ledger is Json
 
@@ -155,7 +161,8 @@ pub fn Ledger.has_same(self, wanted: Issued) -> Bool { @issued.any(entry => entr
 pub fn Ledger.add(edit self, entry: Issued) {
   claim fails
     == ((any other in old @issued { other.number == entry.number or other.id() == entry.id() })
-      or any other in old @credit_notes { other.number == entry.number })
+      or (any other in old @credit_notes { other.number == entry.number })
+      or any other in old @set_aside { other.number == entry.number })
   claim @credit_notes == old @credit_notes
   claim if fails { identical(self, old self) } else { @issued == old @issued + [entry] }
 
@@ -176,6 +183,17 @@ pub fn Ledger.add_note(edit self, given: CreditNote) {
   }
 
   @credit_notes.push(given)
+}
+
+// Adds a note that's new. Nobody can tell what's left of an invoice that has a note set aside.
+pub fn Ledger.issue_note(edit self, given: CreditNote) {
+  claim if succeeds {
+    @credit_notes == old @credit_notes + [given] and every held in old @set_aside {
+      held.number != given.number and held.invoice_number() != given.invoice_number()
+    }
+  }
+
+  @add_note(given)
 }
 
 // A series that she hasn't begun here goes on just as it did in the other ledger.
@@ -199,6 +217,10 @@ pub fn Ledger.restore(edit self, other: Ledger) {
 pub fn Ledger.merge(edit self, other: Ledger) {
   claim every entry in other.issued { (old self).has_number(entry.number) or @has_same(entry) }
   claim every entry in @issued { (old @issued).has(entry) or other.has_same(entry) }
+  claim every entry in @issued[(old @issued).size..] {
+    every held in old @set_aside { held.number != entry.number }
+  }
+
   claim @credit_notes == old @credit_notes
 
   for entry in other.issued {

@@ -262,3 +262,59 @@ test "the invoices are salvaged even if the notes are no longer a list" {
   text = json.encode(with_three_notes()).replace(`"credit_notes":[`, `"credit_notes":0,"lost":[`)
   expect json.try_decode<Ledger>(text) is none and numbers_in(text) == ["A"]
 }
+
+// N1 credited one hour of A, and is damaged. N2 credited two more, and is set aside.
+fn with_one_set_aside() -> Ledger {
+  var books = issue_all([plain])
+  issue_note(edit books, "A", "N1", [1])
+  issue_note(edit books, "A", "N2", [2])
+  salvage(json.encode(books).replace(`"amount":25.00`, `"amount":26.00`))
+}
+
+test "a restore gives a set-aside note's number to nothing else, and doesn't lose that note" {
+  var books = with_one_set_aside()
+  var other = issue_all([plain, Invoice { ..plain, id: "b", client: Party { name: "Cy" } }])
+  held = copy books.set_aside[0]
+  match each(1, 2, 3) {
+    1 => other.add(Issued("N2", Document(Invoice { ..plain, id: "c" }, today)))
+    2 => issue_note(edit other, "B", "N2", [2])
+    else => {
+      issue_note(edit other, "A", "N1", [1])
+      issue_note(edit other, "A", "N2", [3])
+    }
+  }
+
+  books.restore(other)
+  expect books.numbered("B") is not none and books.numbered("N2") is none
+  expect (books.credit_notes + books.set_aside).filter(given => given.number == "N2") == [held]
+}
+
+test "a note that's set aside, and damaged too, gives way to the backup's copy of it" {
+  var whole = issue_all([plain])
+  issue_note(edit whole, "A", "N1", [1])
+  (was, now) = each(
+    (`"price":25.00`, `"price":26.00`),
+    (`"place":0`, `"place":7`),
+    (`"invoice":"A"`, `"invoice":"Z"`),
+  )
+  var books = salvage(json.encode(whole).replace(was, now))
+  expect numbers_of(books.set_aside) == "N1"
+  books.restore(whole)
+  expect books.credit_notes == whole.credit_notes and books.set_aside.is_empty()
+}
+
+test "a ledger in which a set-aside note's number was given again is read, and keeps both" {
+  var listed = issue_all([plain, Invoice { ..plain, id: "b" }])
+  issue_note(edit listed, "A", "N1", [1])
+  if each(true, false) {
+    issue_note(edit listed, "B", "N2", [2])
+  } else {
+    listed.add(Issued("N2", Document(Invoice { ..plain, id: "c" }, today)))
+  }
+
+  set_aside = with_one_set_aside().set_aside
+  stored = Stored { issued: listed.issued, credit_notes: listed.credit_notes, set_aside }
+  var books = json.decode_saved<Ledger>(json.encode(stored))
+  books.restore(listed)
+  expect json.encode(books) == json.encode(stored) and salvage(json.encode(books)) == books
+}

@@ -68,7 +68,7 @@ pub fn issue(entry: Issued) {
 
 pub fn issue_note(given: CreditNote) {
   if not has_room_for(json.encode(given)) { fail NotSaved {} }
-  archive.change(it => it.add_note(given))
+  archive.change(it => it.issue_note(given))
 
   // A damaged note may have had this number, and left its mark.
   if @refunded.has(given.number) { set_refunded(given.number, false) }
