@@ -110,6 +110,10 @@ pub fn year_advice(year: Int) -> Text {
 }
 
 pub fn taken_advice(number: Str) -> Text {
+  if saved.books.has_set_aside(number) {
+    return "Credit note {number} is set aside, and keeps its number."
+  }
+
   "There’s already {if saved.books.has_note(number) { "a credit note" } else { "an invoice" }} {number}."
 }
 

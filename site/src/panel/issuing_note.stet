@@ -20,7 +20,11 @@ pub view IssueNoteDialog(
   on.mend: Text,
 ) {
   <dialog.Dialog aria-label="Issue this credit note" on.close={on.close()}>
-    if finished is some(document) and note.problems_in(document).is_empty() {
+    if saved.books.set_aside_on(original.number) is some(held) {
+      <h2>"This invoice can’t be credited now"</h2>
+      <p>{held_up_advice(held)}</p>
+      <footer><button on.click={on.close()}>"Close"</button></footer>
+    } else if finished is some(document) and note.problems_in(document).is_empty() {
       <IssueForm original={original} document={document} on.close={on.close()}/>
     } else {
       found = finished.map(document => note.problems_in(document)) else excesses.list()
@@ -49,6 +53,7 @@ view IssueForm(original: Issued, document: NoteDocument, on.close) {
       @refusal = match failure {
         NoteRefusal(:number_taken) => taken_advice(number)
         NoteRefusal(:out_of_step) => "This invoice has just been credited in another tab."
+        NoteRefusal(:held_up_by(held)) => held_up_advice(held)
         NotSaved(_) => "This browser couldn’t save the credit note, so it hasn’t been issued."
       }
 
@@ -78,6 +83,10 @@ view IssueForm(original: Issued, document: NoteDocument, on.close) {
       <button class="primary">"Issue and freeze"</button>
     </footer>
   </form>
+}
+
+pub fn held_up_advice(number: Str) -> Text {
+  "Credit note {number} is set aside, since something that it rests on was damaged. No new note can be issued on this invoice until a backup brings that back."
 }
 
 fn mend_for(problem: NoteProblem, original: Issued) -> Mend {

@@ -41,7 +41,8 @@ pub fn Issued.is_same(self, other: Issued) -> Bool {
 pub type Ledger {
   pub readonly issued: List<Issued>,
   pub readonly credit_notes: List<CreditNote>,
-  // Sound notes whose invoice, or an earlier note on it, was damaged. They count for nothing.
+  // Sound notes whose invoice, or an earlier note on it, was damaged. They count for nothing, but
+  // keep their numbers.
   pub readonly set_aside: List<CreditNote>,
   // The numbers that a restore added to a series that had begun, which may be out of their order.
   pub readonly restored: List<Text>,
@@ -101,7 +102,7 @@ pub Ledger is StandIn {
   }
 
   fn from_stand_in(take stored: Stored) -> Ledger? {
-    var books = Ledger { ..Ledger(), set_aside: stored.set_aside, restored: stored.restored }
+    var books = Ledger { ..Ledger(), restored: stored.restored }
     for entry in stored.issued {
       books.add(entry) catch _ { return none }
     }
@@ -110,6 +111,8 @@ pub Ledger is StandIn {
       books.add_note(given) catch _ { return none }
     }
 
+    // These come last, since an earlier release let their numbers be given again.
+    books.set_aside = stored.set_aside
     books
   }
 }
@@ -127,7 +130,7 @@ pub spec fn keeps(before: Ledger, after: Ledger) -> Bool {
 pub type Refusal = already_issued | number_taken
 
 // A note is out of step if its invoice, or that invoice's notes, aren't those it was written for.
-pub type NoteRefusal = number_taken | out_of_step
+pub type NoteRefusal = number_taken | out_of_step | held_up_by(Text)
 
 pub fn Ledger.new() -> Ledger {
   Ledger { issued: [], credit_notes: [], set_aside: [], restored: [] }
@@ -139,8 +142,19 @@ pub fn Ledger.has_note(self, number: Str) -> Bool {
   @credit_notes.any(given => given.number == number)
 }
 
-pub fn Ledger.has_number(self, number: Str) -> Bool {
+fn Ledger.lists(self, number: Str) -> Bool {
   @issued.any(entry => entry.number == number) or @has_note(number)
+}
+
+pub fn Ledger.has_set_aside(self, number: Str) -> Bool {
+  @set_aside.any(held => held.number == number)
+}
+
+pub fn Ledger.has_number(self, number: Str) -> Bool { @lists(number) or @has_set_aside(number) }
+
+// Returns the number of a note that's set aside, on the invoice that has this number.
+pub fn Ledger.set_aside_on(self, number: Str) -> Text? {
+  @set_aside.first_where(held => held.invoice_number() == number)?.number
 }
 
 pub fn Ledger.numbered(self, number: Str) -> read Issued? {
@@ -171,18 +185,30 @@ pub fn Ledger.add(edit self, entry: Issued) {
   @issued.push(entry)
 }
 
+// The note may be one that was set aside, or one that a note which is set aside rests on.
 pub fn Ledger.add_note(edit self, given: CreditNote) {
-  claim if (old self).has_number(given.number) { fails }
+  claim if (old self).lists(given.number) { fails }
   claim @issued == old @issued
   claim if fails { identical(self, old self) } else { @credit_notes == old @credit_notes + [given] }
 
-  if @has_number(given.number) { fail NoteRefusal.number_taken }
-  original = @numbered(given.invoice_number()) else fail NoteRefusal.out_of_step
-  if not given.document.follows(original, @credits_on(original.number)) {
-    fail NoteRefusal.out_of_step
-  }
-
+  if @lists(given.number) or @is_kept_from(given) { fail NoteRefusal.number_taken }
+  if not @is_next(given) { fail NoteRefusal.out_of_step }
   @credit_notes.push(given)
+  @set_aside.retain(held => not given.resembles(held))
+}
+
+// Whether this was written for an invoice that's here, when it had just the notes that it has now.
+fn Ledger.is_next(self, given: CreditNote) -> Bool {
+  original = @numbered(given.invoice_number()) else return false
+  given.document.follows(original, @credits_on(original.number))
+}
+
+// A note that's set aside only gives up its number to a copy of itself, and only if it's unsound.
+fn Ledger.is_kept_from(self, given: CreditNote) -> Bool {
+  not @set_aside.has(given)
+    and @set_aside.any(
+      held => held.number == given.number and (not given.resembles(held) or @is_next(held))
+    )
 }
 
 // Adds a note that's new. Nobody can tell what's left of an invoice that has a note set aside.
@@ -193,6 +219,8 @@ pub fn Ledger.issue_note(edit self, given: CreditNote) {
     }
   }
 
+  if @set_aside_on(given.invoice_number()) is some(held) { fail NoteRefusal.held_up_by(held) }
+  if @has_number(given.number) { fail NoteRefusal.number_taken }
   @add_note(given)
 }
 
@@ -272,8 +300,6 @@ pub fn Ledger.bring_back(edit self) {
   for given in copy @set_aside {
     @add_note(given) catch _ { continue }
   }
-
-  @set_aside = @set_aside.filter(given => not @has_note(given.number))
 }
 
 fn Ledger.free_id(self, wanted: Str, other: Ledger) -> Text {
@@ -304,12 +330,11 @@ pub fn salvage(text: Str) -> Ledger {
 
   if json.try_decode<UnreadOrder>(text) is some(order) { sound.restored = order.restored }
   notes = json.try_decode<UnreadNotes>(text) else return sound
-  for stored in notes.credit_notes + notes.set_aside {
+  for at, stored in notes.credit_notes + notes.set_aside {
     given = json.decode_saved<CreditNote>(stored.text()) catch _ { continue }
-    if sound.lacks_what_precedes(given) {
-      sound.set_aside.push(given)
-    } else {
-      sound.add_note(given) catch _ { continue }
+    was_set_aside = at >= notes.credit_notes.size
+    sound.add_note(given) catch _ {
+      if was_set_aside or sound.lacks_what_precedes(given) { sound.set_aside.push(given) }
     }
   }
 

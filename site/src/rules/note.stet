@@ -153,7 +153,8 @@ pub fn CreditNote.invoice_number(self) -> Str { @document.source.invoice }
 // A tab opens it by this, and no draft or invoice has such an id.
 pub fn CreditNote.id(self) -> Text { "note {@number}" }
 
-// Whether these could be two copies of one note, though the figures or the place of one are damaged.
+// Whether these could be two copies of one note, though the figures or the place of one are
+// damaged.
 pub fn CreditNote.resembles(self, other: CreditNote) -> Bool {
   @number == other.number
     and @document.date == other.document.date

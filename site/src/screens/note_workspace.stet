@@ -1,7 +1,7 @@
 // The open credit note, with the tools for it.
 import icons { Icon }
 import ../panel/headline { Headline }
-import ../panel/issuing_note { IssueNoteDialog }
+import ../panel/issuing_note { IssueNoteDialog, held_up_advice }
 import ../rules/credit
 import ../rules/details
 import ../rules/ledger { Issued }
@@ -43,6 +43,9 @@ pub view DraftNoteWorkspace(original: Issued) {
   <title>"Draft credit note"</title>
   <div class="workspace">
     <aside class="tools" aria-label="Tools">
+      if saved.books.set_aside_on(original.number) is some(held) {
+        <p class="alert warning">{held_up_advice(held)}</p>
+      }
       <section class="card stack summary">
         <NoteHeadline document={@finished}><span class="badge warning">"Draft"</span></NoteHeadline>
         <button on.click={take_everything()}>"Credit everything left"</button>
