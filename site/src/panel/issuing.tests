@@ -189,3 +189,17 @@ test "what was issued in the year 27 still opens and restores, and can be credit
       == ["CN-2027-002", "1 March 2027", "2027-001", "8 January 27"]
   }
 }
+
+test "after 20270041 she's offered 20270042, or 20280001 in the next year" {
+  set_time_limit(120s)
+  tab = open_tab("/")
+  write_invoice(tab, "Bo", "10")
+  issue_as(tab, "20270041")
+  tab.click("Copy as draft")
+  tab.click("Issue")
+  expect tab.value("Invoice number") == "20270042"
+  tab.click("Keep editing")
+  tab.type("Date", "2028-01-05")
+  tab.click("Issue")
+  expect tab.value("Invoice number") == "20280001"
+}

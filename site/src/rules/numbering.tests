@@ -56,6 +56,22 @@ test "passing over the numbers that are taken or lost doesn't move the year" {
 
 expect after("1001/27", 2027) == "1002/27"
 
+test "a year that's joined to its count starts again" {
+  (number, this_year, next_year) = each(
+    ("20270041", "20270042", "20280001"),
+    ("INV2027001", "INV2027002", "INV2028001"),
+    ("2027999", "20271000", "2028001"),
+    ("20272027", "20272028", "20280001"),
+    ("RE-202701-05", "RE-202701-06", "RE-202801-01"),
+  )
+  expect (after(number, 2027), after(number, 2028)) == (this_year, next_year)
+}
+
+// None of these begins with its own year.
+expect after("100041", each(2027, 2028)) == "100042"
+expect after("20260041", each(2026, 2027, 2028)) == "20260042"
+expect after("412027", each(2027, 2028)) == "412028"
+
 // None of these has a year in two digits.
 expect after("2027-27", 2027) == "2027-28"
 expect after("2026-27", 2027) == "2026-28"
