@@ -135,7 +135,18 @@ type Years = List<YearsOn> where it.size <= 12
 // The counts often meet the year's last two digits, and the years may cross a century.
 test "however she writes the year, it stays put, and each year has its own count" (years: Years) {
   set_time_limit(120s)
-  pattern = each("#/YY", "YY-#", "INV-YY.#", "A#/YY-B", "7-YY-#", "7-#/YY", "#/YYYY", "YYYY-#")
+  pattern = each(
+    "#/YY",
+    "YY-#",
+    "INV-YY.#",
+    "A#/YY-B",
+    "7-YY-#",
+    "7-#/YY",
+    "#/YYYY",
+    "YYYY-#",
+    "YYYY#",
+    "7-AYYYY#-B",
+  )
   (first_year, first_count) = each((2027, 24), (2027, 26), (2099, 1), (2101, 1))
   var books = Ledger(), counts = [first_count + 1, 0, 0]
   for count in first_count..=first_count + 1 {
@@ -221,7 +232,7 @@ test "whatever the dates, a number that she types sets the count, and a restore 
   givings: Givings,
 ) {
   set_time_limit(240s)
-  pattern = each("YYYY-#", "INV#")
+  pattern = each("YYYY-#", "YYYY#", "INV#")
   var books = Ledger(), counts = [10, 0]
   give_both(edit books, spelled(pattern, 2027, 10), 2027, 2)
   for giving in givings {
