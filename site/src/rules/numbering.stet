@@ -56,62 +56,77 @@ fn first_free(first: Numbered, issued: Ledger, lost: [Text]) -> Text {
   claim not issued.has_number(result) and not lost.has(result)
 
   var guess = copy first
-  while issued.has_number(guess.number) or lost.has(guess.number) {
+  loop {
+    number = guess.parts.join("")
+    if not issued.has_number(number) and not lost.has(number) { return number }
     guess = guess.with_counter(count => count + 1)
   }
-
-  guess.number
 }
 
-// A number for an invoice or a note of this year, and which of its pieces stands for the year.
-data Numbered { number: Text, year: Int, year_at: Size? = none }
+// The pieces of a number for an invoice or a note of this year, and which stands for the year.
+data Numbered { parts: List<Text>, year: Int, year_at: Size? = none }
 
 // Trying out the example uses up none of her own numbers.
 fn first_guess(series: [Given], prefix: Str, year: Int, is_example: Bool) -> Numbered {
-  if is_example { return Numbered { number: "EXAMPLE-{prefix}1", year } }
+  if is_example { return Numbered { parts: pieces("EXAMPLE-{prefix}1"), year } }
   earlier = in_order(series)
-  last = earlier.last() else return Numbered { number: "{prefix}{year}-001", year, year_at: 1 }
-  at = last.year_at else return Numbered { number: last.number, year }
+  last = earlier.last()
+    else return Numbered { parts: pieces("{prefix}{year}-001"), year, year_at: 1 }
+  at = last.year_at else return Numbered { parts: last.parts, year }
   if earlier.last_where(other => other.year == year and other.year_at is not none) is some(latest) {
     return latest
   }
 
   // A number that has the year in it starts again with each year.
-  var parts = pieces(last.number).map(part => if part == "{last.year}" { "{year}" } else { part })
+  var parts = last.parts.map(part => if part == "{last.year}" { "{year}" } else { part })
   if parts[at] == two_digits(last.year) { parts[at] = two_digits(year) }
-  Numbered { number: parts.join(""), year, year_at: at }.with_counter(_ => 1)
+  Numbered { parts, year, year_at: at }.with_counter(_ => 1)
 }
 
-// Two numbers have the same `form` if they differ only in their `count`.
-data Placed { numbered: Numbered, date: Date, form: List<Text>, count: Int }
+data Dated { numbered: Numbered, date: Date }
 
 // Returns the numbers that a suggestion may follow, with their years found. Those that she gave
 // here keep their order. One that was restored goes by its date, but never takes a count back.
 fn in_order(series: [Given]) -> List<Numbered> {
-  var found = List<Placed>()
+  var found = List<Dated>()
   for given in series {
-    next = placed(given, found.last()?.numbered.year_at)
-    var at = found.size
-    if given.is_restored {
-      at = found.find_where(other => other.date > given.date) else found.size
-      if found.find_last_where(other => other.form == next.form) is some(alike) {
-        if next.count < found[alike].count { continue }
-        at = max(at, alike + 1)
-      }
-    }
-
-    found.insert(at, next)
+    year = given.date.year
+    parts = with_year_apart(pieces(given.number), year)
+    year_at = find_year(parts, year, found.last()?.numbered.year_at)
+    next = Dated { numbered: Numbered { parts, year, year_at }, date: given.date }
+    at = if given.is_restored { place_for(next, found) } else { found.size }
+    found.insert(at else continue, next)
   }
 
-  found.map(it => it.numbered)
+  (take found).map(it => it.numbered)
 }
 
-fn placed(given: Given, was_at: Size?) -> Placed {
-  var form = pieces(given.number), count = 0
-  year = given.date.year
-  numbered = Numbered { number: given.number, year, year_at: find_year(form, year, was_at) }
-  if numbered.counter_in(form) is some(at) { count = count_of(replace(edit form[at], "")) }
-  Placed { numbered, date: given.date, form, count }
+// This is none if her last number in the same form has a higher count.
+fn place_for(restored: Dated, earlier: [Dated]) -> Size? {
+  by_date = earlier.find_where(other => other.date > restored.date) else earlier.size
+  parts = restored.numbered.parts
+  at = restored.numbered.counter_at() else return by_date
+  alike = earlier.find_last_where(other => differ_only_at(at, parts, other.numbered.parts))
+    else return by_date
+  if count_of(parts[at]) < count_of(earlier[alike].numbered.parts[at]) { return none }
+  max(by_date, alike + 1)
+}
+
+fn differ_only_at(at: Size, parts: [Text], other: [Text]) -> Bool {
+  parts.size == other.size and parts[..at] == other[..at] and parts[at + 1..] == other[at + 1..]
+}
+
+// Cuts 20270041 into its year and the rest, with an empty piece between the two runs.
+fn with_year_apart(take parts: List<Text>, year: Int) -> List<Text> {
+  for at in reverse 0..parts.size {
+    if parts[at].size <= 4 or year < 1000 { continue }
+    rest = Text(parts[at].strip_prefix("{year}") else continue)
+    parts[at] = "{year}"
+    parts.insert(at + 1, "")
+    parts.insert(at + 2, rest)
+  }
+
+  parts
 }
 
 // `was_at` is where the year was in her previous number.
@@ -128,18 +143,18 @@ fn find_year(parts: [Text], year: Int, was_at: Size?) -> Size? {
 fn two_digits(year: Int) -> Text { (year % 100).zero_pad(2) }
 
 // The counter is the last run of digits that isn't the year, or failing that the last of all.
-fn Numbered.counter_in(self, parts: [Text]) -> Size? {
-  runs = List.filled_by(parts.size, at => at).filter(at => is_run(parts[at]))
-  runs.last_where(at => at != @year_at and parts[at] != "{@year}") else runs.last()
+fn Numbered.counter_at(self) -> Size? {
+  runs = List.filled_by(@parts.size, at => at).filter(at => is_run(@parts[at]))
+  runs.last_where(at => at != @year_at and @parts[at] != "{@year}") else runs.last()
 }
 
 fn count_of(run: Str) -> Int { run.to_int() else panic("a number has at most 17 digits") }
 
 fn Numbered.with_counter(self, count: fn(Int) -> Int) -> Numbered {
-  var parts = pieces(@number)
-  at = @counter_in(parts) else return Numbered { ..self, number: "{@number}-2" }
+  at = @counter_at() else return Numbered { ..self, parts: pieces("{@parts.join("")}-2") }
+  var parts = copy @parts
   parts[at] = count(count_of(parts[at])).zero_pad(parts[at].size)
-  Numbered { ..self, number: parts.join("") }
+  Numbered { ..self, parts }
 }
 
 // Cuts a number into its runs of digits, and what's around them. The first piece is what comes
