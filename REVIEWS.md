@@ -1,5 +1,7 @@
 # Reviews
 
+Since put right: the first review's bugs 1, 2, 4 and 7, the second's bug 1, and the questions on a damaged note, the example's price in a paste, and a forgotten draft. The other findings stand.
+
 ## 8 January 2027, at 4527b68
 
 I drove the built page in Chromium, with real keys, clicks and files.
