@@ -110,3 +110,10 @@ pub fn stats(tab: BrowserTab) -> List<Text> {
   tab.click("All invoices")
   tab.texts(css(".stats dd"))
 }
+
+// Picks a problem in the Issue dialog, and expects the caret to go to the field with this label.
+pub fn expect_to_lead(tab: BrowserTab, problem: Str, field: Str) {
+  tab.click("Issue")
+  tab.click(problem)
+  expect tab.is_focused(field)
+}

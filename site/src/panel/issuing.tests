@@ -1,7 +1,7 @@
 import test_tabs { BrowserTab, css, in_row, open_tab, role, wait }
 import ../helpers {
-  backup_of, due, issue, issue_as, press_keys, restore_in, stored_invoices, write_invoice,
-  write_note,
+  backup_of, due, expect_to_lead, issue, issue_as, press_keys, restore_in, stored_invoices,
+  write_invoice, write_note,
 }
 
 with test_tabs
@@ -202,4 +202,67 @@ test "after 20270041 she's offered 20270042, or 20280001 in the next year" {
   tab.type("Date", "2028-01-05")
   tab.click("Issue")
   expect tab.value("Invoice number") == "20280001"
+}
+
+test "each thing that an empty invoice lacks leads to its field, even from Preview" {
+  set_time_limit(120s)
+  tab = open_tab("/")
+  tab.click("New invoice")
+  problems: List<Text> = ["Add your name", "Add your client’s name", "Add at least one line"]
+  for i, field in ["Your name", "Client", "Description of line 1"] {
+    tab.click("Preview")
+    expect refusals(tab) == problems
+    expect_to_lead(tab, problems[i], field)
+  }
+
+  tab.click("Remove line 1")
+  expect_to_lead(tab, "Add at least one line", "Add hours")
+}
+
+test "a line with no description and too large an overall discount each lead to their field" {
+  set_time_limit(120s)
+  tab = open_tab("/")
+  write_invoice(tab, "Bo", "25.00")
+  tab.type("Quantity of line 1", "4")
+  tab.click("Add hours")
+  tab.type("Price of line 2", "10.00")
+  tab.type("Overall discount", "110.01")
+  too_large = "The overall discount is more than it can come off"
+  expect refusals(tab) == ["Describe line 2", too_large]
+  expect_to_lead(tab, "Describe line 2", "Description of line 2")
+  expect_to_lead(tab, too_large, "Overall discount")
+  tab.type("Overall discount", "110.00")
+  expect refusals(tab) == ["Describe line 2"]
+}
+
+test "a first sheet that's overfull leads to her address" {
+  set_time_limit(120s)
+  tab = open_tab("/")
+  write_invoice(tab, "Bo", "25.00")
+  tab.type("Your address", List.filled(60, Text("Row")).join("\n"))
+  tab.focus("Client")
+  expect_to_lead(tab, "Shorten the text that runs off sheet 1", "Your address")
+}
+
+test "a refused number is forgotten once it's changed, and the warnings about her details stay" {
+  set_time_limit(180s)
+  tab = open_tab("/")
+  for (address, payment, currency) in [
+    ("1 Old Street", "IBAN A", "EUR"),
+    ("1 Old Street", "US B", "USD"),
+    ("2 New Street", "IBAN C", "EUR"),
+  ] {
+    write_invoice(tab, "Bo", "100")
+    tab.type("Your address", address)
+    tab.type("How to pay", payment)
+    tab.type("Currency", currency)
+    if payment != "IBAN C" { issue(tab) }
+  }
+
+  both: List<Text> = [differs("Your address", "2027-002"), differs("How to pay", "2027-001")]
+  expect warnings(tab) == both
+  issue_as(tab, "2027-001")
+  expect tab.texts(css("dialog [role=alert]")) == both + ["There’s already an invoice 2027-001."]
+  tab.type("Invoice number", "2027-00")
+  expect tab.texts(css("dialog [role=alert]")) == both
 }

@@ -1,6 +1,7 @@
 import test_tabs { BrowserTab, css, open_tab, role, wait }
 import ../helpers {
-  credit_line, due, issue, issue_as, issue_note_as, open_issued, write_invoice, write_note,
+  credit, credit_line, due, expect_to_lead, issue, issue_as, issue_note_as, open_issued,
+  write_invoice, write_note,
 }
 import ../rules/invoice { Invoice }
 import ../rules/line { Line, Terms }
@@ -216,4 +217,20 @@ test "a note that can't be saved stays a draft, and can be issued later" {
   tab.click("Issue and freeze")
   tab.reload()
   expect tab.title() == "Credit note CN-2027-001 for Bo"
+}
+
+test "a line with nothing left, no quantity and no reason each lead to their field" {
+  set_time_limit(180s)
+  extra = Line { id: 2, description: "Extra", terms: Terms { price: 10.00 } }
+  tab = open_issued(Invoice { ..plain, lines: plain.lines + [extra] })
+  credit(tab, ["", "1"])
+  write_note(tab, ["", "1"])
+  expect tab.has_text(css(".headline"), "More than is left") and tab.is_disabled("Preview")
+  expect refusals(tab) == ["Line 2 has nothing left to credit"]
+  expect_to_lead(tab, "Line 2 has nothing left to credit", "Quantity to credit on line 2")
+
+  credit_line(tab, 2, "")
+  tab.type("Reason", "")
+  expect_to_lead(tab, "Type a quantity to credit", "Quantity to credit on line 1")
+  expect_to_lead(tab, "Give a reason", "Reason")
 }

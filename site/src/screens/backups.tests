@@ -248,3 +248,62 @@ test "restoring older invoices and notes doesn't send her numbers back, and late
   restore_in(home, backup_of(away))
   expect offers(home) == ("CN-2027-011", "2027-061")
 }
+
+test "a backup's price replaces the example's, unless she has saved that herself" {
+  set_time_limit(120s)
+  (home, away) = (open_tab("/"), open_tab("/", browser: "away"))
+  home.click("Saved prices")
+  home.click("Change Design")
+  home.type("Price for one", "120.00")
+  home.click("Save")
+  (is_saved, price) = each((false, "120.00"), (true, "95.00"))
+  if is_saved {
+    away.click("Saved prices")
+    away.click("Change Design")
+    away.click("Save")
+  }
+
+  restore_in(away, backup_of(home))
+  away.click("Saved prices")
+  expect away.texts(css("tbody tr", text: "Design Hours 19% added {price}")).size == 1
+    and away.count(css("tbody tr")) == 3
+}
+
+test "she's told both of damage in the file and of a number that's taken" {
+  set_time_limit(180s)
+  (home, away) = (open_tab("/"), open_tab("/", browser: "away"))
+  for (client, price) in [("Bo", "10"), ("Cy", "200"), ("Di", "30")] {
+    write_invoice(home, client, price)
+    issue(home)
+  }
+
+  write_invoice(away, "Ed", "5")
+  issue(away)
+  restore_in(away, backup_of(home).replace(`"price":200.00`, `"price":900.00`))
+  expect away.texts(css(".toast")) == [
+    "Restored the backup, apart from 2027-001. Where the two disagree about an issued invoice, this browser’s stays. So keep the file. ×",
+    "Some of that file can’t be read as a backup, and was left out. ×",
+  ]
+  expect away.texts(css(".row-link")) == ["Di", "Ed"]
+  write_invoice(away, "Bo", "10")
+  away.click("Issue")
+  expect away.value("Invoice number") == "2027-004"
+}
+
+test "a browser with only the example goes on as the backup did, and any other from the highest" {
+  set_time_limit(180s)
+  (home, away) = (open_tab("/"), open_tab("/", browser: "away"))
+  for number in ["2027-050", "2027-010"] {
+    write_invoice(home, "Bo", "10")
+    issue_as(home, number)
+  }
+
+  (own, next) = each(("EXAMPLE-1", "2027-011"), ("2027-001", "2027-051"))
+  if own == "2027-001" { write_invoice(away, "Bo", "10") }
+  issue(away)
+  expect away.texts(css(".facts dd"))[0] == own
+  restore_in(away, backup_of(home))
+  write_invoice(away, "Bo", "10")
+  away.click("Issue")
+  expect away.value("Invoice number") == next
+}
