@@ -1,12 +1,12 @@
 // Everything that a browser keeps, as one file.
-import fnv
 import json { Json }
 import ./desk { Desk }
 import ./example
-import ./invoice { Invoice, kept_suffix }
+import ./invoice { Invoice }
 import ./ledger { Issued, Ledger }
 import ./note { CreditNote }
 import ./prices { SavedPrice }
+import ./versions
 
 pub data Backup { desk: Desk, ledger: Ledger }
 
@@ -119,29 +119,21 @@ pub fn has_words(drafts: [Invoice], wanted: Invoice) -> Bool {
 // give the example's id, or a kept one, to different work. So such a draft is known by its words.
 fn Backup.is_done_with(self, draft: Invoice, merged: Ledger) -> Bool {
   if draft == example.draft or @ledger.has_invoice(draft.id) { return true }
-  is_shared = draft.id == example.draft.id or draft.id.contains(kept_suffix)
-  kept_as = kept_id(draft)
-  (not is_shared and merged.has_invoice(draft.id))
+  kept_as = versions.id_from_words(draft)
+  (versions.is_random(draft.id) and merged.has_invoice(draft.id))
     or is_billed(draft, @ledger, merged)
-    or merged.issued.any(entry => entry.id().starts_with(kept_as) and not @ledger.has_same(entry))
+    or merged.issued.any(
+      entry => versions.is_made_from(entry.id(), kept_as) and not @ledger.has_same(entry)
+    )
 }
 
 // Whether a version of this draft has been issued just as it stands. `known` is the ledger that the
 // draft was saved beside. She kept it in spite of what's there, so that doesn't count.
 fn is_billed(draft: Invoice, known: Ledger, merged: Ledger) -> Bool {
-  versions = merged.issued.filter(
-    entry => first_id(entry.id()) == first_id(draft.id) and not known.has_same(entry)
+  billed = merged.issued.filter(
+    entry => versions.are_of_one_draft(entry.id(), draft.id) and not known.has_same(entry)
   )
-  has_words(versions.map(entry => entry.document.invoice), draft.without_blank_lines())
-}
-
-// Returns the id that a draft had before any version of it was kept.
-fn first_id(id: Str) -> Str { id.cut_text(kept_suffix).0 }
-
-// A version's id is made from its words, so a later restore knows it even if she has changed it.
-fn kept_id(draft: Invoice) -> Text {
-  words = json.encode(Invoice { ..draft, id: "" })
-  "{first_id(draft.id)}{kept_suffix}-{fnv.hash_64(words.bytes).hex(16)}"
+  has_words(billed.map(entry => entry.document.invoice), draft.without_blank_lines())
 }
 
 // A draft that was issued elsewhere but changed here lives on as another draft.
@@ -170,12 +162,10 @@ fn Backup.make_way(self, edit drafts: List<Invoice>, books: Ledger, merged: Ledg
 fn Backup.unused_id(self, wanted: Str, drafts: [Invoice], merged: Ledger) -> Text {
   claim not (has_id(drafts, result) or has_id(@desk.drafts, result) or merged.has_invoice(result))
 
-  var id = Text(wanted)
-  while has_id(drafts, id) or has_id(@desk.drafts, id) or merged.has_invoice(id) {
-    id += kept_suffix
-  }
-
-  id
+  versions.free_id(
+    wanted,
+    id => has_id(drafts, id) or has_id(@desk.drafts, id) or merged.has_invoice(id),
+  )
 }
 
 fn Backup.add_drafts(self, edit drafts: List<Invoice>, merged: Ledger) {
@@ -187,7 +177,7 @@ fn Backup.add_drafts(self, edit drafts: List<Invoice>, merged: Ledger) {
   for draft in @desk.drafts {
     if @is_done_with(draft, merged) or has_words(drafts, draft) { continue }
     is_taken = has_id(drafts, draft.id) or merged.has_invoice(draft.id)
-    id = if is_taken { @unused_id(kept_id(draft), drafts, merged) } else { draft.id }
+    id = if is_taken { @unused_id(versions.id_from_words(draft), drafts, merged) } else { draft.id }
     drafts.push(Invoice { ..draft, id })
   }
 }

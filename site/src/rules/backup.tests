@@ -19,7 +19,7 @@ test "her own work stays, and the example gives way" {
   there = Desk { drafts: [older, other], prices: [design, old_ink], paid: ["c"] }
   issued = issue_all([Invoice { ..one_hour, id: "c" }])
   Backup { desk: there, ledger: issued }.restore(edit here, Ledger())
-  kept = Invoice { ..older, id: kept_id(older) }
+  kept = Invoice { ..older, id: versions.id_from_words(older) }
   expect here == Desk { drafts: [own, kept, other], prices: [own_ink, design], paid: ["c"] }
 }
 

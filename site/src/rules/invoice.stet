@@ -9,10 +9,8 @@ pub data Party { name: Text = "", details: Text = "" }
 
 pub type Days = Int where 0 <= it <= 999
 
-// A restore adds this to an id that's taken.
-pub const kept_suffix = "-kept"
-
 pub data Invoice {
+  // versions.stet has the forms that this takes.
   key id: Text,
   sender: Party = Party {},
   client: Party = Party {},

@@ -3,11 +3,11 @@ import json { Json }
 import ./credit { Credit }
 import ./document { Document }
 import ./example
-import ./invoice { kept_suffix }
 import ./note { CreditNote }
 import ./numbering { is_number }
 import ./problems { is_ready, problems_in }
 import ./together { are_right }
+import ./versions
 
 // This has its own copy of every word, figure and page break, and refers to nothing outside.
 pub type Issued { pub readonly number: Text, pub readonly document: Document }
@@ -305,10 +305,7 @@ pub fn Ledger.bring_back(edit self) {
 fn Ledger.free_id(self, wanted: Str, other: Ledger) -> Text {
   claim not @has_invoice(result)
 
-  var id = Text(wanted)
-  while @has_invoice(id) or (id != wanted and other.has_invoice(id)) { id += kept_suffix }
-
-  id
+  versions.free_id(wanted, id => @has_invoice(id) or (id != wanted and other.has_invoice(id)))
 }
 
 data Unread is Json { issued: List<json.RawJson> }
