@@ -1,4 +1,4 @@
-// Everything that a browser keeps, as one file.
+// Everything that a browser keeps, as one file, and what restoring that does to the desk.
 import json { Json }
 import ./desk { Desk }
 import ./example
@@ -23,50 +23,53 @@ pub fn salvage(text: Str) -> Backup? {
   }
 }
 
+// The ledger is restored first, since what happens to a draft depends on what has been issued. So
+// this has the browser's ledger both without the backup's invoices and notes, and with them.
+pub data Restore { backup: read Backup, ledger_before: read Ledger, ledger_after: read Ledger }
+
 // Adds what the desk lacks. Where the two have different versions of a draft, nothing shows which
 // is newer, so both are kept. Where both have a price, the desk's own stays, unless it's only the
-// example's. `books` is this browser's ledger before the restore, and `merged` is it afterward.
-pub fn Backup.add_to(self, edit here: Desk, books: Ledger, merged: Ledger) {
-  claim every draft in old here.drafts { is_spared(draft, here.drafts, books, merged) }
+// example's.
+pub fn Restore.add_to(self, edit here: Desk) {
+  claim every draft in old here.drafts { @is_spared(draft, here.drafts) }
   claim if have_own_ids(old here.drafts) { have_own_ids(here.drafts) }
-  claim every draft in @desk.drafts {
-    @is_done_with(draft, merged) or has_words(here.drafts, draft)
-  }
+  claim every draft in @backup.desk.drafts { @is_done_with(draft) or has_words(here.drafts, draft) }
 
-  claim every draft in here.drafts { not merged.has_invoice(draft.id) }
-  claim are_restored(old here.prices, here.prices, @desk.prices)
-  claim every price in @desk.prices { has_arrived(price, here.prices) }
+  claim every draft in here.drafts { not @ledger_after.has_invoice(draft.id) }
+  claim are_restored(old here.prices, here.prices, @backup.desk.prices)
+  claim every price in @backup.desk.prices { has_arrived(price, here.prices) }
   claim every id: Text {
-    here.paid.has(id) == ((old here.paid).has(id) or @marks_paid(id, merged.issued))
+    here.paid.has(id) == ((old here.paid).has(id) or @backup.marks_paid(id, @ledger_after.issued))
   }
 
   claim every number: Text {
     here.refunded.has(number)
-      == ((old here.refunded).has(number) or @marks_refunded(number, merged.credit_notes))
+      == ((old here.refunded).has(number)
+        or @backup.marks_refunded(number, @ledger_after.credit_notes))
   }
 
-  here.drafts.retain(draft => draft != example.draft and not is_billed(draft, books, merged))
-  @make_way(edit here.drafts, books, merged)
-  here.drafts.retain(draft => not merged.has_invoice(draft.id))
-  @add_drafts(edit here.drafts, merged)
-  add_prices(edit here.prices, @desk.prices)
-  @add_paid(edit here.paid, merged.issued)
-  @add_refunded(edit here.refunded, merged.credit_notes)
+  here.drafts.retain(draft => draft != example.draft and not @is_billed_in_backup(draft))
+  @make_way(edit here.drafts)
+  here.drafts.retain(draft => not @ledger_after.has_invoice(draft.id))
+  @add_drafts(edit here.drafts)
+  add_prices(edit here.prices, @backup.desk.prices)
+  @backup.add_paid(edit here.paid, @ledger_after.issued)
+  @backup.add_refunded(edit here.refunded, @ledger_after.credit_notes)
 }
 
 // A draft that she could see is still there, word for word, under an id that no issued invoice
 // hides. The exceptions are the untouched example, and a draft that was issued just as it stands.
-spec fn is_spared(draft: Invoice, after: [Invoice], books: Ledger, merged: Ledger) -> Bool {
-  books.has_invoice(draft.id)
+spec fn Restore.is_spared(self, draft: Invoice, after: [Invoice]) -> Bool {
+  @ledger_before.has_invoice(draft.id)
     or draft == example.draft
-    or is_billed(draft, books, merged)
-    or any kept in after { is_kept_as(draft, kept, merged) }
+    or @is_billed_in_backup(draft)
+    or any kept in after { @is_kept_as(draft, kept) }
 }
 
-spec fn is_kept_as(draft: Invoice, kept: Invoice, merged: Ledger) -> Bool {
+spec fn Restore.is_kept_as(self, draft: Invoice, kept: Invoice) -> Bool {
   kept == Invoice { ..draft, id: kept.id }
-    and not merged.has_invoice(kept.id)
-    and (kept.id == draft.id or merged.has_invoice(draft.id))
+    and not @ledger_after.has_invoice(kept.id)
+    and (kept.id == draft.id or @ledger_after.has_invoice(draft.id))
 }
 
 spec fn have_own_ids(drafts: [Invoice]) -> Bool {
@@ -115,33 +118,51 @@ pub fn has_words(drafts: [Invoice], wanted: Invoice) -> Bool {
   drafts.any(draft => draft == Invoice { ..wanted, id: draft.id })
 }
 
-// An issued invoice's early draft mustn't come back to be billed again. But two browsers can each
-// give the example's id, or a kept one, to different work. So such a draft is known by its words.
-fn Backup.is_done_with(self, draft: Invoice, merged: Ledger) -> Bool {
-  if draft == example.draft or @ledger.has_invoice(draft.id) { return true }
-  kept_as = versions.id_from_words(draft)
-  (versions.is_random(draft.id) and merged.has_invoice(draft.id))
-    or is_billed(draft, @ledger, merged)
-    or merged.issued.any(
-      entry => versions.is_made_from(entry.id(), kept_as) and not @ledger.has_same(entry)
-    )
+// Whether one of the backup's drafts stays out. The example isn't her work, and any of the others
+// could be billed a second time.
+fn Restore.is_done_with(self, draft: Invoice) -> Bool {
+  draft == example.draft
+    or @is_left_over(draft)
+    or @is_early_draft(draft)
+    or @is_billed_here(draft)
+    or @was_kept_and_issued(draft)
 }
 
-// Whether a version of this draft has been issued just as it stands. `known` is the ledger that the
-// draft was saved beside. She kept it in spite of what's there, so that doesn't count.
-fn is_billed(draft: Invoice, known: Ledger, merged: Ledger) -> Bool {
-  billed = merged.issued.filter(
-    entry => versions.are_of_one_draft(entry.id(), draft.id) and not known.has_same(entry)
+// The backup's own browser had issued it, and had yet to take it off the desk.
+fn Restore.is_left_over(self, draft: Invoice) -> Bool { @backup.ledger.has_invoice(draft.id) }
+
+// It has been issued here, whatever she changed first. Only a random id can show that.
+fn Restore.is_early_draft(self, draft: Invoice) -> Bool {
+  versions.is_random(draft.id) and @ledger_after.has_invoice(draft.id)
+}
+
+// An earlier restore kept this version, and she has issued it since, whatever she changed first.
+fn Restore.was_kept_and_issued(self, draft: Invoice) -> Bool {
+  kept_as = versions.id_from_words(draft)
+  @ledger_after.issued.any(
+    entry => versions.is_made_from(entry.id(), kept_as) and not @backup.ledger.has_same(entry)
+  )
+}
+
+fn Restore.is_billed_here(self, draft: Invoice) -> Bool { @is_billed(draft, @backup.ledger) }
+
+fn Restore.is_billed_in_backup(self, own: Invoice) -> Bool { @is_billed(own, @ledger_before) }
+
+// Whether a version of this draft has been issued just as it stands. An invoice in the ledger that
+// the draft was saved beside doesn't count, since she kept the draft in spite of it.
+fn Restore.is_billed(self, draft: Invoice, saved_beside: Ledger) -> Bool {
+  billed = @ledger_after.issued.filter(
+    entry => versions.are_of_one_draft(entry.id(), draft.id) and not saved_beside.has_same(entry)
   )
   has_words(billed.map(entry => entry.document.invoice), draft.without_blank_lines())
 }
 
 // A draft that was issued elsewhere but changed here lives on as another draft.
-fn Backup.make_way(self, edit drafts: List<Invoice>, books: Ledger, merged: Ledger) {
+fn Restore.make_way(self, edit drafts: List<Invoice>) {
   claim drafts.size == old drafts.size
   claim every i in 0..drafts.size {
     draft = (old drafts)[i]
-    books.has_invoice(draft.id) or is_kept_as(draft, drafts[i], merged)
+    @ledger_before.has_invoice(draft.id) or @is_kept_as(draft, drafts[i])
   }
 
   claim if have_own_ids(old drafts) { have_own_ids(drafts) }
@@ -150,34 +171,36 @@ fn Backup.make_way(self, edit drafts: List<Invoice>, books: Ledger, merged: Ledg
     invariant every i in at..drafts.size { drafts[i] == (old drafts)[i] }
     invariant every i in 0..at {
       draft = (old drafts)[i]
-      books.has_invoice(draft.id) or is_kept_as(draft, drafts[i], merged)
+      @ledger_before.has_invoice(draft.id) or @is_kept_as(draft, drafts[i])
     }
 
     id = drafts[at].id
-    if books.has_invoice(id) or not merged.has_invoice(id) { continue }
-    drafts[at].id = @unused_id(id, drafts, merged)
+    if @ledger_before.has_invoice(id) or not @ledger_after.has_invoice(id) { continue }
+    drafts[at].id = @unused_id(id, drafts)
   }
 }
 
-fn Backup.unused_id(self, wanted: Str, drafts: [Invoice], merged: Ledger) -> Text {
-  claim not (has_id(drafts, result) or has_id(@desk.drafts, result) or merged.has_invoice(result))
+fn Restore.unused_id(self, wanted: Str, drafts: [Invoice]) -> Text {
+  claim not (has_id(drafts, result)
+    or has_id(@backup.desk.drafts, result)
+    or @ledger_after.has_invoice(result))
 
   versions.free_id(
     wanted,
-    id => has_id(drafts, id) or has_id(@desk.drafts, id) or merged.has_invoice(id),
+    id => has_id(drafts, id) or has_id(@backup.desk.drafts, id) or @ledger_after.has_invoice(id),
   )
 }
 
-fn Backup.add_drafts(self, edit drafts: List<Invoice>, merged: Ledger) {
+fn Restore.add_drafts(self, edit drafts: List<Invoice>) {
   claim (old drafts).is_prefix_of(drafts)
   claim if have_own_ids(old drafts) { have_own_ids(drafts) }
-  claim every draft in @desk.drafts { @is_done_with(draft, merged) or has_words(drafts, draft) }
-  claim every i in (old drafts).size..drafts.size { not merged.has_invoice(drafts[i].id) }
+  claim every draft in @backup.desk.drafts { @is_done_with(draft) or has_words(drafts, draft) }
+  claim every i in (old drafts).size..drafts.size { not @ledger_after.has_invoice(drafts[i].id) }
 
-  for draft in @desk.drafts {
-    if @is_done_with(draft, merged) or has_words(drafts, draft) { continue }
-    is_taken = has_id(drafts, draft.id) or merged.has_invoice(draft.id)
-    id = if is_taken { @unused_id(versions.id_from_words(draft), drafts, merged) } else { draft.id }
+  for draft in @backup.desk.drafts {
+    if @is_done_with(draft) or has_words(drafts, draft) { continue }
+    is_taken = has_id(drafts, draft.id) or @ledger_after.has_invoice(draft.id)
+    id = if is_taken { @unused_id(versions.id_from_words(draft), drafts) } else { draft.id }
     drafts.push(Invoice { ..draft, id })
   }
 }

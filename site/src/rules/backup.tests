@@ -6,7 +6,7 @@ import ./samples { issue_all, issue_note, one_hour, plain, today }
 fn Backup.restore(self, edit here: Desk, books: Ledger) {
   var merged = copy books
   merged.restore(@ledger)
-  @add_to(edit here, books, merged)
+  Restore { backup: self, ledger_before: books, ledger_after: merged }.add_to(edit here)
 }
 
 test "her own work stays, and the example gives way" {

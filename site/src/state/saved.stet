@@ -2,7 +2,7 @@
 // so no change to a draft or a price ever writes an issued invoice.
 import json
 import storage
-import ../rules/backup { Backup }
+import ../rules/backup { Backup, Restore }
 import ../rules/desk { Desk }
 import ../rules/edits { Edit }
 import ../rules/example
@@ -83,10 +83,10 @@ pub fn restore(found: Backup) {
     fail NotSaved {}
   }
 
-  before = copy @books
+  ledger_before = copy @books
   archive.change(it => it.restore(found.ledger))
-  merged = copy @books
-  change_desk(desk => found.add_to(edit desk, before, merged))
+  ledger_after = copy @books
+  change_desk(desk => Restore { backup: found, ledger_before, ledger_after }.add_to(edit desk))
 }
 
 // The room is tried first, since a slot whose save has failed stops following the other tabs, and
