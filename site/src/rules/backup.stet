@@ -27,10 +27,14 @@ pub fn salvage(text: Str) -> Backup? {
 // this has the browser's ledger both without the backup's invoices and notes, and with them.
 pub data Restore { backup: read Backup, ledger_before: read Ledger, ledger_after: read Ledger }
 
+// What a restore has to tell her. It goes by what's here at the end, and not by what was added, so
+// a file that's restored twice gets the same report both times. The lists have numbers.
+pub data Outcome { invoices_left_out: List<Text>, notes_left_out: List<Text>, has_kept_both: Bool }
+
 // Adds what the desk lacks. Where the two have different versions of a draft, nothing shows which
 // is newer, so both are kept. Where both have a price, the desk's own stays, unless it's only the
 // example's.
-pub fn Restore.add_to(self, edit here: Desk) {
+pub fn Restore.add_to(self, edit here: Desk) -> Outcome {
   claim every draft in old here.drafts { @is_spared(draft, here.drafts) }
   claim if have_own_ids(old here.drafts) { have_own_ids(here.drafts) }
   claim every draft in @backup.desk.drafts { @is_done_with(draft) or has_words(here.drafts, draft) }
@@ -55,6 +59,27 @@ pub fn Restore.add_to(self, edit here: Desk) {
   add_prices(edit here.prices, @backup.desk.prices)
   @backup.add_paid(edit here.paid, @ledger_after.issued)
   @backup.add_refunded(edit here.refunded, @ledger_after.credit_notes)
+  @outcome(here.drafts)
+}
+
+fn Restore.outcome(self, drafts: [Invoice]) -> Outcome {
+  found = @backup.ledger
+  Outcome {
+    invoices_left_out: found.issued
+      .filter(entry => not @ledger_after.has_same(entry))
+      .map(entry => entry.number),
+    notes_left_out: (found.credit_notes + found.set_aside)
+      .filter(given => not @ledger_after.credit_notes.has(given))
+      .map(given => given.number),
+    has_kept_both: @backup.desk.drafts.any(draft => is_beside_her_own(draft, drafts)),
+  }
+}
+
+// Whether this draft of the backup's is on the desk, while a different version has its id.
+fn is_beside_her_own(draft: Invoice, drafts: [Invoice]) -> Bool {
+  draft != example.draft
+    and drafts.any(own => own.id == draft.id and own != draft)
+    and has_words(drafts, draft)
 }
 
 // A draft that she could see is still there, word for word, under an id that no issued invoice
@@ -113,7 +138,7 @@ fn Backup.has_paid(self, own: Issued) -> Bool {
 
 fn has_id(drafts: [Invoice], id: Str) -> Bool { drafts.any(draft => draft.id == id) }
 
-pub fn has_words(drafts: [Invoice], wanted: Invoice) -> Bool {
+fn has_words(drafts: [Invoice], wanted: Invoice) -> Bool {
   // allow(repeated-copy): only a restore asks this, once for each draft.
   drafts.any(draft => draft == Invoice { ..wanted, id: draft.id })
 }

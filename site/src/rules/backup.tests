@@ -3,7 +3,7 @@ import ./document { Document }
 import ./line { Terms }
 import ./samples { issue_all, issue_note, one_hour, plain, today }
 
-fn Backup.restore(self, edit here: Desk, books: Ledger) {
+fn Backup.restore(self, edit here: Desk, books: Ledger) -> ignorable Outcome {
   var merged = copy books
   merged.restore(@ledger)
   Restore { backup: self, ledger_before: books, ledger_after: merged }.add_to(edit here)
@@ -171,4 +171,18 @@ test "nor is a version that she has kept beside the invoice, to bill the same ag
   Backup { desk: Desk {}, ledger: issued }.restore(edit here, issued)
   found.restore(edit empty, Ledger())
   expect here == found.desk and empty == found.desk
+}
+
+test "a restore tells what it left out and that it kept both versions, the second time too" {
+  var other = issue_all([plain]), here = Desk { drafts: [Invoice { id: "b", subject: "newer" }] }
+  issue_note(edit other, "A", "N1", [1])
+  found = Backup { desk: Desk { drafts: [Invoice { id: "b", subject: "older" }] }, ledger: other }
+  for _ in 0..2 {
+    expect found.restore(edit here, issue_all([one_hour]))
+      == Outcome { invoices_left_out: ["A"], notes_left_out: ["N1"], has_kept_both: true }
+  }
+
+  var empty = Desk {}
+  expect found.restore(edit empty, Ledger())
+    == Outcome { invoices_left_out: [], notes_left_out: [], has_kept_both: false }
 }

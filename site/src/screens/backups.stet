@@ -3,9 +3,7 @@ import icons { Icon }
 import json
 import uploads
 import widgets/toasts
-import ../rules/backup { Backup }
-import ../rules/example
-import ../rules/invoice { Invoice }
+import ../rules/backup { Backup, Outcome }
 import ../state/archive { NotSaved }
 import ../state/calendar
 import ../state/saved
@@ -38,19 +36,15 @@ action restore(file: File) {
   whole = json.try_decode<Backup>(text)
   found = whole else backup.salvage(text) else return refuse("That file can’t be read as a backup.")
 
-  saved.restore(found) catch NotSaved(_) {
+  outcome = saved.restore(found) catch NotSaved(_) {
     return refuse("This browser has no room for the backup.")
   }
 
-  report(found, whole is not none)
+  report(outcome, whole is not none)
 }
 
-fn report(found: Backup, is_whole: Bool) {
-  clashes = found.ledger.issued.filter(entry => not saved.books.has_same(entry))
-  notes = (found.ledger.credit_notes + found.ledger.set_aside).filter(
-    given => not saved.books.credit_notes.has(given)
-  )
-  left_out = clashes.map(entry => entry.number) + notes.map(given => given.number)
+fn report(outcome: Outcome, is_whole: Bool) {
+  left_out = outcome.invoices_left_out + outcome.notes_left_out
   if is_whole and left_out.is_empty() {
     toasts.show("Restored what this browser was missing.", kind: :success)
   }
@@ -61,7 +55,7 @@ fn report(found: Backup, is_whole: Bool) {
 
   if not left_out.is_empty() {
     numbers = left_out.join(", ")
-    subject = if notes.is_empty() {
+    subject = if outcome.notes_left_out.is_empty() {
       "an issued invoice"
     } else {
       "a number, an invoice or its credit notes"
@@ -71,15 +65,9 @@ fn report(found: Backup, is_whole: Bool) {
     warn("Restored the backup, apart from {numbers}. {reason} So keep the file.")
   }
 
-  if found.desk.drafts.any(draft => has_another_version(draft)) {
+  if outcome.has_kept_both {
     toasts.show("Where a draft differed, both versions were kept.", duration: 10s)
   }
-}
-
-fn has_another_version(draft: Invoice) -> Bool {
-  draft != example.draft
-    and saved.drafts.any(own => own.id == draft.id and own != draft)
-    and backup.has_words(saved.drafts, draft)
 }
 
 // This stays until she dismisses it.

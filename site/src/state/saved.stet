@@ -2,7 +2,7 @@
 // so no change to a draft or a price ever writes an issued invoice.
 import json
 import storage
-import ../rules/backup { Backup, Restore }
+import ../rules/backup { Backup, Outcome, Restore }
 import ../rules/desk { Desk }
 import ../rules/edits { Edit }
 import ../rules/example
@@ -76,7 +76,7 @@ pub fn issue_note(given: CreditNote) {
 
 pub fn everything() -> Backup { Backup { desk: @work, ledger: @books } }
 
-pub fn restore(found: Backup) {
+pub fn restore(found: Backup) -> Outcome {
   missing = found.ledger.issued.filter(entry => not @books.has_number(entry.number))
   notes = found.ledger.credit_notes.filter(given => not @books.has_number(given.number))
   if not has_room_for(json.encode(missing) + json.encode(notes) + json.encode(found.desk)) {
