@@ -1,4 +1,5 @@
-// The invoices and credit notes that have been issued. It can only be added to.
+// The invoices and credit notes that have been issued. It can only be added to. Its parts restore
+// another ledger into it, and salvage one from damaged text.
 import json { Json }
 import ./credit { Credit }
 import ./document { Document }
@@ -8,6 +9,8 @@ import ./numbering { is_number }
 import ./problems { is_ready, problems_in }
 import ./together { are_right }
 import ./versions
+
+part ledger_restoring, ledger_salvaging
 
 // This has its own copy of every word, figure and page break, and refers to nothing outside.
 pub type Issued { pub readonly number: Text, pub readonly document: Document }
@@ -222,128 +225,4 @@ pub fn Ledger.issue_note(edit self, given: CreditNote) {
   if @set_aside_on(given.invoice_number()) is some(held) { fail NoteRefusal.held_up_by(held) }
   if @has_number(given.number) { fail NoteRefusal.number_taken }
   @add_note(given)
-}
-
-// A series that she hasn't begun here goes on just as it did in the other ledger.
-pub fn Ledger.restore(edit self, other: Ledger) {
-  (invoices, notes) = (@issued.size, @credit_notes.size)
-  has_invoices = @issued.any(entry => not example.is_example(entry.document.invoice))
-  has_notes = @credit_notes.any(given => not given.document.is_example())
-  @merge(other)
-  @merge_notes(other)
-  @bring_back()
-  @restored += @issued[invoices..]
-    .map(entry => entry.number)
-    .filter(number => has_invoices or other.restored.has(number))
-  @restored += @credit_notes[notes..]
-    .map(given => given.number)
-    .filter(number => has_notes or other.restored.has(number))
-}
-
-// Adds each of the other ledger's invoices whose number is free. One whose id is taken gets
-// another.
-pub fn Ledger.merge(edit self, other: Ledger) {
-  claim every entry in other.issued { (old self).has_number(entry.number) or @has_same(entry) }
-  claim every entry in @issued { (old @issued).has(entry) or other.has_same(entry) }
-  claim every entry in @issued[(old @issued).size..] {
-    every held in old @set_aside { held.number != entry.number }
-  }
-
-  claim @credit_notes == old @credit_notes
-
-  for entry in other.issued {
-    if @has_number(entry.number) { continue }
-    @issued.push(entry.with_id(@free_id(entry.id(), other)))
-  }
-}
-
-// Adds each of the other ledger's notes whose number is free, if this one has its very invoice and
-// just the notes that came before it.
-pub fn Ledger.merge_notes(edit self, other: Ledger) {
-  claim @issued == old @issued
-  claim every at in (old @credit_notes).size..@credit_notes.size {
-    any from in 0..other.credit_notes.size {
-      @credit_notes[at] == other.credit_notes[from]
-        and has_same_history(@issued, @credit_notes[..at], other, from)
-    }
-  }
-
-  for from, given in other.credit_notes {
-    number = given.invoice_number()
-    if other.numbered(number) is some(original)
-        and @has_same(original)
-        and @notes_on(number)
-          == other.credit_notes[..from].filter(it => it.invoice_number() == number) {
-      @add_note(given) catch _ { continue }
-    }
-  }
-}
-
-// The other ledger's note at `from` has its very invoice in `issued`, and the notes on that invoice
-// are those that preceded it.
-spec fn has_same_history(issued: [Issued], notes: [CreditNote], other: Ledger, from: Size) -> Bool {
-  number = other.credit_notes[from].invoice_number()
-  (any original in other.issued {
-    original.number == number and any own in issued { own.is_same(original) }
-  })
-    and notes.filter(it => it.invoice_number() == number)
-      == other.credit_notes[..from].filter(it => it.invoice_number() == number)
-}
-
-// Takes back each note that was set aside, if what it follows is here again.
-pub fn Ledger.bring_back(edit self) {
-  claim @issued == old @issued
-  claim every given in @credit_notes {
-    (old @credit_notes).has(given) or (old @set_aside).has(given)
-  }
-
-  for given in copy @set_aside {
-    @add_note(given) catch _ { continue }
-  }
-}
-
-fn Ledger.free_id(self, wanted: Str, other: Ledger) -> Text {
-  claim not @has_invoice(result)
-
-  versions.free_id(wanted, id => @has_invoice(id) or (id != wanted and other.has_invoice(id)))
-}
-
-data Unread is Json { issued: List<json.RawJson> }
-
-data UnreadNotes is Json {
-  credit_notes: List<json.RawJson> = [],
-  set_aside: List<json.RawJson> = [],
-}
-
-data UnreadOrder is Json { restored: List<Text> = [] }
-
-// Returns the sound invoices and notes in a saved ledger that can't be read as a whole.
-pub fn salvage(text: Str) -> Ledger {
-  var sound = Ledger()
-  unread = json.try_decode<Unread>(text) else return sound
-  for entry in unread.issued {
-    sound.add(json.decode_saved<Issued>(entry.text())) catch _ { continue }
-  }
-
-  if json.try_decode<UnreadOrder>(text) is some(order) { sound.restored = order.restored }
-  notes = json.try_decode<UnreadNotes>(text) else return sound
-  for at, stored in notes.credit_notes + notes.set_aside {
-    given = json.decode_saved<CreditNote>(stored.text()) catch _ { continue }
-    was_set_aside = at >= notes.credit_notes.size
-    sound.add_note(given) catch _ {
-      if was_set_aside or sound.lacks_what_precedes(given) { sound.set_aside.push(given) }
-    }
-  }
-
-  sound
-}
-
-fn Ledger.lacks_what_precedes(self, given: CreditNote) -> Bool {
-  number = given.invoice_number()
-  @numbered(number) is none or @notes_on(number).size < given.document.place
-}
-
-// Returns the numbers in a saved ledger, even one that's no longer JSON.
-pub fn numbers_given(text: Str) -> List<Text> {
-  text.split_text(`"number":"`).list()[1..].map(rest => Text(rest.cut('"').0))
 }
