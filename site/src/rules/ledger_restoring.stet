@@ -1,20 +1,23 @@
 // Adds to the ledger what a backup's has and it lacks.
 part of ledger
 
-// A series that she hasn't begun here goes on just as it did in the other ledger.
+// Its three steps have claims. That it takes them, and which numbers it marks, is only tested.
 pub fn Ledger.restore(edit self, other: Ledger) {
-  (invoices, notes) = (@issued.size, @credit_notes.size)
-  has_invoices = @issued.any(entry => not example.is_example(entry.document.invoice))
-  has_notes = @credit_notes.any(given => not given.document.is_example())
+  (invoice_count, note_count) = (@issued.size, @credit_notes.size)
+  had_own_invoices = @issued.any(entry => not example.is_example(entry.document.invoice))
+  had_own_notes = @credit_notes.any(given => not given.document.is_example())
   @merge(other)
   @merge_notes(other)
   @bring_back()
-  @restored += @issued[invoices..]
+
+  // A series that she hadn't begun here goes on just as it did in the other ledger, so it takes
+  // that one's marks.
+  @restored += @issued[invoice_count..]
     .map(entry => entry.number)
-    .filter(number => has_invoices or other.restored.has(number))
-  @restored += @credit_notes[notes..]
+    .filter(number => had_own_invoices or other.restored.has(number))
+  @restored += @credit_notes[note_count..]
     .map(given => given.number)
-    .filter(number => has_notes or other.restored.has(number))
+    .filter(number => had_own_notes or other.restored.has(number))
 }
 
 // Adds each of the other ledger's invoices whose number is free. One whose id is taken gets

@@ -1,25 +1,31 @@
 // Finds what's still sound in a saved ledger that can't be read as a whole.
 part of ledger
 
-data Unread is Json { issued: List<json.RawJson> }
+// The text is read once for each of these, since a record is read whole or not at all. If the notes
+// or the restored numbers are no longer a list, that then costs nothing else. The items stay raw
+// for the same reason.
+data OnlyInvoices is Json { issued: List<json.RawJson> }
 
-data UnreadNotes is Json {
-  credit_notes: List<json.RawJson> = [],
-  set_aside: List<json.RawJson> = [],
-}
+data OnlyNotes is Json { credit_notes: List<json.RawJson> = [], set_aside: List<json.RawJson> = [] }
 
-data UnreadOrder is Json { restored: List<Text> = [] }
+data OnlyRestored is Json { restored: List<Text> = [] }
 
-// Returns the sound invoices and notes in a saved ledger that can't be read as a whole.
+// Returns the sound invoices and notes. If the invoices aren't a list, nothing is salvaged.
 pub fn salvage(text: Str) -> Ledger {
   var sound = Ledger()
-  unread = json.try_decode<Unread>(text) else return sound
-  for entry in unread.issued {
-    sound.add(json.decode_saved<Issued>(entry.text())) catch _ { continue }
+  invoices = json.try_decode<OnlyInvoices>(text) else return sound
+  for stored in invoices.issued {
+    sound.add(json.decode_saved<Issued>(stored.text())) catch _ { continue }
   }
 
-  if json.try_decode<UnreadOrder>(text) is some(order) { sound.restored = order.restored }
-  notes = json.try_decode<UnreadNotes>(text) else return sound
+  if json.try_decode<OnlyRestored>(text) is some(numbers) { sound.restored = numbers.restored }
+  if json.try_decode<OnlyNotes>(text) is some(notes) { salvage_notes(edit sound, notes) }
+  sound
+}
+
+// A note that's refused for want of what it follows is set aside. One that's refused though all of
+// that is here is damaged itself, and is dropped unless it was set aside already.
+fn salvage_notes(edit sound: Ledger, notes: OnlyNotes) {
   for at, stored in notes.credit_notes + notes.set_aside {
     given = json.decode_saved<CreditNote>(stored.text()) catch _ { continue }
     was_set_aside = at >= notes.credit_notes.size
@@ -27,8 +33,6 @@ pub fn salvage(text: Str) -> Ledger {
       if was_set_aside or sound.lacks_what_precedes(given) { sound.set_aside.push(given) }
     }
   }
-
-  sound
 }
 
 fn Ledger.lacks_what_precedes(self, given: CreditNote) -> Bool {

@@ -15,10 +15,10 @@ pub data NotSaved {}
 
 pub fn read_as_is(text: Str) -> Text? { text }
 
-// A slot sets its damaged text aside at the next save, so these are looked for in both places.
+// A slot moves its damaged text to another key at the next save, so these are looked for in both.
 pub fn lost_numbers() -> List<Text> {
-  set_aside = Storage.get(:unsent, "ledger.unread") else ""
-  ledger.numbers_given(@stored_text.value + set_aside)
+  unread_text = Storage.get(:unsent, "ledger.unread") else ""
+  ledger.numbers_given(@stored_text.value + unread_text)
     .filter(number => not @books.has_number(number))
 }
 

@@ -173,7 +173,7 @@ fn fill_storage(tab: BrowserTab, leaving: Size) {
   tab.store(:local, "filler", "x".repeat(5 * 1024 * 1024 - used - leaving))
 }
 
-test "an invoice isn't issued if there's room for it, but not to set a damaged ledger aside" {
+test "an invoice isn't issued if there's room for it, but not to move a damaged ledger's text" {
   set_time_limit(180s)
   tab = open_tab("/")
   issue(tab)
