@@ -110,11 +110,11 @@ pub fn year_advice(year: Int) -> Text {
 }
 
 pub fn taken_advice(number: Str) -> Text {
-  if saved.books.has_set_aside(number) {
+  if saved.books.has_set_aside_note(number) {
     return "Credit note {number} is set aside, and keeps its number."
   }
 
-  "There’s already {if saved.books.has_note(number) { "a credit note" } else { "an invoice" }} {number}."
+  "There’s already {if saved.books.has_listed_note(number) { "a credit note" } else { "an invoice" }} {number}."
 }
 
 fn advice(problem: Problem) -> Text {

@@ -124,7 +124,7 @@ test "in whatever order she works, a restore brings all that's unbilled and noth
       :back_up => backups.push(Backup { desk: here, ledger: books })
       :issue => {
         draft = here.drafts.remove(at)
-        books.add(Issued("{step}", Document(draft, today)))
+        books.issue_invoice(Issued("{step}", Document(draft, today)))
         billed.push(lives.get(draft.id) else panic("it was on the desk"))
       }
       :restore => {

@@ -43,6 +43,7 @@ pub fn Issued.is_same(self, other: Issued) -> Bool {
 
 pub type Ledger {
   pub readonly issued: List<Issued>,
+  // The notes that are listed, and count.
   pub readonly credit_notes: List<CreditNote>,
   // Sound notes whose invoice, or an earlier note on it, was damaged. They count for nothing, but
   // keep their numbers.
@@ -107,11 +108,11 @@ pub Ledger is StandIn {
   fn from_stand_in(take stored: Stored) -> Ledger? {
     var books = Ledger { ..Ledger(), restored: stored.restored }
     for entry in stored.issued {
-      books.add(entry) catch _ { return none }
+      books.issue_invoice(entry) catch _ { return none }
     }
 
     for given in stored.credit_notes {
-      books.add_note(given) catch _ { return none }
+      books.admit_note(given) catch _ { return none }
     }
 
     // These come last, since an earlier release let their numbers be given again.
@@ -141,19 +142,23 @@ pub fn Ledger.new() -> Ledger {
 
 pub fn Ledger.has_invoice(self, id: Str) -> Bool { @issued.any(entry => entry.id() == id) }
 
-pub fn Ledger.has_note(self, number: Str) -> Bool {
+pub fn Ledger.has_listed_note(self, number: Str) -> Bool {
   @credit_notes.any(given => given.number == number)
 }
 
-fn Ledger.lists(self, number: Str) -> Bool {
-  @issued.any(entry => entry.number == number) or @has_note(number)
+// Whether an invoice or a note that counts has this number.
+fn Ledger.is_number_listed(self, number: Str) -> Bool {
+  @issued.any(entry => entry.number == number) or @has_listed_note(number)
 }
 
-pub fn Ledger.has_set_aside(self, number: Str) -> Bool {
+pub fn Ledger.has_set_aside_note(self, number: Str) -> Bool {
   @set_aside.any(held => held.number == number)
 }
 
-pub fn Ledger.has_number(self, number: Str) -> Bool { @lists(number) or @has_set_aside(number) }
+// Nothing new may get a number that's taken.
+pub fn Ledger.is_number_taken(self, number: Str) -> Bool {
+  @is_number_listed(number) or @has_set_aside_note(number)
+}
 
 // Returns the number of a note that's set aside, on the invoice that has this number.
 pub fn Ledger.set_aside_on(self, number: Str) -> Text? {
@@ -175,7 +180,7 @@ pub fn Ledger.credits_on(self, number: Str) -> List<Credit> {
 
 pub fn Ledger.has_same(self, wanted: Issued) -> Bool { @issued.any(entry => entry.is_same(wanted)) }
 
-pub fn Ledger.add(edit self, entry: Issued) {
+pub fn Ledger.issue_invoice(edit self, entry: Issued) {
   claim fails
     == ((any other in old @issued { other.number == entry.number or other.id() == entry.id() })
       or (any other in old @credit_notes { other.number == entry.number })
@@ -184,17 +189,21 @@ pub fn Ledger.add(edit self, entry: Issued) {
   claim if fails { identical(self, old self) } else { @issued == old @issued + [entry] }
 
   if @has_invoice(entry.id()) { fail Refusal.already_issued }
-  if @has_number(entry.number) { fail Refusal.number_taken }
+  if @is_number_taken(entry.number) { fail Refusal.number_taken }
   @issued.push(entry)
 }
 
-// The note may be one that was set aside, or one that a note which is set aside rests on.
-pub fn Ledger.add_note(edit self, given: CreditNote) {
-  claim if (old self).lists(given.number) { fails }
+// Lists a note, whether it's new, stored or restored. So unlike `issue_note`, this takes one that
+// was set aside, or one that a note which is set aside rests on.
+pub fn Ledger.admit_note(edit self, given: CreditNote) {
+  claim if (old self).is_number_listed(given.number) { fails }
   claim @issued == old @issued
   claim if fails { identical(self, old self) } else { @credit_notes == old @credit_notes + [given] }
 
-  if @lists(given.number) or @is_kept_from(given) { fail NoteRefusal.number_taken }
+  if @is_number_listed(given.number) or @is_number_held_for_another(given) {
+    fail NoteRefusal.number_taken
+  }
+
   if not @is_next(given) { fail NoteRefusal.out_of_step }
   @credit_notes.push(given)
   @set_aside.retain(held => not given.resembles(held))
@@ -207,14 +216,14 @@ fn Ledger.is_next(self, given: CreditNote) -> Bool {
 }
 
 // A note that's set aside only gives up its number to a copy of itself, and only if it's unsound.
-fn Ledger.is_kept_from(self, given: CreditNote) -> Bool {
+fn Ledger.is_number_held_for_another(self, given: CreditNote) -> Bool {
   not @set_aside.has(given)
     and @set_aside.any(
       held => held.number == given.number and (not given.resembles(held) or @is_next(held))
     )
 }
 
-// Adds a note that's new. Nobody can tell what's left of an invoice that has a note set aside.
+// Nobody can tell what's left of an invoice that has a note set aside.
 pub fn Ledger.issue_note(edit self, given: CreditNote) {
   claim if succeeds {
     @credit_notes == old @credit_notes + [given] and every held in old @set_aside {
@@ -223,6 +232,6 @@ pub fn Ledger.issue_note(edit self, given: CreditNote) {
   }
 
   if @set_aside_on(given.invoice_number()) is some(held) { fail NoteRefusal.held_up_by(held) }
-  if @has_number(given.number) { fail NoteRefusal.number_taken }
-  @add_note(given)
+  if @is_number_taken(given.number) { fail NoteRefusal.number_taken }
+  @admit_note(given)
 }

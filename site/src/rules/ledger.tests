@@ -142,8 +142,8 @@ test "no figure on a note can be changed by itself" {
 test "no number is used twice across invoices and notes" {
   var books = issue_all([plain])
   issue_note(edit books, "A", "N1", [1])
-  expect books.add_note(note_on(books, "A", each("A", "N1"), [1])) fails NoteRefusal.number_taken
-  expect books.add(
+  expect books.admit_note(note_on(books, "A", each("A", "N1"), [1])) fails NoteRefusal.number_taken
+  expect books.issue_invoice(
     Issued("N1", Document(Invoice { ..plain, id: "b" }, today))
   ) fails Refusal.number_taken
 }
@@ -152,7 +152,7 @@ test "a note is refused if another has been issued since it was written" {
   var books = issue_all([plain])
   late = note_on(books, "A", "N2", [each(Quantity(1), 3)])
   issue_note(edit books, "A", "N1", [3])
-  expect books.add_note(late) fails NoteRefusal.out_of_step
+  expect books.admit_note(late) fails NoteRefusal.out_of_step
 }
 
 test "a note is refused by any invoice but its own" {
@@ -167,5 +167,5 @@ test "a note is refused by any invoice but its own" {
     ),
   ])
 
-  expect books.add_note(given) fails NoteRefusal.out_of_step
+  expect books.admit_note(given) fails NoteRefusal.out_of_step
 }

@@ -6,7 +6,7 @@ pub fn Ledger.restore(edit self, other: Ledger) {
   (invoice_count, note_count) = (@issued.size, @credit_notes.size)
   had_own_invoices = @issued.any(entry => not example.is_example(entry.document.invoice))
   had_own_notes = @credit_notes.any(given => not given.document.is_example())
-  @merge(other)
+  @merge_invoices(other)
   @merge_notes(other)
   @bring_back()
 
@@ -22,8 +22,8 @@ pub fn Ledger.restore(edit self, other: Ledger) {
 
 // Adds each of the other ledger's invoices whose number is free. One whose id is taken gets
 // another.
-pub fn Ledger.merge(edit self, other: Ledger) {
-  claim every entry in other.issued { (old self).has_number(entry.number) or @has_same(entry) }
+pub fn Ledger.merge_invoices(edit self, other: Ledger) {
+  claim every entry in other.issued { (old self).is_number_taken(entry.number) or @has_same(entry) }
   claim every entry in @issued { (old @issued).has(entry) or other.has_same(entry) }
   claim every entry in @issued[(old @issued).size..] {
     every held in old @set_aside { held.number != entry.number }
@@ -32,7 +32,7 @@ pub fn Ledger.merge(edit self, other: Ledger) {
   claim @credit_notes == old @credit_notes
 
   for entry in other.issued {
-    if @has_number(entry.number) { continue }
+    if @is_number_taken(entry.number) { continue }
     @issued.push(entry.with_id(@free_id(entry.id(), other)))
   }
 }
@@ -54,7 +54,7 @@ pub fn Ledger.merge_notes(edit self, other: Ledger) {
         and @has_same(original)
         and @notes_on(number)
           == other.credit_notes[..from].filter(it => it.invoice_number() == number) {
-      @add_note(given) catch _ { continue }
+      @admit_note(given) catch _ { continue }
     }
   }
 }
@@ -78,7 +78,7 @@ pub fn Ledger.bring_back(edit self) {
   }
 
   for given in copy @set_aside {
-    @add_note(given) catch _ { continue }
+    @admit_note(given) catch _ { continue }
   }
 }
 

@@ -3,7 +3,7 @@ import ./samples { issue_all, issue_note, mixed, plain, today }
 
 fn restored(here: Ledger, other: Ledger) -> List<Text> {
   var books = copy here
-  books.merge(other)
+  books.merge_invoices(other)
   books.merge_notes(other)
   books.credit_notes.map(given => given.number)
 }
@@ -32,13 +32,13 @@ test "a note whose number is taken keeps out the ones after it" {
 
 test "an invoice isn't restored under a note's number" {
   var here = with_three_notes()
-  here.merge(issue_all([Invoice { ..plain, id: "n2" }]))
+  here.merge_invoices(issue_all([Invoice { ..plain, id: "n2" }]))
   expect here == with_three_notes()
 }
 
 test "a note finds its invoice even if that gets another id here" {
   var here = Ledger()
-  here.add(Issued("B", Document(plain, today)))
+  here.issue_invoice(Issued("B", Document(plain, today)))
   expect restored(here, with_three_notes()) == ["N1", "N2", "N3"]
 }
 
@@ -46,7 +46,7 @@ fn numbers_of(notes: [CreditNote]) -> Text { notes.map(given => given.number).jo
 
 test "damage sets aside the notes that rest on it, until that's restored" {
   var whole = with_three_notes()
-  whole.merge(issue_all([Invoice { ..plain, id: "b" }]))
+  whole.merge_invoices(issue_all([Invoice { ..plain, id: "b" }]))
   issue_note(edit whole, "B", "M1", [1])
   (was, now, kept, waiting) = each(
     (`"due":1124.71`, `"due":1124.72`, "M1", "N1 N2 N3"),
@@ -60,7 +60,7 @@ test "damage sets aside the notes that rest on it, until that's restored" {
   var books = json.decode_saved<Ledger>(json.encode(salvage(text)))
   expect (numbers_of(books.credit_notes), numbers_of(books.set_aside)) == (kept, waiting)
 
-  books.merge(whole)
+  books.merge_invoices(whole)
   books.merge_notes(whole)
   books.bring_back()
   expect books.notes_on("A") == whole.notes_on("A") and books.set_aside.is_empty()
@@ -68,7 +68,7 @@ test "damage sets aside the notes that rest on it, until that's restored" {
 
 test "a note that was set aside doesn't come back to another invoice with that number" {
   var books = salvage(json.encode(with_three_notes()).replace("1124.71", "1124.72"))
-  books.merge(issue_all([Invoice { ..mixed, client: Party { name: "Cy" } }]))
+  books.merge_invoices(issue_all([Invoice { ..mixed, client: Party { name: "Cy" } }]))
   books.bring_back()
   expect books.credit_notes.is_empty() and books.set_aside.size == 3
 }
@@ -86,7 +86,7 @@ test "a restore gives a set-aside note's number to nothing else, and doesn't los
   var other = issue_all([plain, Invoice { ..plain, id: "b", client: Party { name: "Cy" } }])
   held = copy books.set_aside[0]
   match each(1, 2, 3) {
-    1 => other.add(Issued("N2", Document(Invoice { ..plain, id: "c" }, today)))
+    1 => other.issue_invoice(Issued("N2", Document(Invoice { ..plain, id: "c" }, today)))
     2 => issue_note(edit other, "B", "N2", [2])
     else => {
       issue_note(edit other, "A", "N1", [1])
@@ -119,7 +119,7 @@ test "a ledger in which a set-aside note's number was given again is read, and k
   if each(true, false) {
     issue_note(edit listed, "B", "N2", [2])
   } else {
-    listed.add(Issued("N2", Document(Invoice { ..plain, id: "c" }, today)))
+    listed.issue_invoice(Issued("N2", Document(Invoice { ..plain, id: "c" }, today)))
   }
 
   set_aside = with_one_set_aside().set_aside

@@ -15,7 +15,7 @@ pub fn salvage(text: Str) -> Ledger {
   var sound = Ledger()
   invoices = json.try_decode<OnlyInvoices>(text) else return sound
   for stored in invoices.issued {
-    sound.add(json.decode_saved<Issued>(stored.text())) catch _ { continue }
+    sound.issue_invoice(json.decode_saved<Issued>(stored.text())) catch _ { continue }
   }
 
   if json.try_decode<OnlyRestored>(text) is some(numbers) { sound.restored = numbers.restored }
@@ -29,7 +29,7 @@ fn salvage_notes(edit sound: Ledger, notes: OnlyNotes) {
   for at, stored in notes.credit_notes + notes.set_aside {
     given = json.decode_saved<CreditNote>(stored.text()) catch _ { continue }
     was_set_aside = at >= notes.credit_notes.size
-    sound.add_note(given) catch _ {
+    sound.admit_note(given) catch _ {
       if was_set_aside or sound.lacks_what_precedes(given) { sound.set_aside.push(given) }
     }
   }

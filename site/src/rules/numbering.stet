@@ -22,7 +22,7 @@ pub fn read_number(typed: Str) -> Text? {
 
 // `lost` has the numbers that were given to invoices which can no longer be read.
 pub fn suggest(issued: Ledger, next: Document, lost: [Text]) -> Text {
-  claim not issued.has_number(result) and not lost.has(result)
+  claim not issued.is_number_taken(result) and not lost.has(result)
 
   var series = List<Given>()
   for entry in issued.issued {
@@ -35,7 +35,7 @@ pub fn suggest(issued: Ledger, next: Document, lost: [Text]) -> Text {
 }
 
 pub fn suggest_for_note(issued: Ledger, next: NoteDocument, lost: [Text]) -> Text {
-  claim not issued.has_number(result) and not lost.has(result)
+  claim not issued.is_number_taken(result) and not lost.has(result)
 
   var series = List<Given>()
   for given in issued.credit_notes {
@@ -53,12 +53,12 @@ fn given_in(issued: Ledger, number: Str, date: Date) -> Given {
 }
 
 fn first_free(first: Numbered, issued: Ledger, lost: [Text]) -> Text {
-  claim not issued.has_number(result) and not lost.has(result)
+  claim not issued.is_number_taken(result) and not lost.has(result)
 
   var guess = copy first
   loop {
     number = guess.parts.join("")
-    if not issued.has_number(number) and not lost.has(number) { return number }
+    if not issued.is_number_taken(number) and not lost.has(number) { return number }
     guess = guess.with_counter(count => count + 1)
   }
 }

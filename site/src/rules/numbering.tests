@@ -12,7 +12,7 @@ fn dated(id: Str, year: Int) -> Document {
 
 fn ledger_of(numbers: [Str]) -> Ledger {
   var books = Ledger()
-  for number in numbers { books.add(Issued(number, dated(number, 2027))) }
+  for number in numbers { books.issue_invoice(Issued(number, dated(number, 2027))) }
 
   books
 }
@@ -86,20 +86,20 @@ test "the example has numbers of its own" {
   var books = ledger_of(["A1"])
   sample = Document(example.draft, Date { year: 2027, month: 6, day: 1 })
   expect suggest(books, sample, []) == "EXAMPLE-1"
-  books.add(Issued("EXAMPLE-1", sample))
+  books.issue_invoice(Issued("EXAMPLE-1", sample))
   expect suggest(books, dated("next", 2027), []) == "A2"
 }
 
 test "neither a number nor an invoice is issued twice" {
   var books = ledger_of(["A1"])
-  expect books.add(Issued("A1", dated("other", 2027))) fails Refusal.number_taken
+  expect books.issue_invoice(Issued("A1", dated("other", 2027))) fails Refusal.number_taken
 
-  expect books.add(Issued("A2", dated("A1", 2027))) fails Refusal.already_issued
+  expect books.issue_invoice(Issued("A2", dated("A1", 2027))) fails Refusal.already_issued
 }
 
 test "an invoice that's dated last year doesn't start this year's numbers again" {
   var books = ledger_of(["2027-040"])
-  books.add(Issued("2026-099", dated("late", 2026)))
+  books.issue_invoice(Issued("2026-099", dated("late", 2026)))
   expect suggest(books, dated("next", 2027), []) == "2027-041"
 }
 
@@ -114,7 +114,7 @@ test "in whatever order the years come, each follows on from its own last number
     counts[code % 3] += 1
     number = suggest(books, next, [])
     expect number == "{year}-{counts[code % 3].zero_pad(3)}"
-    books.add(Issued(number, next))
+    books.issue_invoice(Issued(number, next))
   }
 }
 
@@ -150,7 +150,9 @@ test "however she writes the year, it stays put, and each year has its own count
   (first_year, first_count) = each((2027, 24), (2027, 26), (2099, 1), (2101, 1))
   var books = Ledger(), counts = [first_count + 1, 0, 0]
   for count in first_count..=first_count + 1 {
-    books.add(issued_as(spelled(pattern, first_year, count), dated("typed {count}", first_year)))
+    books.issue_invoice(
+      issued_as(spelled(pattern, first_year, count), dated("typed {count}", first_year))
+    )
   }
 
   for step, years_on in years {
@@ -158,7 +160,7 @@ test "however she writes the year, it stays put, and each year has its own count
     counts[years_on] += 1
     number = suggest(books, next, [])
     expect number == spelled(pattern, next.date.year, counts[years_on])
-    books.add(issued_as(number, next))
+    books.issue_invoice(issued_as(number, next))
   }
 }
 
@@ -172,7 +174,7 @@ fn small_note(books: Ledger, invoice: Str, year: Int) -> NoteDocument {
 fn give_note(edit books: Ledger, invoice: Str, year: Int, typed: Text? = none) -> Text {
   next = small_note(books, invoice, year)
   number = typed else suggest_for_note(books, next, [])
-  books.add_note(CreditNote(number, next, false))
+  books.admit_note(CreditNote(number, next, false))
   number
 }
 
@@ -195,7 +197,12 @@ test "each series passes over the other's numbers, and the lost ones" {
 
 test "the example's notes use none of her numbers" {
   var books = ledger_of(["A1"])
-  books.add(Issued("EXAMPLE-1", Document(example.draft, Date { year: 2027, month: 6, day: 1 })))
+  books.issue_invoice(Issued("EXAMPLE-1", Document(example.draft, Date {
+    year: 2027,
+    month: 6,
+    day: 1,
+  })))
+
   expect give_note(edit books, "EXAMPLE-1", 2027) == "EXAMPLE-CN-1"
   expect give_note(edit books, "A1", 2027) == "CN-2027-001"
   expect give_note(edit books, "EXAMPLE-1", 2027) == "EXAMPLE-CN-2"
@@ -205,8 +212,8 @@ test "the example's notes use none of her numbers" {
 // Issues an invoice on the first of the month, and a note on it with CN- before the same number.
 fn give_both(edit books: Ledger, number: Str, year: Int, month: Int) {
   date = Date.of(year, month, 1) else panic("that's a date")
-  books.add(Issued(number, Document(Invoice { ..one_hour, id: number }, date)))
-  books.add_note(CreditNote("CN-{number}", next_note(books, number, [0.01], date), false))
+  books.issue_invoice(Issued(number, Document(Invoice { ..one_hour, id: number }, date)))
+  books.admit_note(CreditNote("CN-{number}", next_note(books, number, [0.01], date), false))
 }
 
 // Returns the next invoice's number, and expects the next note's to match it.
@@ -238,7 +245,7 @@ test "whatever the dates, a number that she types sets the count, and a restore 
   for giving in givings {
     year = if giving.is_next_year { 2028 } else { 2027 }
     number = spelled(pattern, year, giving.count)
-    if books.has_number(number) { continue }
+    if books.is_number_taken(number) { continue }
     edit count = counts[if pattern == "INV#" { 0 } else { year - 2027 }]
     if giving.is_restored {
       restore_one(edit books, number, year, giving.month)
@@ -254,7 +261,7 @@ test "whatever the dates, a number that she types sets the count, and a restore 
   moved.restore(json.decode_saved<Ledger>(json.encode(books)))
   for year in [2027, 2028] {
     var next = counts[if pattern == "INV#" { 0 } else { year - 2027 }] + 1
-    while books.has_number(spelled(pattern, year, next)) { next += 1 }
+    while books.is_number_taken(spelled(pattern, year, next)) { next += 1 }
 
     expect [offered(books, year), offered(moved, year)] == [spelled(pattern, year, next); 2]
   }
@@ -291,7 +298,7 @@ test "damage to one invoice doesn't let an older one lead" {
   var books = Ledger()
   give_both(edit books, "2027-050", 2027, 2)
   restore_one(edit books, "2027-001", 2027, 1)
-  books.add(Issued("2027-051", dated("Damaged", 2027)))
+  books.issue_invoice(Issued("2027-051", dated("Damaged", 2027)))
   sound = ledger.salvage(json.encode(books).replace(`"Damaged"`, "0"))
   expect sound.issued.size == 2 and offered(sound, 2027) == "2027-051"
 }

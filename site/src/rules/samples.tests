@@ -65,7 +65,7 @@ pub fn kept_to(columns: Columns, take draft: Invoice) -> Invoice {
 pub fn issue_all(drafts: [Invoice]) -> Ledger {
   var books = Ledger()
   for draft in drafts {
-    books.add(Issued(draft.id.upper_ascii(), Document(draft, today)))
+    books.issue_invoice(Issued(draft.id.upper_ascii(), Document(draft, today)))
   }
 
   books
@@ -82,5 +82,5 @@ pub fn note_on(books: Ledger, invoice: Str, number: Str, quantities: [Quantity])
 }
 
 pub fn issue_note(edit books: Ledger, invoice: Str, number: Str, quantities: [Quantity]) {
-  books.add_note(note_on(books, invoice, number, quantities))
+  books.admit_note(note_on(books, invoice, number, quantities))
 }

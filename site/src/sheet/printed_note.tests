@@ -50,8 +50,12 @@ test "an invoice lists its notes and what remains, and still prints its own amou
 test "New invoice from a note acts as from its invoice" {
   set_time_limit(120s)
   var books = partly_credited()
-  books.merge(issue_all([Invoice { ..mixed, id: "b", sender: mixed.client, payment: "Cash" }]))
-  books.merge(issue_all([Invoice { ..mixed, id: "c", payment: "IBAN NEW", days_to_pay: 30 }]))
+  books.merge_invoices(issue_all([
+    Invoice { ..mixed, id: "b", sender: mixed.client, payment: "Cash" },
+  ]))
+  books.merge_invoices(issue_all([
+    Invoice { ..mixed, id: "c", payment: "IBAN NEW", days_to_pay: 30 },
+  ]))
   tab = open_with_ledger(books)
   tab.click("All invoices")
   tab.click(css("tbody tr:last-child .row-link"))

@@ -19,7 +19,7 @@ pub fn read_as_is(text: Str) -> Text? { text }
 pub fn lost_numbers() -> List<Text> {
   unread_text = Storage.get(:unsent, "ledger.unread") else ""
   ledger.numbers_given(@stored_text.value + unread_text)
-    .filter(number => not @books.has_number(number))
+    .filter(number => not @books.is_number_taken(number))
 }
 
 // Each caller's change has to be proved to keep the invoices that are there.

@@ -62,7 +62,7 @@ pub fn remove_price(name: Str) { change_desk(desk => desk.remove_price(name)) }
 // The draft only goes once the issued invoice is safe.
 pub fn issue(entry: Issued) {
   if not has_room_for(json.encode(entry)) { fail NotSaved {} }
-  archive.change(it => it.add(entry))
+  archive.change(it => it.issue_invoice(entry))
   remove_draft(entry.id())
 }
 
@@ -77,8 +77,8 @@ pub fn issue_note(given: CreditNote) {
 pub fn everything() -> Backup { Backup { desk: @work, ledger: @books } }
 
 pub fn restore(found: Backup) -> Outcome {
-  missing = found.ledger.issued.filter(entry => not @books.has_number(entry.number))
-  notes = found.ledger.credit_notes.filter(given => not @books.has_number(given.number))
+  missing = found.ledger.issued.filter(entry => not @books.is_number_taken(entry.number))
+  notes = found.ledger.credit_notes.filter(given => not @books.is_number_taken(given.number))
   if not has_room_for(json.encode(missing) + json.encode(notes) + json.encode(found.desk)) {
     fail NotSaved {}
   }
