@@ -9,10 +9,11 @@ import ../rules/ledger { Issued, Refusal }
 import ../rules/numbering
 import ../rules/problems { Problem, first_year, last_year, problems_in }
 import ../state/archive { NotSaved }
+import ../state/focus { Field }
 import ../state/saved
 
-// `finished` is the draft without its blank lines. `on.mend` is given the id of the field to go to.
-pub view IssueDialog(draft: Document, finished: Document, on.close, on.mend: Text) {
+// `finished` is the draft without its blank lines.
+pub view IssueDialog(draft: Document, finished: Document, on.close, on.mend: Field) {
   found = problems_in(draft)
 
   <dialog.Dialog aria-label="Issue this invoice" on.close={on.close()}>
@@ -21,10 +22,7 @@ pub view IssueDialog(draft: Document, finished: Document, on.close, on.mend: Tex
     } else {
       <NotReady
         noun="invoice"
-        mends={found.map(problem => Mend {
-          advice: advice(problem),
-          field: field_for(problem, draft),
-        })}
+        mends={found.map(problem => mend_for(problem, draft))}
         on.close={on.close()}
         on.mend={on.mend(value)}
       />
@@ -32,10 +30,10 @@ pub view IssueDialog(draft: Document, finished: Document, on.close, on.mend: Tex
   </dialog.Dialog>
 }
 
-// What to put right, and the id of the field to do it in.
-pub data Mend { advice: Text, field: Text }
+// What to put right, and the field to do it in.
+pub data Mend { advice: Text, field: Field }
 
-pub view NotReady(noun: Str, mends: [Mend], on.close, on.mend: Text) {
+pub view NotReady(noun: Str, mends: [Mend], on.close, on.mend: Field) {
   <h2>"Not quite ready"</h2>
   <p class="muted">"An issued {noun} can’t be changed, so put these right first."</p>
   <ul class="problems">
@@ -117,33 +115,41 @@ pub fn taken_advice(number: Str) -> Text {
   "There’s already {if saved.books.has_listed_note(number) { "a credit note" } else { "an invoice" }} {number}."
 }
 
-fn advice(problem: Problem) -> Text {
+fn mend_for(problem: Problem, draft: Document) -> Mend {
+  lines = draft.invoice.lines
   match problem {
-    :no_sender => "Add your name"
-    :no_client => "Add your client’s name"
-    :unlikely_year(year) => year_advice(year)
-    :no_lines => "Add at least one line"
-    :no_description(index) => "Describe line {index + 1}"
-    :line_discount_too_large(index) => "Line {index + 1}’s discount is more than the line"
-    :discount_too_large => "The overall discount is more than it can come off"
-    :overfull(index) => "Shorten the text that runs off sheet {index + 1}"
+    :no_sender => Mend { advice: "Add your name", field: :text(:sender_name) }
+    :no_client => Mend { advice: "Add your client’s name", field: :text(:client_name) }
+    :unlikely_year(year) => Mend { advice: year_advice(year), field: :date }
+    :no_lines => Mend {
+      advice: "Add at least one line",
+      field: if lines.first() is some(line) { :description(line.id) } else { :add_button(:hours) },
+    }
+    :no_description(index) => Mend {
+      advice: "Describe line {index + 1}",
+      field: :description(lines[index].id),
+    }
+    :line_discount_too_large(index) => Mend {
+      advice: "Line {index + 1}’s discount is more than the line",
+      field: :discount(lines[index].id),
+    }
+    :discount_too_large => Mend {
+      advice: "The overall discount is more than it can come off",
+      field: :overall_discount,
+    }
+    :overfull(index) => Mend {
+      advice: "Shorten the text that runs off sheet {index + 1}",
+      field: likely_too_long(draft, index),
+    }
   }
 }
 
-fn field_for(problem: Problem, draft: Document) -> Text {
-  lines = draft.invoice.lines
-  match problem {
-    :no_sender => "text-sender_name"
-    :no_client => "text-client_name"
-    :unlikely_year(_) => "date"
-    :no_lines => if lines.first() is some(line) { "description-{line.id}" } else { "add-hours" }
-    :no_description(index) => "description-{lines[index].id}"
-    :line_discount_too_large(index) => "discount-{lines[index].id}"
-    :discount_too_large => "discount"
-    :overfull(0) => "text-sender_details"
-    :overfull(index) => {
-      sheet = draft.sheets[index]
-      if sheet.end > sheet.start { "description-{lines[sheet.start].id}" } else { "text-notes" }
-    }
+fn likely_too_long(draft: Document, sheet_index: Size) -> Field {
+  if sheet_index == 0 { return :text(:sender_details) }
+  sheet = draft.sheets[sheet_index]
+  if sheet.end > sheet.start {
+    :description(draft.invoice.lines[sheet.start].id)
+  } else {
+    :text(:notes)
   }
 }

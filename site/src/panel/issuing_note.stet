@@ -7,17 +7,17 @@ import ../rules/numbering
 import ../state/archive { NotSaved }
 import ../state/crediting
 import ../state/current
+import ../state/focus { Field }
 import ../state/saved
 import ./issuing { Mend, NotReady, number_advice, taken_advice, year_advice }
 
-// A draft that asks for too much has its `excesses`, and isn't `finished`. `on.mend` is given the
-// id of the field to go to.
+// A draft that asks for too much has its `excesses`, and isn't `finished`.
 pub view IssueNoteDialog(
   original: Issued,
   finished: NoteDocument?,
   excesses: [NoteProblem],
   on.close,
-  on.mend: Text,
+  on.mend: Field,
 ) {
   <dialog.Dialog aria-label="Issue this credit note" on.close={on.close()}>
     if saved.books.set_aside_on(original.number) is some(held) {
@@ -93,23 +93,23 @@ fn mend_for(problem: NoteProblem, original: Issued) -> Mend {
   match problem {
     :too_much(index, left) => Mend {
       advice: "Line {index + 1} has {if left == 0 { "nothing" } else { "only {quantity_text(left)}" }} left to credit",
-      field: "credit-{index}",
+      field: :to_credit(index),
     }
-    :no_quantity => Mend { advice: "Type a quantity to credit", field: "credit-0" }
-    :no_reason => Mend { advice: "Give a reason", field: "reason" }
-    :unlikely_year(year) => Mend { advice: year_advice(year), field: "date" }
+    :no_quantity => Mend { advice: "Type a quantity to credit", field: :to_credit(0) }
+    :no_reason => Mend { advice: "Give a reason", field: :reason }
+    :unlikely_year(year) => Mend { advice: year_advice(year), field: :date }
     :before_invoice => Mend {
       advice: "The date is before the invoice’s, {date_text(original.document.date)}",
-      field: "date",
+      field: :date,
     }
     // The first sheet's letterhead only grows with her address, which can't be typed over here.
     :overfull(0) => Mend {
       advice: "Your address, from your latest invoice, runs off sheet 1",
-      field: "reason",
+      field: :reason,
     }
     :overfull(index) => Mend {
       advice: "Shorten the reason, which runs off sheet {index + 1}",
-      field: "reason",
+      field: :reason,
     }
   }
 }

@@ -12,6 +12,7 @@ import ../sheet/wording
 import ../state/calendar
 import ../state/crediting
 import ../state/current
+import ../state/focus { Field }
 import ../state/saved
 
 pub view DraftNoteWorkspace(original: Issued) {
@@ -30,9 +31,9 @@ pub view DraftNoteWorkspace(original: Issued) {
     crediting.change(original, it => it.quantities = copy everything)
   }
 
-  fn go_to(field: Str) {
+  fn go_to(field: Field) {
     (@is_issuing, @is_previewing) = (false, false)
-    Window.focus(field)
+    focus.move_to(field)
   }
 
   fn discard() {

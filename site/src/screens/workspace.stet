@@ -16,6 +16,7 @@ import ../sheet/draft { DraftSheets }
 import ../sheet/printed { PrintedSheets }
 import ../sheet/wording
 import ../state/current
+import ../state/focus { Field }
 import ../state/saved
 
 pub view DraftWorkspace(document: Document) {
@@ -23,9 +24,9 @@ pub view DraftWorkspace(document: Document) {
   var is_issuing = false
   live finished = Document(document.invoice.without_blank_lines(), document.date)
 
-  fn go_to(field: Str) {
+  fn go_to(field: Field) {
     (@is_issuing, @is_previewing) = (false, false)
-    Window.focus(field)
+    focus.move_to(field)
   }
 
   <title>"Draft invoice"</title>

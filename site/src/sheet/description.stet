@@ -9,6 +9,7 @@ import ../rules/prices { price_of, suggestions }
 import ../rules/style { Currency }
 import ../state/current
 import ../state/editor
+import ../state/focus
 import ../state/pricing
 import ../state/saved
 import ./fields { TextField }
@@ -17,12 +18,12 @@ import ./wording
 pub view DescriptionCell(index: Size, line: Line, name: Str, currency: Currency) {
   <div class="description">
     <TextField
-      id="description-{line.id}"
+      field={:description(line.id)}
       aria-label="Description of {name}"
       placeholder="What was it?"
       text={line.description}
       box={measures.description}
-      next="quantity-{line.id}"
+      next={:quantity(line.id)}
       options={suggestions(saved.price_list, line)}
       on.enter={editor.apply(:replace(Line { ..line, description: value }))}
       on.paste={
@@ -32,7 +33,7 @@ pub view DescriptionCell(index: Size, line: Line, name: Str, currency: Currency)
       }
       on.pick={
         editor.apply(:replace(Line { ..line, description: value.name, terms: value.terms }))
-        Window.focus("quantity-{line.id}")
+        focus.move_to(:quantity(line.id))
       }
     >
       view option(price) {

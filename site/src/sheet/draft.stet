@@ -5,6 +5,7 @@ import ../rules/figures { discount_text, minus_text, money_text, read_days, read
 import ../rules/invoice { Days, Invoice, Party, Passage, past_clients }
 import ../rules/measures
 import ../state/editor { Direction }
+import ../state/focus { Field }
 import ../state/saved
 import ./draft_lines { Lines, drop_line, rows_by_sheet }
 import ./fields { DateField, FigureField, TextField }
@@ -82,7 +83,7 @@ view PassageField(invoice: Invoice, passage: Passage) {
   }
 
   <TextField
-    id="text-{passage.name}"
+    field={:text(passage)}
     aria-label={passage.label}
     placeholder={passage.hint}
     text={invoice.text(passage)}
@@ -92,7 +93,7 @@ view PassageField(invoice: Invoice, passage: Passage) {
     on.enter={editor.apply(:text(passage, value))}
     on.pick={
       editor.apply(:client(value))
-      Window.focus("text-subject")
+      focus.move_to(:text(:subject))
     }
   >
     view option(client) {
@@ -101,18 +102,18 @@ view PassageField(invoice: Invoice, passage: Passage) {
   </TextField>
 }
 
-fn field_after(passage: Passage, invoice: Invoice) -> Text? {
+fn field_after(passage: Passage, invoice: Invoice) -> Field? {
   match passage {
-    :sender_name => "text-sender_details"
-    :client_name => "text-client_details"
-    :subject => "description-{(try invoice.lines.first()).id}"
+    :sender_name => :text(:sender_details)
+    :client_name => :text(:client_details)
+    :subject => :description((try invoice.lines.first()).id)
     else => none
   }
 }
 
 view DaysField(days: Days) {
   <FigureField
-    id="days"
+    field={:days}
     class="days"
     aria-label="Days to pay"
     inputmode="numeric"
@@ -129,7 +130,7 @@ view OverallDiscount(document: Document) {
     <dt>
       "Discount "
       <FigureField
-        id="discount"
+        field={:overall_discount}
         class="overall"
         aria-label="Overall discount"
         placeholder={wording.discount_hint(document.invoice.style)}

@@ -5,6 +5,7 @@ import ../rules/figures { discount_text, minus_text, money_text, percent_text, q
 import ../rules/line { Charge, Kind, Line, Tax, Terms }
 import ../rules/style { Style }
 import ../state/editor
+import ../state/focus
 import ./description { DescriptionCell, SaveButton }
 import ./fields { FigureField }
 import ./parts { Figure }
@@ -26,7 +27,7 @@ pub view LineFields(index: Size, line: Line, charge: Charge, look: Style) {
     <DiscountCell line={line} name={name} charge={charge} look={look} on.done={go_on()}/>
     <div data-label={look.tax_name.label}>
       <FigureField
-        id="rate-{line.id}"
+        field={:rate(line.id)}
         aria-label="Tax rate of {name}"
         inputmode="decimal"
         text={percent_text(line.terms.tax.rate)}
@@ -53,14 +54,14 @@ pub view LineFields(index: Size, line: Line, charge: Charge, look: Style) {
 view QuantityCell(line: Line, name: Str) {
   <div>
     <FigureField
-      id="quantity-{line.id}"
+      field={:quantity(line.id)}
       aria-label="Quantity of {name}"
       inputmode="decimal"
       text={quantity_text(line.quantity)}
       read={figures.read_quantity}
       advice={wording.quantity_advice}
       on.enter={put(Line { ..line, quantity: value })}
-      on.keydown.enter.prevent={Window.focus("price-{line.id}")}
+      on.keydown.enter.prevent={focus.move_to(:price(line.id))}
     />
     <select
       class="choice"
@@ -80,7 +81,7 @@ view PriceCell(line: Line, name: Str, look: Style, on.done) {
 
   <div>
     <FigureField
-      id="price-{line.id}"
+      field={:price(line.id)}
       aria-label="Price of {name}"
       inputmode="decimal"
       text={money_text(line.terms.price)}
@@ -108,7 +109,7 @@ view DiscountCell(line: Line, name: Str, charge: Charge, look: Style, on.done) {
       </span>
     } else {
       <FigureField
-        id="discount-{line.id}"
+        field={:discount(line.id)}
         aria-label="Discount on {name}"
         placeholder={wording.discount_hint(look)}
         text={discount_text(line.discount)}

@@ -6,6 +6,7 @@ import ../rules/figures { money_text }
 import ../rules/invoice { Invoice }
 import ../rules/line { Charge, Kind, Line }
 import ../state/editor
+import ../state/focus { Field }
 import ./draft_line { LineFields }
 import ./wording
 
@@ -64,7 +65,7 @@ view AddButtons(invoice: Invoice) {
   <div class="add-buttons">
     for kind in Kind.all {
       <button
-        id="add-{kind.name}"
+        id={Field.add_button(kind).id()}
         aria-label="Add {kind.name}"
         on.click={editor.insert_line(invoice.lines.size, invoice.blank_line(kind))}
       >

@@ -9,6 +9,7 @@ import ../rules/measures
 import ../rules/money { Quantity }
 import ../rules/note { NoteDraft, Source }
 import ../state/crediting
+import ../state/focus { Field }
 import ./fields { DateField, FigureField }
 import ./printed { Carry, ColumnHeads, Figures }
 import ./printed_note { NoteClosing, NoteLetterhead }
@@ -53,7 +54,7 @@ pub view DraftNoteSheet(
                 index={index}
                 quantity={draft.quantities[index]}
                 left={left[index]}
-                next={if index + 1 < left.size { "credit-{index + 1}" } else { "reason" }}
+                next={if index + 1 < left.size { :to_credit(index + 1) } else { :reason }}
                 on.enter={crediting.change(original, it => it.quantities[index] = value)}
               />
               <Figures line={line} charge={@charges.get(index)} look={style} columns={columns}/>
@@ -66,7 +67,7 @@ pub view DraftNoteSheet(
       </table>
       <NoteClosing source={source} figures={figures}>
         <textarea
-          id="reason"
+          id={Field.reason.id()}
           aria-label="Reason"
           placeholder="Why this is credited"
           rows={measures.remark.line_count(draft.reason)}
@@ -78,10 +79,16 @@ pub view DraftNoteSheet(
   </div>
 }
 
-view QuantityCell(index: Size, quantity: Quantity, left: Quantity, next: Str, on.enter: Quantity) {
+view QuantityCell(
+  index: Size,
+  quantity: Quantity,
+  left: Quantity,
+  next: Field,
+  on.enter: Quantity,
+) {
   <td class="to-credit" class.too-much={quantity > left}>
     <FigureField
-      id="credit-{index}"
+      field={:to_credit(index)}
       aria-label="Quantity to credit on line {index + 1}"
       inputmode="decimal"
       placeholder="0"
@@ -89,7 +96,7 @@ view QuantityCell(index: Size, quantity: Quantity, left: Quantity, next: Str, on
       read={read_quantity}
       advice={wording.quantity_advice}
       on.enter={on.enter(value)}
-      on.keydown.enter.prevent={Window.focus(next)}
+      on.keydown.enter.prevent={focus.move_to(next)}
     />
     <small>"{quantity_text(left)} left"</small>
   </td>

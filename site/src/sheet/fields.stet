@@ -7,9 +7,10 @@ import ../rules/figures { date_text }
 import ../rules/wrapping { TextBox }
 import ../state/current
 import ../state/editor { Direction }
+import ../state/focus { Field }
 
 // `before` is what the field had when the typing began.
-data Typing { id: Text, text: Text, before: Text }
+data Typing { field: Field, text: Text, before: Text }
 
 // This is kept outside the field, so that it outlasts a move to another sheet.
 var typing: Typing? = none
@@ -27,13 +28,13 @@ pub action step(direction: Direction) {
   if document.active_element is some(focused) { select_all(focused.id) }
 }
 
-// `options` are suggested under it. If it has the id of a `next` field, Enter goes there, and a new
+// `options` are suggested under it. If it has a `next` field, Enter goes there, and a new
 // line takes Shift as well.
 pub view TextField<T: Copy + Equal + Owned>(
-  id: HtmlName,
+  field: Field,
   text: Str,
   box: TextBox,
-  next: Text?,
+  next: Field?,
   options: [T],
   option: view(T),
   on.enter: Text,
@@ -44,20 +45,20 @@ pub view TextField<T: Copy + Equal + Owned>(
 
   fn press(key: KeyEvent) {
     if not options.is_empty() and @list.press(key) { return }
-    if key.key == "Enter" and not key.shift and next is some(field) {
+    if key.key == "Enter" and not key.shift and next is some(other) {
       key.prevent_default()
-      Window.focus(field)
+      focus.move_to(other)
     }
   }
 
   <textarea
-    id={id}
+    id={field.id()}
     rows={box.line_count(text)}
     value={text}
     aria-controls={@list.id}
     aria-activedescendant={@list.active_id}
     on.input={
-      keeping_caret(id, value, event, () => on.enter(value))
+      keeping_caret(field, value, event, () => on.enter(value))
       @list.start_over()
     }
     on.keydown={press(event)}
@@ -70,19 +71,19 @@ pub view TextField<T: Copy + Equal + Owned>(
 // Text that `read` refuses puts back what was there before, and not the last part of it that could
 // be read. So a rate of "190" doesn't become 19%. `advice` then says what to type.
 pub view FigureField<T: Owned + Copy>(
-  id: HtmlName,
+  field: Field,
   text: Str,
   read: fn(Str) -> T?,
   advice: Str,
   on.enter: T,
   ...input,
 ) {
-  live own: Typing? = if @typing is some(typing) and typing.id == id { typing } else { none }
+  live own: Typing? = if @typing is some(typing) and typing.field == field { typing } else { none }
   live is_refused = @own is some(own) and read(own.text) is none
 
   fn enter(typed: Str) {
     before = Text(@own?.before else text)
-    @typing = Typing { id: copy Str(id), text: typed, before }
+    @typing = Typing { field, text: typed, before }
     if (read(typed) else read(before)) is some(figure) { on.enter(figure) }
   }
 
@@ -96,12 +97,12 @@ pub view FigureField<T: Owned + Copy>(
   }
 
   <input
-    id={id}
+    id={field.id()}
     autocomplete="off"
     value={@own?.text else text}
     aria-invalid={@is_refused}
-    on.input={keeping_caret(id, value, event, () => enter(value))}
-    on.focus={if @own is none { select_all(id) }}
+    on.input={keeping_caret(field, value, event, () => enter(value))}
+    on.focus={if @own is none { select_all(field.id()) }}
     on.blur={leave()}
     ...
   />
@@ -110,15 +111,15 @@ pub view FigureField<T: Owned + Copy>(
 // The field has its own text while it has the focus, since a date that's half typed is no date. One
 // that's left empty goes back to following the calendar.
 pub view DateField(date: Date, on.enter: Date?) {
-  live typed: Text? = if @typing is some(own) and own.id == "date" { own.text } else { none }
+  live typed: Text? = if @typing is some(own) and own.field == :date { own.text } else { none }
 
   <input
-    id="date"
+    id={Field.date.id()}
     type="date"
     aria-label="Date"
     value={@typed else "{date}"}
     on.input={
-      @typing = Typing { id: "date", text: value, before: "{date}" }
+      @typing = Typing { field: :date, text: value, before: "{date}" }
       on.enter(Date.parse(value))
     }
     on.blur={forget_typing()}
@@ -133,12 +134,12 @@ fn select_all(id: Str) {
 
 // A key can move the page breaks, and with them the field. It's then a new element on another
 // sheet, which has to be given the caret.
-fn keeping_caret(id: Str, text: Str, event: TextEvent, change: fn()) {
+fn keeping_caret(field: Field, text: Str, event: TextEvent, change: fn()) {
   before = breaks()
   change()
   if breaks() == before { return }
-  Window.focus(id)
-  Window.place_caret(id, text.first_bytes(event.selection?.1 else text.size))
+  focus.move_to(field)
+  Window.place_caret(field.id(), text.first_bytes(event.selection?.1 else text.size))
 }
 
 fn breaks() -> List<Size> {

@@ -9,6 +9,7 @@ import ../rules/invoice { Invoice }
 import ../rules/ledger { Issued }
 import ../rules/note { CreditNote }
 import ./calendar
+import ./focus
 import ./saved
 
 pub table Screen | label: Str {
@@ -62,7 +63,7 @@ pub fn start_blank() {
   model = own.first_where(other => other.id == @id) else own.last() else Invoice { id: "" }
   is_blank_already = @typed == model.next(@id)
   if is_blank_already { show(:sheet) } else { start(with_latest_details(model).next(page.uuid())) }
-  Window.focus(if model.sender.name.is_blank() { "text-sender_name" } else { "text-client_name" })
+  focus.move_to(:text(if model.sender.name.is_blank() { :sender_name } else { :client_name }))
 }
 
 pub fn start_copy(original: Invoice) {

@@ -4,6 +4,7 @@ import ../rules/edits { Edit }
 import ../rules/invoice { Invoice }
 import ../rules/line { Line }
 import ./current
+import ./focus
 import ./saved
 
 var history = History<Invoice>.new(max_steps: 200)
@@ -51,7 +52,7 @@ fn save(change: Edit) {
 // Puts the caret in the description of the line at this index, if there is one.
 pub fn go_to_line(index: Size) -> ignorable Bool {
   line = current.typed?.lines.get(index) else return false
-  Window.focus("description-{line.id}")
+  focus.move_to(:description(line.id))
   true
 }
 
