@@ -9,7 +9,7 @@ import ../state/crediting
 import ../state/current
 import ../state/focus { Field }
 import ../state/saved
-import ./issuing { Mend, NotReady, number_advice, taken_advice, year_advice }
+import ./issue_parts { IssueForm, Mend, NotReady, not_saved_advice, taken_advice, year_mend }
 
 // A draft that asks for too much has its `excesses`, and isn't `finished`.
 pub view IssueNoteDialog(
@@ -25,11 +25,11 @@ pub view IssueNoteDialog(
       <p>{held_up_advice(held)}</p>
       <footer><button on.click={on.close()}>"Close"</button></footer>
     } else if finished is some(document) and note.problems_in(document).is_empty() {
-      <IssueForm original={original} document={document} on.close={on.close()}/>
+      <NoteForm original={original} document={document} on.close={on.close()}/>
     } else {
       found = finished.map(document => note.problems_in(document)) else excesses.list()
       <NotReady
-        noun="credit note"
+        what={:credit_note}
         mends={found.map(problem => mend_for(problem, original))}
         on.close={on.close()}
         on.mend={on.mend(value)}
@@ -38,23 +38,18 @@ pub view IssueNoteDialog(
   </dialog.Dialog>
 }
 
-view IssueForm(original: Issued, document: NoteDocument, on.close) {
-  var typed = numbering.suggest_for_note(saved.books, document, archive.lost_numbers())
+view NoteForm(original: Issued, document: NoteDocument, on.close) {
+  var suggested = numbering.suggest_for_note(saved.books, document, archive.lost_numbers())
   var refusal: Text? = none
 
-  fn issue() {
-    number = numbering.read_number(@typed) else {
-      @refusal = number_advice()
-      return
-    }
-
+  fn issue(number: Str) {
     given = CreditNote(number, document, saved.paid.has(original.id()))
     saved.issue_note(given) catch failure {
       @refusal = match failure {
         NoteRefusal(:number_taken) => taken_advice(number)
         NoteRefusal(:out_of_step) => "This invoice has just been credited in another tab."
         NoteRefusal(:held_up_by(held)) => held_up_advice(held)
-        NotSaved(_) => "This browser couldn’t save the credit note, so it hasn’t been issued."
+        NotSaved(_) => not_saved_advice(:credit_note)
       }
 
       return
@@ -66,23 +61,18 @@ view IssueForm(original: Issued, document: NoteDocument, on.close) {
 
   heading = document.source.heading
 
-  <form on.submit={issue()}>
-    <h2>"Issue this credit note?"</h2>
+  <IssueForm
+    what={:credit_note}
+    suggested={@suggested}
+    refusal={edit @refusal}
+    on.issue={issue(value)}
+    on.close={on.close()}
+  >
     <p class="gist">
       <strong>{heading.style.currency.show(document.credit.amount)}</strong>
       " to {heading.client.name}, on invoice {original.number}, dated {date_text(document.date)}."
     </p>
-    <label>
-      "Credit note number"
-      <input autofocus autocomplete="off" value={edit @typed} on.input={@refusal = none}/>
-    </label>
-    if @refusal is some(reason) { <p class="danger" role="alert">{reason}</p> }
-    <p class="muted">"Once it has its number, it’s frozen. You can print it, but not change it."</p>
-    <footer>
-      <button type="button" on.click={on.close()}>"Keep editing"</button>
-      <button class="primary">"Issue and freeze"</button>
-    </footer>
-  </form>
+  </IssueForm>
 }
 
 pub fn held_up_advice(number: Str) -> Text {
@@ -97,7 +87,7 @@ fn mend_for(problem: NoteProblem, original: Issued) -> Mend {
     }
     :no_quantity => Mend { advice: "Type a quantity to credit", field: :to_credit(0) }
     :no_reason => Mend { advice: "Give a reason", field: :reason }
-    :unlikely_year(year) => Mend { advice: year_advice(year), field: :date }
+    :unlikely_year(year) => year_mend(year)
     :before_invoice => Mend {
       advice: "The date is before the invoice’s, {date_text(original.document.date)}",
       field: :date,

@@ -234,3 +234,22 @@ test "a line with nothing left, no quantity and no reason each lead to their fie
   expect_to_lead(tab, "Type a quantity to credit", "Quantity to credit on line 1")
   expect_to_lead(tab, "Give a reason", "Reason")
 }
+
+test "the two dialogs each say what they're about to issue" {
+  set_time_limit(120s)
+  tab = helpers.open_with(plain)
+  tab.click("Issue")
+  expect tab.texts(css("dialog :is(h2, label, .muted)")) == [
+    "Issue this invoice?",
+    "Invoice number",
+    "Once it has its number, it’s frozen. You can print it or copy it, but not change it.",
+  ]
+  tab.click("Issue and freeze")
+  write_note(tab, ["1"])
+  tab.click("Issue")
+  expect tab.texts(css("dialog :is(h2, label, .muted)")) == [
+    "Issue this credit note?",
+    "Credit note number",
+    "Once it has its number, it’s frozen. You can print it, but not change it.",
+  ]
+}
