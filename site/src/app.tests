@@ -1,6 +1,7 @@
-import test_tabs { css, in_row, open_tab, role }
+import test_tabs { css, open_tab, role }
 import ./helpers {
-  credit, due, issue, open_issued, stored_invoices, stored_notes, write_invoice, write_note,
+  credit, due, issue, open_issued, open_listed, stored_invoices, stored_notes, write_invoice,
+  write_note,
 }
 import ./rules/samples { mixed }
 
@@ -96,8 +97,7 @@ test "clicking and typing at random never changes or loses an issued invoice" {
   }
 
   tab.reload()
-  tab.click("All invoices")
-  tab.click(in_row("2027-001", "Bo"))
+  open_listed(tab, "Bo", row: "2027-001")
   expect tab.texts(css(".sheet")) == sheets
 }
 

@@ -2,7 +2,9 @@
 // the page's own code.
 import random
 import test_tabs { BrowserTab, css, open_tab }
-import ./helpers { backup_of, credit_line, issue, open_issued, open_with, restore_in, write_note }
+import ./helpers {
+  backup_of, credit_line, issue, open_issued, open_listed, open_with, restore_in, write_note,
+}
 import ./rules/invoice { Invoice, Party }
 import ./rules/line { Discount, Kind, Line, Tax, Terms }
 import ./rules/money { Hundredths, Money, Percent }
@@ -166,7 +168,7 @@ test "she gets every figure on an issued invoice, after a reload and from a back
 
   away = open_tab("/", browser: "away")
   restore_in(away, backup_of(home))
-  away.click("Bo")
+  open_listed(away, "Bo")
   expect away.texts(css(".sheet")) == as_issued
   check_printout(away, draft.lines.size)
 }

@@ -1,6 +1,6 @@
 // Steps and questions that the page tests share.
 import json { Json }
-import test_tabs { BrowserTab, css, open_tab }
+import test_tabs { BrowserTab, css, in_row, open_tab }
 import ./rules/desk { Desk }
 import ./rules/invoice { Invoice }
 import ./rules/ledger { Ledger }
@@ -16,6 +16,27 @@ pub fn open_with_ledger(books: Ledger) -> BrowserTab {
   tab.store(:unsent, "ledger", json.encode(books))
   tab.store(:unsent, "desk", json.encode(Desk {}))
   tab
+}
+
+// Opens something from All invoices. The client has to be listed just once, unless `row` is another
+// text in the row, such as its number.
+pub fn open_listed(tab: BrowserTab, client: Str, row: Str? = none) {
+  tab.click("All invoices")
+  tab.click(if row is some(text) { in_row(text, client) } else { Text(client) })
+}
+
+// Changes what's stored, as another tab would, and returns the new text.
+pub fn damage(tab: BrowserTab, was: Str, now: Str, slot: Str = "ledger") -> ignorable Text {
+  text = (tab.stored(:unsent, slot) else panic("it was saved")).replace(was, now)
+  tab.store(:unsent, slot, text)
+  text
+}
+
+pub fn change_price(tab: BrowserTab, name: Str, price: Str) {
+  tab.click("Saved prices")
+  tab.click("Change {name}")
+  tab.type("Price for one", price)
+  tab.click("Save")
 }
 
 pub fn due(tab: BrowserTab) -> Text { tab.texts(css(".due dd")).join(" and ") }
@@ -109,6 +130,15 @@ pub fn issue_note_as(tab: BrowserTab, number: Str) {
 pub fn stats(tab: BrowserTab) -> List<Text> {
   tab.click("All invoices")
   tab.texts(css(".stats dd"))
+}
+
+// Returns what the Issue dialog says is wrong, and closes it.
+pub fn refusals(tab: BrowserTab) -> List<Text> {
+  tab.click("Issue")
+  found = tab.texts(css(".problems li"))
+  expect tab.is_visible("Issue and freeze") == found.is_empty()
+  tab.click("Keep editing")
+  found
 }
 
 // Picks a problem in the Issue dialog, and expects the caret to go to the field with this label.

@@ -1,8 +1,9 @@
-import test_tabs { BrowserTab, css, in_row, open_tab, role, wait }
+import test_tabs { BrowserTab, css, open_tab, role, wait }
 import ../helpers {
-  backup_of, due, expect_to_lead, issue, issue_as, press_keys, restore_in, stored_invoices,
-  write_invoice, write_note,
+  backup_of, damage, due, expect_to_lead, issue, issue_as, open_listed, press_keys, refusals,
+  restore_in, stored_invoices, write_invoice, write_note,
 }
+import ../rules/samples { untaxed_ledger }
 
 with test_tabs
 
@@ -86,8 +87,7 @@ test "an invoice that can't be saved stays a draft, and can be issued later" {
 test "a saved invoice whose total has been tampered with isn't shown" {
   tab = open_tab("/")
   issue(tab)
-  text = tab.stored(:unsent, "ledger") else panic("it was saved")
-  tab.store(:unsent, "ledger", text.replace("7798.86", "7798.87"))
+  damage(tab, "7798.86", "7798.87")
   expect due(tab) == "€7,798.86"
   tab.reload()
   expect tab.has_text(role(:alert), "can’t be read") and tab.count(css(".sheet")) == 0
@@ -116,8 +116,7 @@ test "she's warned when a forgotten draft brings back her old account" {
   expect warnings(tab).is_empty()
   issue(tab)
 
-  tab.click("All invoices")
-  tab.click(in_row("Draft", "Di"))
+  open_listed(tab, "Di", row: "Draft")
   expect warnings(tab) == [differs("How to pay", "2027-001")]
   write_invoice(tab, "Cy", "100")
   expect warnings(tab) == [differs("How to pay", "2027-001")]
@@ -130,15 +129,6 @@ test "she's warned when a forgotten draft brings back her old account" {
   expect warnings(tab) == [differs("Your address", "2027-001")]
   issue(tab)
   expect tab.title() == "Invoice 2027-002 for Cy" and tab.is_visible("2 New Street")
-}
-
-// Returns what the dialog says is wrong, and closes it.
-fn refusals(tab: BrowserTab) -> List<Text> {
-  tab.click("Issue")
-  found = tab.texts(css(".problems li"))
-  expect tab.is_visible("Issue and freeze") == found.is_empty()
-  tab.click("Keep editing")
-  found
 }
 
 fn bad_year(year: Int) -> Text { "The year is {year}, but has to be from 2000 to 2099" }
@@ -170,9 +160,6 @@ test "an invoice or a note is refused unless its year is from 2000 to 2099" {
   expect refusals(tab).is_empty()
 }
 
-// This has an invoice and a note, from before the year was checked.
-const untaxed_ledger: Str = embed "../rules/golden/untaxed-ledger.json"
-
 test "what was issued in the year 27 still opens and restores, and can be credited today" {
   set_time_limit(180s)
   (home, away) = (open_tab("/"), open_tab("/", browser: "away"))
@@ -181,7 +168,7 @@ test "what was issued in the year 27 still opens and restores, and can be credit
   restore_in(away, backup_of(home))
   expect away.stored(:unsent, "ledger") == stored and stored_invoices(away).size == 1
   for tab in [home, away] {
-    tab.click(in_row("2027-001", "Bo"))
+    open_listed(tab, "Bo", row: "2027-001")
     expect tab.texts(css(".facts dd")) == ["2027-001", "8 January 27", "14 days", "22 January 27"]
     write_note(tab, ["1"])
     issue(tab)

@@ -1,7 +1,7 @@
 import test_tabs { BrowserTab, css, open_tab, role, wait }
 import ../helpers {
-  credit, credit_line, due, expect_to_lead, issue, issue_as, issue_note_as, open_issued,
-  write_invoice, write_note,
+  change_price, credit, credit_line, due, expect_to_lead, issue, issue_as, issue_note_as,
+  open_issued, open_listed, refusals, write_invoice, write_note,
 }
 import ../rules/invoice { Invoice }
 import ../rules/line { Line, Terms }
@@ -15,15 +15,6 @@ fn sheets(tab: BrowserTab) -> List<Text> { tab.texts(css(".sheet")) }
 fn column(tab: BrowserTab) -> List<Text> { tab.texts(css(".amount, .totals dd")) }
 
 fn taxes(tab: BrowserTab) -> List<Text> { tab.texts(css(".tax-table td:nth-child(5)")) }
-
-// Returns what the dialog says is wrong, and closes it.
-fn refusals(tab: BrowserTab) -> List<Text> {
-  tab.click("Issue")
-  expect not tab.is_visible("Issue and freeze")
-  found = tab.texts(css(".problems li"))
-  tab.click("Keep editing")
-  found
-}
 
 test "crediting everything cancels an invoice, which can still be printed and copied" {
   set_time_limit(120s)
@@ -159,13 +150,9 @@ test "a note has her latest address, no bank details, and the invoice's price" {
   write_invoice(tab, "Cy", "10")
   tab.type("Your address", "2 New Street")
   issue(tab)
-  tab.click("Saved prices")
-  tab.click("Change Work")
-  tab.type("Price for one", "40")
-  tab.click("Save")
+  change_price(tab, "Work", "40")
 
-  tab.click("All invoices")
-  tab.click("Bo")
+  open_listed(tab, "Bo")
   write_note(tab, ["1"])
   issue(tab)
   expect tab.has_text(css(".sheet"), "2 New Street") and due(tab) == "€25.00"

@@ -1,11 +1,7 @@
 import ./invoice { Invoice, Party }
 import ./line { Line, Tax, Terms }
 import ./money { Quantity }
-import ./samples { issue_all, issue_note, mixed, note_on, one_hour, plain, today }
-
-// The first release saved this. Don't write it again: people have invoices like these, and if a
-// change to the rules can't read them, it needs a new version of the saved type.
-const first_ledger: Str = embed "golden/first-ledger.json"
+import ./samples { first_ledger, issue_all, issue_note, mixed, note_on, one_hour, plain, today }
 
 fn is_read_with(text: Str, was: Str, now: Str) -> Bool {
   expect text.contains(was) and json.try_decode<Ledger>(text) is not none

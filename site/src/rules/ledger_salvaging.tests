@@ -1,5 +1,5 @@
 import ./invoice { Invoice }
-import ./samples { issue_all, one_hour }
+import ./samples { first_ledger, issue_all, one_hour }
 
 fn numbers_in(text: Str) -> List<Text> { salvage(text).issued.map(entry => entry.number) }
 

@@ -8,6 +8,14 @@ import ./line { Line, Tax, Terms }
 import ./money { Quantity }
 import ./note { CreditNote, NoteDocument, NoteDraft }
 
+// Earlier releases saved these two. Don't write them again: people have invoices like these, and if
+// a change to the rules can't read them, it needs a new version of the saved type.
+pub const first_ledger: Str = embed "golden/first-ledger.json"
+
+// This is from the last release to print every column, which didn't check the year either. It has
+// an invoice and a note, with no tax and no discount.
+pub const untaxed_ledger: Str = embed "golden/untaxed-ledger.json"
+
 pub const today = Date { year: 2027, month: 1, day: 8 }
 
 pub const one_hour = Invoice {

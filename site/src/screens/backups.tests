@@ -1,9 +1,9 @@
-import test_tabs { BrowserTab, css, in_row, open_tab }
+import test_tabs { BrowserTab, css, open_tab }
 import ../helpers {
-  backup_of, credit, issue, issue_as, issue_note_as, open_issued, restore_in, stats, write_invoice,
-  write_note,
+  backup_of, change_price, credit, issue, issue_as, issue_note_as, open_issued, open_listed,
+  restore_in, stats, write_invoice, write_note,
 }
-import ../rules/samples { plain }
+import ../rules/samples { first_ledger, plain }
 
 with test_tabs
 
@@ -54,10 +54,7 @@ test "an old backup leaves no unseen draft of an issued invoice to follow a pric
   issue(tab)
   restore_in(tab, contents)
   tab.reload()
-  tab.click("Saved prices")
-  tab.click("Change Design")
-  tab.type("Price for one", "1")
-  tab.click("Save")
+  change_price(tab, "Design", "1")
   expect tab.texts(css(".toast")) == ["Saved the price of “Design”. ×"]
 }
 
@@ -126,9 +123,9 @@ test "a note is only restored onto its very invoice, after the same notes" {
   set_time_limit(240s)
   (first, second) = (open_issued(plain), open_tab("/", browser: "second"))
   restore_in(second, backup_of(first))
-  first.click("Bo")
+  open_listed(first, "Bo")
   credit(first, ["3"])
-  second.click("Bo")
+  open_listed(second, "Bo")
   write_note(second, ["2"])
   issue_note_as(second, "CN-2027-050")
   contents = backup_of(first)
@@ -159,21 +156,19 @@ test "a backup carries what's to refund, and what has been refunded" {
   restore_in(away, early)
   expect stats(away) == ["—", "—", "€100.00", "€25.00"]
 
-  home.click(in_row("CN-2027-001", "Bo"))
+  open_listed(home, "Bo", row: "CN-2027-001")
   home.click("It has been refunded")
   restore_in(away, backup_of(home))
   restore_in(away, early)
   expect stats(away) == ["—", "—", "€75.00", "—"]
 }
 
-const first_ledger: Str = embed "../rules/golden/first-ledger.json"
-
 test "a backup from before there were credit notes is restored, and its invoice can be credited" {
   set_time_limit(120s)
   tab = open_tab("/")
   restore_in(tab, `{"desk":{"drafts":[],"prices":[],"paid":[]},"ledger":` + first_ledger + "}")
   expect tab.stored(:unsent, "ledger") == first_ledger
-  tab.click(css("tbody tr:first-child .row-link"))
+  open_listed(tab, "Bo", row: "2027-001")
   write_note(tab, [])
   tab.click("Credit everything left")
   issue(tab)
@@ -188,7 +183,7 @@ test "a kept version that she has issued doesn't come back, though a copy of it 
   home.click("Sheet")
   home.type("Price of line 1", "200")
   restore_in(home, contents)
-  home.click(in_row("€100.00", "Bo"))
+  open_listed(home, "Bo", row: "€100.00")
   issue(home)
   home.reload()
   restore_in(home, contents)
@@ -197,7 +192,7 @@ test "a kept version that she has issued doesn't come back, though a copy of it 
   expect home.texts(css("tbody .badge")) == ["Draft", "Open"]
   expect not home.has_text(css(".toast"), "both versions were kept")
 
-  home.click(in_row("2027-001", "Bo"))
+  open_listed(home, "Bo", row: "2027-001")
   home.click("Copy as draft")
   restore_in(away, backup_of(home))
   expect away.texts(css("tbody td:last-child")) == ["€100.00", "€200.00", "€100.00"]
@@ -219,8 +214,7 @@ fn credit_dated(tab: BrowserTab, number: Str, date: Str) {
 
 // Returns the numbers that the next note on 2027-050 and the next invoice are offered.
 fn offers(tab: BrowserTab) -> (Text, Text) {
-  tab.click("All invoices")
-  tab.click(in_row("2027-050", "Bo"))
+  open_listed(tab, "Bo", row: "2027-050")
   write_note(tab, ["1"])
   tab.click("Issue")
   for_note = tab.value("Credit note number")
@@ -252,10 +246,7 @@ test "restoring older invoices and notes doesn't send her numbers back, and late
 test "a backup's price replaces the example's, unless she has saved that herself" {
   set_time_limit(120s)
   (home, away) = (open_tab("/"), open_tab("/", browser: "away"))
-  home.click("Saved prices")
-  home.click("Change Design")
-  home.type("Price for one", "120.00")
-  home.click("Save")
+  change_price(home, "Design", "120.00")
   (is_saved, price) = each((false, "120.00"), (true, "95.00"))
   if is_saved {
     away.click("Saved prices")

@@ -1,5 +1,5 @@
-import test_tabs { BrowserTab, css, in_row, open_tab, wait }
-import ../helpers { credit, due, issue, open_issued, stats, write_invoice, write_note }
+import test_tabs { BrowserTab, css, open_tab, wait }
+import ../helpers { credit, due, issue, open_issued, open_listed, stats, write_invoice, write_note }
 import ../rules/samples { mixed, plain }
 
 with test_tabs
@@ -27,7 +27,7 @@ test "the list has each invoice's status, and adds up what's owed" {
   ]
   expect tab.texts(css(".stats dd")) == ["€3,200.00", "€200.00", "€10.00"]
 
-  tab.click("Bo")
+  open_listed(tab, "Bo")
   expect due(tab) == "€10.00" and tab.is_checked("It has been paid")
   tab.click("It has been paid")
   tab.click("All invoices")
@@ -56,7 +56,7 @@ test "issuing the example doesn't count as money that she's owed" {
 }
 
 fn switch_paid(tab: BrowserTab) {
-  tab.click(css("tbody tr:last-child .row-link"))
+  open_listed(tab, "Bo", row: "2027-001")
   tab.click("It has been paid")
 }
 
@@ -81,10 +81,9 @@ test "a note comes off what's waiting, or is to refund if its invoice was paid" 
   switch_paid(tab)
   expect stats(tab) == ["—", "—", "€75.00", "€25.00"]
 
-  tab.click(in_row("CN-2027-001", "Bo"))
+  open_listed(tab, "Bo", row: "CN-2027-001")
   expect due(tab) == "€25.00" and not tab.is_visible("It has been refunded")
-  tab.click("All invoices")
-  tab.click(in_row("CN-2027-002", "Bo"))
+  open_listed(tab, "Bo", row: "CN-2027-002")
   tab.click("It has been refunded")
   tab.reload()
   expect stats(tab) == ["—", "—", "€50.00", "—"]

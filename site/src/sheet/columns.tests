@@ -1,8 +1,10 @@
 // Which columns the lines are printed in.
 import test_tabs { BrowserTab, css, open_tab }
-import ../helpers { backup_of, due, issue, open_issued, restore_in, write_invoice, write_note }
+import ../helpers {
+  backup_of, due, issue, open_issued, open_listed, restore_in, write_invoice, write_note,
+}
 import ../rules/columns { Columns }
-import ../rules/samples { kept_to, mixed }
+import ../rules/samples { kept_to, mixed, untaxed_ledger }
 
 with test_tabs
 
@@ -204,15 +206,10 @@ test "the figures close up to the right margin, under their heads, on any screen
   }
 }
 
-// The last release to print every column saved this. Don't write it again. It has an invoice and a
-// note, with no tax and no discount.
-const untaxed_ledger: Str = embed "../rules/golden/untaxed-ledger.json"
-
 fn open_old_invoice() -> BrowserTab {
   tab = open_tab("/")
   tab.store(:unsent, "ledger", untaxed_ledger)
-  tab.click("All invoices")
-  tab.click(css("tbody tr:last-child .row-link"))
+  open_listed(tab, "Bo", row: "2027-001")
   tab
 }
 
@@ -229,7 +226,7 @@ test "so do they from a backup, and so does a new note on that invoice" {
   tab = open_tab("/", browser: "away")
   restore_in(tab, backup_of(open_old_invoice()))
   expect tab.stored(:unsent, "ledger") == untaxed_ledger
-  tab.click(css("tbody tr:last-child .row-link"))
+  open_listed(tab, "Bo", row: "2027-001")
   expect heads(tab) == [all_heads]
   write_note(tab, ["2"])
   issue(tab)
@@ -243,6 +240,6 @@ test "a copy of that invoice prints only the columns that it uses, even from a b
   issue(home)
   away = open_tab("/", browser: "away")
   restore_in(away, backup_of(home))
-  away.click(css("tbody tr:first-child .row-link"))
+  open_listed(away, "Bo", row: "2027-002")
   expect heads(away) == [five_heads] and lines(away) == ["1 Work 6 hours 60.00 360.00"]
 }

@@ -1,6 +1,6 @@
 import json
 import test_tabs { BrowserTab, css, open_tab }
-import ../helpers { due, press_keys }
+import ../helpers { change_price, due, press_keys }
 import ../rules/desk { Desk }
 import ../rules/example
 import ../rules/samples { one_hour }
@@ -160,10 +160,7 @@ test "the example's prices still fill in a row on the example, or once she has c
   tab = open_tab("/")
   tab.paste("Description of line 6", "Design\t2")
   expect (tab.value("Price of line 7"), tab.value("Tax rate of line 7")) == ("95.00", "19%")
-  tab.click("Saved prices")
-  tab.click("Change Design")
-  tab.type("Price for one", "100")
-  tab.click("Save")
+  change_price(tab, "Design", "100")
   tab.click("New invoice")
   tab.paste("Description of line 1", "Design\t2")
   expect due(tab) == "€238.00"

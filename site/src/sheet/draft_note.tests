@@ -1,5 +1,5 @@
 import test_tabs { css }
-import ../helpers { credit_line, due, open_with_ledger, press_keys }
+import ../helpers { credit_line, due, open_listed, open_with_ledger, press_keys }
 import ../rules/samples { issue_all, issue_note, mixed }
 
 with test_tabs
@@ -44,7 +44,7 @@ test "a draft counts for nothing, and is kept until it's discarded" {
   credit_line(tab, 1, "2:30")
   tab.click("All invoices")
   expect tab.count(css("tbody tr")) == 1 and tab.texts(css(".stats dd"))[0] == "€1,124.71"
-  tab.click("Bo")
+  open_listed(tab, "Bo")
   tab.click("Credit")
   expect tab.value("Quantity to credit on line 1") == "2.5"
   tab.click("Discard")

@@ -1,5 +1,5 @@
 import test_tabs { css }
-import ../helpers { due, open_with_ledger }
+import ../helpers { due, open_listed, open_with_ledger }
 import ../rules/invoice { Invoice }
 import ../rules/ledger { Ledger }
 import ../rules/samples { issue_all, issue_note, mixed }
@@ -57,8 +57,7 @@ test "New invoice from a note acts as from its invoice" {
     Invoice { ..mixed, id: "c", payment: "IBAN NEW", days_to_pay: 30 },
   ]))
   tab = open_with_ledger(books)
-  tab.click("All invoices")
-  tab.click(css("tbody tr:last-child .row-link"))
+  open_listed(tab, "Bo", row: "A")
   tab.click("N1")
   tab.click("New invoice")
   expect ["Your name", "How to pay", "Days to pay"].map(field => tab.value(field))

@@ -1,8 +1,8 @@
 import random
-import test_tabs { BrowserTab, css, in_row, open_tab, role }
+import test_tabs { BrowserTab, css, open_tab, role }
 import ../helpers {
-  backup_of, credit, issue, open_issued, restore_in, stats, stored_invoices, write_invoice,
-  write_note,
+  backup_of, change_price, credit, damage, issue, open_issued, open_listed, restore_in, stats,
+  stored_invoices, write_invoice, write_note,
 }
 import ../rules/samples { plain }
 
@@ -22,13 +22,8 @@ type Deed =
 // Each invoice has a client of its own, which it's opened by.
 data Printout { client: Text, sheets: List<Text> }
 
-fn open_invoice(tab: BrowserTab, client: Str) {
-  tab.click("All invoices")
-  tab.click(client)
-}
-
 fn copy_invoice(tab: BrowserTab, original: Printout, client: Str) {
-  open_invoice(tab, original.client)
+  open_listed(tab, original.client)
   tab.click("Copy as draft")
   tab.type("Client", client)
 }
@@ -70,18 +65,13 @@ test "in whatever order two tabs work, every issued invoice is stored and shown 
         tab.click("More")
         tab.click("Delete the draft")
       }
-      :save_price => {
-        tab.click("Saved prices")
-        tab.click("Change Work")
-        tab.type("Price for one", "{step + 11}")
-        tab.click("Save")
-      }
+      :save_price => { change_price(tab, "Work", "{step + 11}") }
       :mark_paid => {
-        open_invoice(tab, chosen.client)
+        open_listed(tab, chosen.client)
         tab.click("It has been paid")
       }
       :undo => {
-        open_invoice(tab, chosen.client)
+        open_listed(tab, chosen.client)
         tab.press("ctrl+z")
       }
       :restore => restore_in(tab, early_backup)
@@ -94,7 +84,7 @@ test "in whatever order two tabs work, every issued invoice is stored and shown 
 
   for printout in printouts {
     for tab in tabs {
-      open_invoice(tab, printout.client)
+      open_listed(tab, printout.client)
       expect tab.texts(css(".sheet")) == printout.sheets
     }
   }
@@ -104,12 +94,6 @@ fn issue_one_hour(tab: BrowserTab) {
   write_invoice(tab, "Cy", "100")
   tab.type("Tax rate of line 1", "20")
   issue(tab)
-}
-
-fn damage(tab: BrowserTab, was: Str, now: Str) -> Text {
-  text = (tab.stored(:unsent, "ledger") else panic("it was saved")).replace(was, now)
-  tab.store(:unsent, "ledger", text)
-  text
 }
 
 test "an invoice that doesn't add up is neither shown after a reload nor restored" {
@@ -126,7 +110,7 @@ test "an invoice that doesn't add up is neither shown after a reload nor restore
     and stored_invoices(away).is_empty()
 
   expect home.is_visible("2027-001")
-  _ = damage(home, was, now)
+  damage(home, was, now)
   home.reload()
   expect home.has_text(role(:alert), "can’t be read") and not home.is_visible("Issued")
   home.click("All invoices")
@@ -158,7 +142,7 @@ test "a damaged invoice's number isn't suggested for another client" {
   tab = open_tab("/")
   early_backup = backup_of(tab)
   issue_one_hour(tab)
-  _ = damage(tab, `"price":100.00`, `"price":900.00`)
+  damage(tab, `"price":100.00`, `"price":900.00`)
   tab.reload()
   if each(false, true) { restore_in(tab, early_backup) }
   write_invoice(tab, "Di", "30")
@@ -252,7 +236,7 @@ test "a damaged note is hidden and warned of, its number is passed over, and a b
   expect tab.has_text(role(:alert), "can’t be read") and tab.title() == "Invoice 2027-001 for Bo"
   expect stats(tab)[0] == "€100.00" and not tab.has_text(css("body"), "CN-2027-001")
 
-  tab.click("Bo")
+  open_listed(tab, "Bo")
   write_note(tab, ["2"])
   tab.click("Issue")
   expect tab.value("Credit note number") == "CN-2027-002"
@@ -278,7 +262,7 @@ test "a backup from before a note was issued brings it back with what it rests o
     and away.has_text(css(".toast"), "CN-2027-002.")
   expect not away.has_text(css(".screen"), "CN-2027")
 
-  _ = damage(tab, was, now)
+  damage(tab, was, now)
   tab.reload()
   write_invoice(tab, "Cy", "7")
   issue(tab)
@@ -295,7 +279,7 @@ test "a note that's given a damaged one's number doesn't get its refund" {
   write_note(tab, ["1"])
   issue(tab)
   tab.click("It has been refunded")
-  _ = damage(tab, `"amount":25.00`, `"amount":26.00`)
+  damage(tab, `"amount":25.00`, `"amount":26.00`)
   tab.reload()
   write_note(tab, ["2"])
   helpers.issue_note_as(tab, "CN-2027-001")
@@ -308,7 +292,7 @@ test "while a note is set aside, its invoice can't be credited, and its number i
   credit(tab, ["1"])
   credit(tab, ["2"])
   contents = backup_of(tab)
-  _ = damage(tab, `"amount":25.00`, `"amount":26.00`)
+  damage(tab, `"amount":25.00`, `"amount":26.00`)
   tab.reload()
   expect_no_credit(tab)
 
@@ -321,7 +305,7 @@ test "while a note is set aside, its invoice can't be credited, and its number i
   tab.reload()
   expect_no_credit(tab)
 
-  open_invoice(tab, "Cy")
+  open_listed(tab, "Cy")
   write_note(tab, ["1"])
   helpers.issue_note_as(tab, "CN-2027-002")
   expect tab.texts(css("dialog [role=alert]")) == [kept]
@@ -330,7 +314,7 @@ test "while a note is set aside, its invoice can't be credited, and its number i
   expect tab.title() == "Credit note CN-2027-003 for Cy"
 
   restore_in(tab, contents)
-  tab.click(in_row("2027-001", "Bo"))
+  open_listed(tab, "Bo", row: "2027-001")
   expect tab.texts(css(".credits .link")) == ["CN-2027-001", "CN-2027-002"]
   write_note(tab, [])
   tab.click("Credit everything left")
@@ -339,7 +323,7 @@ test "while a note is set aside, its invoice can't be credited, and its number i
 }
 
 fn expect_no_credit(tab: BrowserTab) {
-  open_invoice(tab, "Bo")
+  open_listed(tab, "Bo")
   write_note(tab, ["4"])
   expect tab.has_text(css(".tools"), "CN-2027-002")
   tab.click("Issue")

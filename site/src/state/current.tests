@@ -1,5 +1,7 @@
-import test_tabs { BrowserTab, css, in_row, open_tab }
-import ../helpers { backup_of, due, issue, issue_as, restore_in, stored_invoices, write_invoice }
+import test_tabs { BrowserTab, css, open_tab }
+import ../helpers {
+  backup_of, due, issue, issue_as, open_listed, restore_in, stored_invoices, write_invoice,
+}
 
 with test_tabs
 
@@ -7,11 +9,6 @@ fn write_with(tab: BrowserTab, client: Str, address: Str, payment: Str) {
   write_invoice(tab, client, "100")
   tab.type("Your address", address)
   tab.type("How to pay", payment)
-}
-
-fn open_issued(tab: BrowserTab, number: Str, client: Str) {
-  tab.click("All invoices")
-  tab.click(in_row(number, client))
 }
 
 fn her_details(tab: BrowserTab) -> (Text, Text) {
@@ -29,7 +26,7 @@ test "starting from an old invoice doesn't bring back her old address and accoun
   stored = stored_invoices(tab)
 
   for button in ["New invoice", "Copy as draft"] {
-    open_issued(tab, "2027-001", "Bo")
+    open_listed(tab, "Bo", row: "2027-001")
     if button == "New invoice" { tab.click("It has been paid") }
     tab.click(button)
     expect her_details(tab) == ("2 New Street", "IBAN NEW")
@@ -39,11 +36,11 @@ test "starting from an old invoice doesn't bring back her old address and accoun
 
   expect (tab.value("Client"), tab.value("Price of line 1"), due(tab))
     == ("Bo", "100.00", "€100.00")
-  open_issued(tab, "2027-001", "Bo")
+  open_listed(tab, "Bo", row: "2027-001")
   expect tab.texts(css(".sheet")) == sheets and stored_invoices(tab) == stored
   expect tab.is_visible("1 Old Street") and tab.is_visible("IBAN OLD")
 
-  open_issued(tab, "2027-002", "Cy")
+  open_listed(tab, "Cy", row: "2027-002")
   tab.click("New invoice")
   expect her_details(tab) == ("2 New Street", "IBAN NEW") and tab.count(css(".toast")) == 0
 }
@@ -61,13 +58,13 @@ test "her businesses and her currencies stay apart, and a draft passes on its ow
   tab.type("Your name", "Ada Pottery")
   issue(tab)
 
-  open_issued(tab, "2027-001", "Bo")
+  open_listed(tab, "Bo", row: "2027-001")
   tab.click("New invoice")
   expect her_details(tab) == ("2 New Street", "US ACCOUNT") and due(tab) == "$0.00"
   expect tab.has_text(css(".toast"), "has your address from invoice 2027-002.")
 
   tab.reload()
-  open_issued(tab, "2027-002", "Cy")
+  open_listed(tab, "Cy", row: "2027-002")
   tab.click("New invoice")
   expect her_details(tab) == ("2 New Street", "IBAN NEW")
   tab.type("Client", "Ed")
@@ -93,7 +90,7 @@ test "restoring an older invoice doesn't bring back her old account" {
 
   // From the example, New invoice starts from the last in the ledger, which is the restored one.
   (row, client) = each(("2027-001", "Bo"), ("2027-050", "Cy"), ("Draft", "Korn & Kruste Bakery"))
-  home.click(in_row(row, client))
+  open_listed(home, client, row: row)
   home.click("New invoice")
   expect her_details(home) == ("", "IBAN NEW")
   expect home.has_text(css(".toast"), "has “How to pay” from invoice 2027-050.") == (client != "Cy")

@@ -1,5 +1,5 @@
 import test_tabs { css, open_tab, role }
-import ../helpers { backup_of, restore_in, write_invoice }
+import ../helpers { backup_of, damage, restore_in, write_invoice }
 import ../rules/samples { issue_all, one_hour }
 
 with test_tabs
@@ -13,8 +13,7 @@ test "one damaged draft doesn't take the other drafts, the prices and the paymen
   tab.click("It has been paid")
   write_invoice(tab, "Cy", "77")
   write_invoice(tab, "Di", "30")
-  damaged = (tab.stored(:unsent, "desk") else panic("it was saved")).replace("77.00", "-77.00")
-  tab.store(:unsent, "desk", damaged)
+  damaged = damage(tab, "77.00", "-77.00", slot: "desk")
   is_reloaded = each(true, false)
   if is_reloaded { tab.reload() }
   expect tab.has_text(role(:alert), "can’t be read") and tab.value("Client") == "Di"
