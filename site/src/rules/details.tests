@@ -6,7 +6,7 @@ const new_account = Invoice { ..one_hour, id: "a", payment: "IBAN NEW" }
 
 test "of two invoices with one date, the latest is the last that was issued or restored" {
   var books = issue_all([old_account])
-  books.merge_invoices(issue_all([new_account]))
+  books.restore(issue_all([new_account]))
   expect brought_up_to_date(each(old_account, new_account), books).invoice.payment == "IBAN NEW"
 }
 

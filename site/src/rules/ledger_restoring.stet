@@ -22,7 +22,7 @@ pub fn Ledger.restore(edit self, other: Ledger) {
 
 // Adds each of the other ledger's invoices whose number is free. One whose id is taken gets
 // another.
-pub fn Ledger.merge_invoices(edit self, other: Ledger) {
+fn Ledger.merge_invoices(edit self, other: Ledger) {
   claim every entry in other.issued { (old self).is_number_taken(entry.number) or @has_same(entry) }
   claim every entry in @issued { (old @issued).has(entry) or other.has_same(entry) }
   claim every entry in @issued[(old @issued).size..] {
@@ -39,7 +39,7 @@ pub fn Ledger.merge_invoices(edit self, other: Ledger) {
 
 // Adds each of the other ledger's notes whose number is free, if this one has its very invoice and
 // just the notes that came before it.
-pub fn Ledger.merge_notes(edit self, other: Ledger) {
+fn Ledger.merge_notes(edit self, other: Ledger) {
   claim @issued == old @issued
   claim every at in (old @credit_notes).size..@credit_notes.size {
     any from in 0..other.credit_notes.size {
@@ -71,7 +71,7 @@ spec fn has_same_history(issued: [Issued], notes: [CreditNote], other: Ledger, f
 }
 
 // Takes back each note that was set aside, if what it follows is here again.
-pub fn Ledger.bring_back(edit self) {
+fn Ledger.bring_back(edit self) {
   claim @issued == old @issued
   claim every given in @credit_notes {
     (old @credit_notes).has(given) or (old @set_aside).has(given)

@@ -3,8 +3,7 @@ import ./samples { issue_all, issue_note, mixed, plain, today }
 
 fn restored(here: Ledger, other: Ledger) -> List<Text> {
   var books = copy here
-  books.merge_invoices(other)
-  books.merge_notes(other)
+  books.restore(other)
   books.credit_notes.map(given => given.number)
 }
 
@@ -32,7 +31,7 @@ test "a note whose number is taken keeps out the ones after it" {
 
 test "an invoice isn't restored under a note's number" {
   var here = with_three_notes()
-  here.merge_invoices(issue_all([Invoice { ..plain, id: "n2" }]))
+  here.restore(issue_all([Invoice { ..plain, id: "n2" }]))
   expect here == with_three_notes()
 }
 
@@ -46,7 +45,7 @@ fn numbers_of(notes: [CreditNote]) -> Text { notes.map(given => given.number).jo
 
 test "damage sets aside the notes that rest on it, until that's restored" {
   var whole = with_three_notes()
-  whole.merge_invoices(issue_all([Invoice { ..plain, id: "b" }]))
+  whole.restore(issue_all([Invoice { ..plain, id: "b" }]))
   issue_note(edit whole, "B", "M1", [1])
   (was, now, kept, waiting) = each(
     (`"due":1124.71`, `"due":1124.72`, "M1", "N1 N2 N3"),
@@ -60,16 +59,13 @@ test "damage sets aside the notes that rest on it, until that's restored" {
   var books = json.decode_saved<Ledger>(json.encode(salvage(text)))
   expect (numbers_of(books.credit_notes), numbers_of(books.set_aside)) == (kept, waiting)
 
-  books.merge_invoices(whole)
-  books.merge_notes(whole)
-  books.bring_back()
+  books.restore(whole)
   expect books.notes_on("A") == whole.notes_on("A") and books.set_aside.is_empty()
 }
 
 test "a note that was set aside doesn't come back to another invoice with that number" {
   var books = salvage(json.encode(with_three_notes()).replace("1124.71", "1124.72"))
-  books.merge_invoices(issue_all([Invoice { ..mixed, client: Party { name: "Cy" } }]))
-  books.bring_back()
+  books.restore(issue_all([Invoice { ..mixed, client: Party { name: "Cy" } }]))
   expect books.credit_notes.is_empty() and books.set_aside.size == 3
 }
 

@@ -174,7 +174,7 @@ fn small_note(books: Ledger, invoice: Str, year: Int) -> NoteDocument {
 fn give_note(edit books: Ledger, invoice: Str, year: Int, typed: Text? = none) -> Text {
   next = small_note(books, invoice, year)
   number = typed else suggest_for_note(books, next, [])
-  books.admit_note(CreditNote(number, next, false))
+  books.issue_note(CreditNote(number, next, false))
   number
 }
 
@@ -213,7 +213,7 @@ test "the example's notes use none of her numbers" {
 fn give_both(edit books: Ledger, number: Str, year: Int, month: Int) {
   date = Date.of(year, month, 1) else panic("that's a date")
   books.issue_invoice(Issued(number, Document(Invoice { ..one_hour, id: number }, date)))
-  books.admit_note(CreditNote("CN-{number}", next_note(books, number, [0.01], date), false))
+  books.issue_note(CreditNote("CN-{number}", next_note(books, number, [0.01], date), false))
 }
 
 // Returns the next invoice's number, and expects the next note's to match it.

@@ -23,7 +23,7 @@ test "in whatever order she credits, is paid and refunds, the totals agree with 
   for deed in deeds {
     match deed {
       :credit_an_hour => if hours.size < 4 {
-        books.admit_note(CreditNote("{hours.size}", next_note(books, "A", [1], today), is_paid))
+        books.issue_note(CreditNote("{hours.size}", next_note(books, "A", [1], today), is_paid))
         hours.push(Hour { was_paid: is_paid })
       }
       :switch_paid => is_paid = not is_paid

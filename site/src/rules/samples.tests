@@ -90,5 +90,5 @@ pub fn note_on(books: Ledger, invoice: Str, number: Str, quantities: [Quantity])
 }
 
 pub fn issue_note(edit books: Ledger, invoice: Str, number: Str, quantities: [Quantity]) {
-  books.admit_note(note_on(books, invoice, number, quantities))
+  books.issue_note(note_on(books, invoice, number, quantities))
 }

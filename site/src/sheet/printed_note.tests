@@ -50,12 +50,8 @@ test "an invoice lists its notes and what remains, and still prints its own amou
 test "New invoice from a note acts as from its invoice" {
   set_time_limit(120s)
   var books = partly_credited()
-  books.merge_invoices(issue_all([
-    Invoice { ..mixed, id: "b", sender: mixed.client, payment: "Cash" },
-  ]))
-  books.merge_invoices(issue_all([
-    Invoice { ..mixed, id: "c", payment: "IBAN NEW", days_to_pay: 30 },
-  ]))
+  books.restore(issue_all([Invoice { ..mixed, id: "b", sender: mixed.client, payment: "Cash" }]))
+  books.restore(issue_all([Invoice { ..mixed, id: "c", payment: "IBAN NEW", days_to_pay: 30 }]))
   tab = open_with_ledger(books)
   open_listed(tab, "Bo", row: "A")
   tab.click("N1")
