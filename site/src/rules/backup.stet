@@ -52,7 +52,7 @@ pub fn Restore.add_to(self, edit here: Desk) -> Outcome {
         or @backup.marks_refunded(number, @ledger_after.credit_notes))
   }
 
-  here.drafts.retain(draft => draft != example.draft and not @is_billed_in_backup(draft))
+  here.drafts.retain(draft => not example.is_untouched(draft) and not @is_billed_in_backup(draft))
   @make_way(edit here.drafts)
   here.drafts.retain(draft => not @ledger_after.has_invoice(draft.id))
   @add_drafts(edit here.drafts)
@@ -77,7 +77,7 @@ fn Restore.outcome(self, drafts: [Invoice]) -> Outcome {
 
 // Whether this draft of the backup's is on the desk, while a different version has its id.
 fn is_beside_her_own(draft: Invoice, drafts: [Invoice]) -> Bool {
-  draft != example.draft
+  not example.is_untouched(draft)
     and drafts.any(own => own.id == draft.id and own != draft)
     and has_words(drafts, draft)
 }
@@ -112,14 +112,17 @@ spec fn are_restored(before: [SavedPrice], after: [SavedPrice], found: [SavedPri
 
 // A price of hers in the backup is only left out for another of hers by that name.
 spec fn has_arrived(price: SavedPrice, after: [SavedPrice]) -> Bool {
-  example.saved_prices.has(price) or any own in after {
-    (own == price or own.is_named(price.name)) and not example.saved_prices.has(own)
+  is_as_supplied(price) or any own in after {
+    (own == price or own.is_named(price.name)) and not is_as_supplied(own)
   }
 }
 
 spec fn gives_way(own: SavedPrice, found: SavedPrice) -> Bool {
-  example.saved_prices.has(own) and own.is_named(found.name)
+  is_as_supplied(own) and own.is_named(found.name)
 }
+
+// This is the claims' own word for an untouched price, so that they check the code's.
+spec fn is_as_supplied(price: SavedPrice) -> Bool { example.saved_prices.has(price) }
 
 spec fn Backup.marks_paid(self, id: Str, issued: [Issued]) -> Bool {
   any own in issued { own.id() == id and @has_paid(own) }
@@ -146,7 +149,7 @@ fn has_words(drafts: [Invoice], wanted: Invoice) -> Bool {
 // Whether one of the backup's drafts stays out. The example isn't her work, and any of the others
 // could be billed a second time.
 fn Restore.is_done_with(self, draft: Invoice) -> Bool {
-  draft == example.draft
+  example.is_untouched(draft)
     or @is_left_over(draft)
     or @is_early_draft(draft)
     or @is_billed_here(draft)
@@ -237,7 +240,7 @@ fn add_prices(edit saved: List<SavedPrice>, found: [SavedPrice]) {
   for price in found {
     invariant are_restored(old saved, saved, found)
 
-    saved.retain(own => not (own.is_named(price.name) and example.saved_prices.has(own)))
+    saved.retain(own => not (own.is_named(price.name) and example.is_untouched_price(own)))
     if not saved.any(own => own.is_named(price.name)) { saved.push(price) }
   }
 }

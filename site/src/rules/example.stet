@@ -1,4 +1,12 @@
-// What a first visit shows, so that there's something to try.
+// What a first visit shows, so that there's something to try. She can type her own work over it, so
+// there are three things to ask about an invoice:
+//
+//   is_example    Is it make-believe? This goes by "Your name", and so takes in copies. Ask it to
+//                 keep the example out of her numbers, her totals and her details.
+//   is_untouched  Has she changed nothing at all? Ask it before dropping a draft, since even a
+//                 make-believe one may have her work in it.
+//   is_its_id     Did it start as the example, whatever it says now? Ask it before taking one id in
+//                 two browsers for the same work.
 import ./invoice { Invoice, Party }
 import ./line { Line, Tax, Terms }
 import ./prices { SavedPrice }
@@ -91,10 +99,24 @@ pub const draft = Invoice {
 
 pub fn is_example(other: Invoice) -> Bool { is_its_sender(other.sender) }
 
+// This is `is_example` for a credit note, which has only the heading of its invoice.
 pub fn is_its_sender(other: Party) -> Bool { other.name == sender.name }
+
+pub fn is_untouched(other: Invoice) -> Bool { other == draft }
+
+pub fn is_its_id(id: Str) -> Bool { id == draft.id }
 
 pub const saved_prices: List<SavedPrice> = [
   SavedPrice { name: "Design", terms: design },
   SavedPrice { name: "Print artwork", terms: artwork },
   SavedPrice { name: "Brand book, hardbound", terms: book },
 ]
+
+// Such a price isn't hers, so it fills in no row that she pastes into her own invoice, and gives
+// way to a backup's. Saving it makes it hers, even if she changes nothing.
+pub fn is_untouched_price(price: SavedPrice) -> Bool {
+  claim result == saved_prices.has(price)
+
+  not price.is_chosen
+    and saved_prices.any(own => own.name == price.name and own.terms == price.terms)
+}

@@ -24,7 +24,7 @@ fn is_figure(cell: Str, currency: Currency) -> Bool {
 
 // Returns the prices that may fill in a row. She hasn't chosen the example's, so they stay on it.
 pub fn prices_for(draft: Invoice, saved: [SavedPrice]) -> List<SavedPrice> {
-  saved.filter(price => example.is_example(draft) or not example.saved_prices.has(price))
+  saved.filter(price => example.is_example(draft) or not example.is_untouched_price(price))
 }
 
 // A row has a description, and may go on with a quantity, a price and a tax rate. What it leaves

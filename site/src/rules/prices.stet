@@ -4,7 +4,8 @@ import json { Json }
 import text_search
 import ./line { Line, Terms }
 
-// `is_chosen` tells a price that she has saved from one of the example's with the same terms.
+// `is_chosen` is set whenever she saves a price, and only `example.is_untouched_price` reads it.
+// Prices that an earlier release saved lack it, so that also compares the name and the terms.
 pub data SavedPrice { key name: Text, terms: Terms, is_chosen: Bool = false }
 
 pub SavedPrice is fields.Fields

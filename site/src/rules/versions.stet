@@ -38,6 +38,6 @@ pub fn are_of_one_draft(id: Str, other: Str) -> Bool { first_id(id) == first_id(
 
 // Only a random id is sure to mean the same work in two browsers. Each of them has the example's,
 // and each can make the same kept one.
-pub fn is_random(id: Str) -> Bool { id != example.draft.id and not id.contains(mark) }
+pub fn is_random(id: Str) -> Bool { not example.is_its_id(id) and not id.contains(mark) }
 
 fn first_id(id: Str) -> Str { id.cut_text(mark).0 }

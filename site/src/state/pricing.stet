@@ -4,6 +4,7 @@ import widgets/toasts
 import ../rules/prices { SavedPrice }
 import ./saved
 
+// From then on the price is hers, even if it's one of the example's and she changed nothing.
 pub fn save(name: Str, price: SavedPrice) {
   changed = saved.save_price(name, SavedPrice { ..price, is_chosen: true })
   effect = if changed == 0 {
