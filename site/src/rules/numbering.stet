@@ -20,95 +20,100 @@ pub fn read_number(typed: Str) -> Text? {
   if is_number(number) { number } else { none }
 }
 
+// Both series go by the same rules, and neither steers the other.
+table Series | prefix: Str {
+  invoices   | ""
+  notes      | "CN-"
+}
+
+// A number that's cut into its `pieces`, with the date of its invoice or note. `year_at` is the
+// piece that stands for that date's year.
+data Numbered { parts: List<Text>, date: Date, year_at: Size? = none }
+
 // `lost` has the numbers that were given to invoices which can no longer be read.
-pub fn suggest(issued: Ledger, next: Document, lost: [Text]) -> Text {
-  claim not issued.is_number_taken(result) and not lost.has(result)
+pub fn suggest(books: Ledger, next: Document, lost: [Text]) -> Text {
+  claim not books.is_number_taken(result) and not lost.has(result)
 
-  var series = List<Given>()
-  for entry in issued.issued {
-    if example.is_example(entry.document.invoice) { continue }
-    series.push(given_in(issued, entry.number, entry.document.date))
-  }
-
-  guess = first_guess(series, "", next.date.year, example.is_example(next.invoice))
-  first_free(guess, issued, lost)
+  is_example = example.is_example(next.invoice)
+  first_free(first_guess(books, :invoices, next.date, is_example), books, lost)
 }
 
-pub fn suggest_for_note(issued: Ledger, next: NoteDocument, lost: [Text]) -> Text {
-  claim not issued.is_number_taken(result) and not lost.has(result)
+pub fn suggest_for_note(books: Ledger, next: NoteDocument, lost: [Text]) -> Text {
+  claim not books.is_number_taken(result) and not lost.has(result)
 
-  var series = List<Given>()
-  for given in issued.credit_notes {
-    if given.document.is_example() { continue }
-    series.push(given_in(issued, given.number, given.document.date))
-  }
-
-  first_free(first_guess(series, "CN-", next.date.year, next.is_example()), issued, lost)
+  first_free(first_guess(books, :notes, next.date, next.is_example()), books, lost)
 }
 
-data Given { number: Text, date: Date, is_restored: Bool }
-
-fn given_in(issued: Ledger, number: Str, date: Date) -> Given {
-  Given { number, date, is_restored: issued.restored.has(number) }
-}
-
-fn first_free(first: Numbered, issued: Ledger, lost: [Text]) -> Text {
-  claim not issued.is_number_taken(result) and not lost.has(result)
+fn first_free(first: Numbered, books: Ledger, lost: [Text]) -> Text {
+  claim not books.is_number_taken(result) and not lost.has(result)
 
   var guess = copy first
   loop {
     number = guess.parts.join("")
-    if not issued.is_number_taken(number) and not lost.has(number) { return number }
+    if not books.is_number_taken(number) and not lost.has(number) { return number }
     guess = guess.with_counter(count => count + 1)
   }
 }
 
-// The pieces of a number for an invoice or a note of this year, and which stands for the year.
-data Numbered { parts: List<Text>, year: Int, year_at: Size? = none }
-
-// Trying out the example uses up none of her own numbers.
-fn first_guess(series: [Given], prefix: Str, year: Int, is_example: Bool) -> Numbered {
-  if is_example { return Numbered { parts: pieces("EXAMPLE-{prefix}1"), year } }
-  earlier = in_order(series)
-  last = earlier.last()
-    else return Numbered { parts: pieces("{prefix}{year}-001"), year, year_at: 1 }
-  at = last.year_at else return Numbered { parts: last.parts, year }
-  if earlier.last_where(other => other.year == year and other.year_at is not none) is some(latest) {
-    return latest
+// Returns the number to count on from, which is often the last that was given. Trying out the
+// example uses up none of her own numbers.
+fn first_guess(books: Ledger, series: Series, date: Date, is_example: Bool) -> Numbered {
+  if is_example {
+    return Numbered { parts: pieces("EXAMPLE-{series.prefix}1"), date }
   }
 
-  // A number that has the year in it starts again with each year.
-  var parts = last.parts.map(part => if part == "{last.year}" { "{year}" } else { part })
-  if parts[at] == two_digits(last.year) { parts[at] = two_digits(year) }
-  Numbered { parts, year, year_at: at }.with_counter(_ => 1)
+  earlier = in_order(books, series)
+  last = earlier.last() else return very_first(series, date)
+  at = last.year_at else return Numbered { parts: last.parts, date }
+  earlier.last_where(other => other.date.year == date.year and other.year_at is not none)
+    else last.started_again(at, date)
 }
 
-data Dated { numbered: Numbered, date: Date }
+fn very_first(series: Series, date: Date) -> Numbered {
+  parts = pieces("{series.prefix}{date.year}-001")
+  Numbered { parts, date, year_at: parts.find("{date.year}") }
+}
 
-// Returns the numbers that a suggestion may follow, with their years found. Those that she gave
-// here keep their order. One that was restored goes by its date, but never takes a count back.
-fn in_order(series: [Given]) -> List<Numbered> {
-  var found = List<Dated>()
-  for given in series {
-    year = given.date.year
-    parts = with_year_apart(pieces(given.number), year)
-    year_at = find_year(parts, year, found.last()?.numbered.year_at)
-    next = Dated { numbered: Numbered { parts, year, year_at }, date: given.date }
-    at = if given.is_restored { place_for(next, found) } else { found.size }
-    found.insert(at else continue, next)
+// A number that has the year in it starts again with each year.
+fn Numbered.started_again(self, year_at: Size, date: Date) -> Numbered {
+  var parts = @parts.map(part => if part == "{@date.year}" { "{date.year}" } else { part })
+  if parts[year_at] == two_digits(@date.year) { parts[year_at] = two_digits(date.year) }
+  Numbered { parts, date, year_at }.with_counter(_ => 1)
+}
+
+// Returns her numbers that a suggestion may follow.
+fn in_order(books: Ledger, series: Series) -> List<Numbered> {
+  var found = List<Numbered>()
+  match series {
+    :invoices => for entry in books.issued {
+      if example.is_example(entry.document.invoice) { continue }
+      put_in_order(edit found, entry.number, entry.document.date, books)
+    }
+    :notes => for given in books.credit_notes {
+      if given.document.is_example() { continue }
+      put_in_order(edit found, given.number, given.document.date, books)
+    }
   }
 
-  (take found).map(it => it.numbered)
+  found
+}
+
+// The numbers that she gave here keep their order. One that was restored goes by its date, but
+// never takes a count back.
+fn put_in_order(edit earlier: List<Numbered>, number: Str, date: Date, books: Ledger) {
+  parts = with_year_apart(pieces(number), date.year)
+  next = Numbered { parts, date, year_at: find_year(parts, date.year, earlier.last()?.year_at) }
+  at = if books.restored.has(number) { place_for(next, earlier) } else { earlier.size }
+  earlier.insert(at else return, next)
 }
 
 // This is none if her last number in the same form has a higher count.
-fn place_for(restored: Dated, earlier: [Dated]) -> Size? {
+fn place_for(restored: Numbered, earlier: [Numbered]) -> Size? {
   by_date = earlier.find_where(other => other.date > restored.date) else earlier.size
-  parts = restored.numbered.parts
-  at = restored.numbered.counter_at() else return by_date
-  alike = earlier.find_last_where(other => differ_only_at(at, parts, other.numbered.parts))
+  at = restored.counter_at() else return by_date
+  alike = earlier.find_last_where(other => differ_only_at(at, restored.parts, other.parts))
     else return by_date
-  if count_of(parts[at]) < count_of(earlier[alike].numbered.parts[at]) { return none }
+  if count_of(restored.parts[at]) < count_of(earlier[alike].parts[at]) { return none }
   max(by_date, alike + 1)
 }
 
@@ -116,10 +121,15 @@ fn differ_only_at(at: Size, parts: [Text], other: [Text]) -> Bool {
   parts.size == other.size and parts[..at] == other[..at] and parts[at + 1..] == other[at + 1..]
 }
 
-// Cuts 20270041 into its year and the rest, with an empty piece between the two runs.
+// Cuts 20270041 into its year and the rest. An empty piece goes where 2027-0041 has its dash, so
+// that runs and other pieces still take turns, and a place means the same run in both numbers.
 fn with_year_apart(take parts: List<Text>, year: Int) -> List<Text> {
+  // Only a year of four digits is looked for. An earlier release could issue an invoice in the
+  // year 27, and that doesn't make 27001 the first of that year.
+  if year < 1000 { return parts }
+
   for at in reverse 0..parts.size {
-    if parts[at].size <= 4 or year < 1000 { continue }
+    if parts[at].size <= 4 { continue }
     rest = Text(parts[at].strip_prefix("{year}") else continue)
     parts[at] = "{year}"
     parts.insert(at + 1, "")
@@ -145,7 +155,7 @@ fn two_digits(year: Int) -> Text { (year % 100).zero_pad(2) }
 // The counter is the last run of digits that isn't the year, or failing that the last of all.
 fn Numbered.counter_at(self) -> Size? {
   runs = List.filled_by(@parts.size, at => at).filter(at => is_run(@parts[at]))
-  runs.last_where(at => at != @year_at and @parts[at] != "{@year}") else runs.last()
+  runs.last_where(at => at != @year_at and @parts[at] != "{@date.year}") else runs.last()
 }
 
 fn count_of(run: Str) -> Int { run.to_int() else panic("a number has at most 17 digits") }
