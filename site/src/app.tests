@@ -126,3 +126,26 @@ test "a credit note and its draft fit a phone and a tablet" {
     expect not tab.overflows_horizontally(css("html, .sheet"))
   }
 }
+
+test "the README's first invoice comes to 443.96" {
+  set_time_limit(120s)
+  tab = open_tab("/")
+  tab.click("New invoice")
+  tab.type("Your name", "Ada")
+  tab.type("Client", "Bo")
+  tab.type("Description of line 1", "Writing")
+  tab.type("Quantity of line 1", "6")
+  tab.type("Price of line 1", "60")
+  tab.type("Discount on line 1", "10%")
+  tab.type("Tax rate of line 1", "19")
+  tab.click(css(".add-buttons button", text: "Expense"))
+  tab.type("Description of line 2", "Train")
+  tab.type("Price of line 2", "58.40")
+  tab.type("Tax rate of line 2", "0")
+  expect tab.texts(css(".amount")) == ["324.00", "58.40"] and due(tab) == "€443.96"
+
+  issue(tab)
+  expect tab.title() == "Invoice 2027-001 for Bo" and tab.is_enabled("Print")
+  tab.set_printing(true)
+  expect tab.texts(css(".totals > div")) == ["VAT 19% on 324.00 61.56", "Amount due €443.96"]
+}
